@@ -1,0 +1,26 @@
+// Where things are in the carousel's picture. The pole is at x = 0, and y runs down.
+import math { tau }
+import vectors { Vec2, vec2 }
+import ./ride { Deck }
+
+pub type Point = Vec2<F64>
+
+pub const width = 720.0
+pub const height = 880.0
+
+// The mounts stand on a circle, which looks squashed since it's seen from a little above.
+pub const radius = 256.0
+pub const squash = 0.25
+
+pub fn hub(deck: Deck) -> Point { vec2(0.0, 890.0 - 200.0 * F64(deck.height)) }
+
+// The direction of a clock's hand, seen from straight above. The hour may have a fraction.
+pub fn hand(hour: F64) -> Point { vec2((tau * hour / 12.0).sin(), -(tau * hour / 12.0).cos()) }
+
+pub fn mount_point(deck: Deck, hour: F64) -> Point {
+  hub(deck) + vec2(hand(hour).x, hand(hour).y * squash) * radius
+}
+
+pub fn translation(point: Point) -> Text {
+  "translate({point.x.to_fixed(1)} {point.y.to_fixed(1)})"
+}

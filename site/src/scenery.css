@@ -1,0 +1,14 @@
+.stars { stroke: #fff6dd; stroke-width: 2.5; stroke-linecap: round; opacity: 0.6 }
+.ripples { fill: none; stroke: #8fc4ff; stroke-width: 1.5; stroke-linecap: round; opacity: 0.2 }
+.moon { fill: #fff1c9; filter: drop-shadow(0 0 14px #fff1c988) }
+.wash { fill: #8fc4ff14; stroke: #8fc4ff33; stroke-width: 2 }
+.piles { stroke: #33222a; stroke-width: 15; stroke-linecap: round }
+.jetty { fill: #7a5146 }
+.jetty-edge { fill: #513537 }
+.brass { fill: #d9a441 }
+.shine, .mast { stroke: #ffe6a3; stroke-width: 3; stroke-linecap: round }
+.pennant { fill: var(--top) }
+.panel { fill: #fbeed3 }
+.panel.striped { fill: #1f97a6 }
+.valance { fill: #e3cfa9 }
+.striped .valance { fill: #15717f }
