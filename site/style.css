@@ -65,3 +65,5 @@ body { background: var(--night) }
 .brief h2 { margin-block: 0.1rem 0.4rem; font: 700 1.6rem/1.15 var(--font-heading) }
 .tip { color: var(--soft); font-size: 0.95rem }
 .eyebrow { font: 700 0.75rem var(--font-sans); letter-spacing: 0.12em; text-transform: uppercase; color: var(--soft) }
+
+.plate { border: 1px solid var(--line); border-radius: 16px; background: #0a1130d9 }

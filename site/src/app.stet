@@ -1,5 +1,6 @@
 import ./carousel { Carousel }
 import ./game
+import ./queue { Queue }
 
 view Page() {
   <main class="fair dark">
@@ -11,6 +12,7 @@ view Page() {
       <h2>{game.puzzle.title}</h2>
       <p class="tip">{game.puzzle.tip}</p>
     </section>
+    <Queue/>
     <div class="stage"><Carousel/></div>
   </main>
 }

@@ -2,6 +2,7 @@
 import ./decks { Riders, Ring }
 import ./game
 import ./layout { height, width }
+import ./mounts { Mounts }
 import ./ride { Deck }
 import ./scenery { Canopy, Jetty, Pole, Seascape }
 
@@ -19,5 +20,6 @@ pub view Carousel() {
         }
       </g>
     </g>
+    <Mounts/>
   </svg>
 }

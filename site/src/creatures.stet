@@ -17,7 +17,7 @@ pub view Creature(weight: Weight) {
 
 // A creature on its own, outside the carousel's picture.
 pub view Portrait(weight: Weight) {
-  <svg viewBox="-42 -42 84 76" aria-hidden="true"><Creature weight={weight}/></svg>
+  <svg class="portrait" viewBox="-42 -42 84 76" aria-hidden="true"><Creature weight={weight}/></svg>
 }
 
 view Crab() {

@@ -1,5 +1,5 @@
 // What the page calls things.
-import ./ride { Animal, Ride, Seat, Weight }
+import ./ride { Animal, Move, Refusal, Ride, Seat, Weight }
 
 pub type Species = crab | squid | whale
 
@@ -11,17 +11,46 @@ pub table species(weight: Weight) -> Species {
 
 pub fn animal_name(animal: Animal) -> Text { "{species(animal.weight).name} {animal.weight}" }
 
-pub fn place_name(ride: Ride, seat: Seat) -> Text {
+fn clock_time(ride: Ride, seat: Seat) -> Text {
   hour = ride.hour_of(seat)
-  "{seat.deck.title} deck, {if hour == 0 { 12 } else { hour }} o’clock"
+  "{if hour == 0 { 12 } else { hour }} o’clock"
 }
 
 pub fn mount_label(ride: Ride, seat: Seat) -> Text {
-  "{place_name(ride, seat)}: {mount_contents(ride, seat)}"
+  "{seat.deck.title} deck, {clock_time(ride, seat)}: {mount_contents(ride, seat)}"
 }
 
 fn mount_contents(ride: Ride, seat: Seat) -> Text {
   if ride.broken.has(seat) { return "broken" }
   animal = ride.animals[ride.rider(seat) else return "empty"]
   if animal.is_bolted { "{animal_name(animal)}, bolted on" } else { animal_name(animal) }
+}
+
+pub table reason(refusal: Refusal) -> Str {
+  :broken_mount   => "That mount is broken. Choose another, or turn the deck."
+  :bolted_animal  => "That animal is bolted on. It only moves when its deck turns."
+  :no_such_animal => "That animal isn’t on this ride."
+}
+
+// What a legal move does to `ride`.
+pub fn report(ride: Ride, move: Move) -> Text {
+  match move {
+    :seat(id, seat) => {
+      name = animal_name(ride.animals[id])
+      "Seated {name} on the {seat.deck.name} deck at {clock_time(ride, seat)}."
+    }
+    :unseat(id) => "Sent {animal_name(ride.animals[id])} back to the queue."
+    :turn(deck, steps) => {
+      way = if steps > 0 { "clockwise" } else { "counterclockwise" }
+      "Turned the {deck.name} deck {steps.abs().with_noun("step", "steps")} {way}."
+    }
+  }
+}
+
+pub fn first_step(ride: Ride) -> Str {
+  if ride.waiting_count() > 0 {
+    "Pick up an animal, and then choose its mount."
+  } else {
+    "Turn a deck with its arrows."
+  }
 }

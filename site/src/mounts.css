@@ -1,0 +1,9 @@
+.mount { fill: transparent; stroke-width: 3; outline: none }
+.loose { cursor: grab }
+.open { cursor: pointer }
+.mount:focus-visible { stroke: white }
+.mount[aria-pressed="true"] { stroke: white; stroke-dasharray: 7 6 }
+
+@media (hover: hover) {
+  .open:hover { fill: #ffffff26; stroke: white }
+}

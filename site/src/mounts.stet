@@ -1,0 +1,59 @@
+// An invisible button over each mount. They stay at their hours while the decks turn beneath them.
+import ./exact { Hour, hour_after }
+import ./game
+import ./hand
+import ./layout { mount_point }
+import ./ride { Deck }
+import ./words
+
+// The 36 buttons are one stop for Tab, and the arrow keys move among them.
+var cursor: (Deck, Hour) = (:top, 0)
+
+pub view Mounts() {
+  for deck in Deck.all {
+    for hour in 0..12 { <Mount deck={deck} hour={hour}/> }
+  }
+}
+
+view Mount(deck: Deck, hour: Hour) {
+  live seat = game.ride.seat_facing(deck, hour)
+  live rider = game.ride.rider(@seat)
+  live is_loose = @rider is some(id) and not game.ride.animals[id].is_bolted
+  live is_open = @is_loose or (@rider is none and not game.ride.broken.has(@seat))
+  live point = mount_point(deck, F64(hour))
+
+  <circle
+    id={mount_id(deck, hour)}
+    class="mount"
+    class.loose={@is_loose}
+    class.open={@is_open and hand.held is not none}
+    cx={@point.x}
+    cy={@point.y - (if @rider is none { 3.0 } else { 19.0 })}
+    r={if @rider is none { 25 } else { 30 }}
+    role="button"
+    aria-label={words.mount_label(game.ride, @seat)}
+    aria-pressed={@rider is not none and @rider == hand.held}
+    tabindex={if @cursor == (deck, hour) { 0 } else { -1 }}
+    on.focus={@cursor = (deck, hour)}
+    on.click={hand.press_mount(@seat)}
+    on.keydown={press_key(event, deck, hour)}
+  />
+}
+
+fn mount_id(deck: Deck, hour: Hour) -> HtmlName { "mount-{deck.name}-{hour}" }
+
+fn press_key(event: KeyEvent, deck: Deck, hour: Hour) {
+  if event.ctrl or event.meta or event.alt { return }
+  seat = game.ride.seat_facing(deck, hour)
+  match event.key {
+    "Enter" | " " => if not event.repeat { hand.press_mount(seat) }
+    "Delete" | "Backspace" => if game.ride.rider(seat) is some(animal) { hand.send_back(animal) }
+    "ArrowRight" => Window.focus(mount_id(deck, hour_after(hour, 1)))
+    "ArrowLeft" => Window.focus(mount_id(deck, hour_after(hour, -1)))
+    "ArrowUp" => Window.focus(mount_id(Deck.all.get(Int(deck) - 1) else deck, hour))
+    "ArrowDown" => Window.focus(mount_id(Deck.all.get(Int(deck) + 1) else deck, hour))
+    else => return
+  }
+
+  event.prevent_default()
+}

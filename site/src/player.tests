@@ -1,0 +1,18 @@
+// Steps and readings that the page tests share.
+import test_tabs { BrowserTab, css }
+
+// A mount is written as its deck and its hour, such as "top-3", with 0 for twelve o'clock.
+pub fn mount(name: Str) -> Text { css("#mount-{name}") }
+
+pub fn seat(tab: BrowserTab, animal: Str, on: Str) {
+  tab.click("Pick up {animal}")
+  tab.click(mount(on))
+}
+
+// What the page says is on a mount.
+pub fn contents(tab: BrowserTab, name: Str) -> Text {
+  (_, rest) = tab.name_of(mount(name)).cut_text(": ")
+  rest else panic("a mount's label has another form")
+}
+
+pub fn notice(tab: BrowserTab) -> Text { tab.texts(css(".notice")).join("") }

@@ -1,0 +1,40 @@
+// The animals that are waiting to board.
+import icons { Icon }
+import ./creatures { Portrait }
+import ./game
+import ./hand
+import ./ride { Animal }
+import ./words
+
+pub view Queue() {
+  live waiting = game.ride.waiting_count()
+
+  <section class="queue plate" aria-label="Queue">
+    <h3 class="eyebrow">
+      if @waiting == 0 { "All aboard" } else { "{@waiting} waiting to board" }
+    </h3>
+    <div class="places">
+      for id, animal in game.ride.animals key id {
+        if not animal.is_bolted { <Place id={id} animal={animal}/> }
+      }
+    </div>
+    <p role="status" class="notice" class.refusal={game.notice?.is_refusal else false}>
+      {game.notice?.text else words.first_step(game.ride)}
+    </p>
+  </section>
+}
+
+view Place(id: Size, animal: Animal) {
+  live is_aboard = animal.seat is not none
+
+  <button
+    class="plain place"
+    class.aboard={@is_aboard}
+    aria-label="{if @is_aboard { "Call back" } else { "Pick up" }} {words.animal_name(animal)}"
+    aria-pressed={not @is_aboard and hand.held == id}
+    on.click={hand.press_queue(id)}
+  >
+    <Portrait weight={animal.weight}/>
+    if @is_aboard { <Icon name={icons.undo_2}/> }
+  </button>
+}
