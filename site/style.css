@@ -48,15 +48,6 @@ body { background: var(--night) }
 
 .stage { grid-area: stage; align-self: center; margin-block: -1.25rem }
 
-#carousel {
-  display: block;
-  width: min(100%, max(100dvh, 36rem) * 720 / 880);
-  margin-inline: auto;
-  overflow: visible;
-  user-select: none;
-  -webkit-user-select: none;
-}
-
 .sign { grid-area: sign }
 .sign h1 { font-size: 2.4rem; line-height: 1; color: var(--gold) }
 .sign h1 small { display: block; font-size: 0.5em; font-style: italic; font-weight: 400; color: var(--cream) }

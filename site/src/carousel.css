@@ -1,0 +1,30 @@
+.carousel {
+  position: relative;
+  width: min(100%, max(100dvh, 36rem) * 720 / 880);
+  margin-inline: auto;
+  user-select: none;
+  -webkit-user-select: none;
+}
+
+#picture { display: block; width: 100%; overflow: visible }
+
+.turn {
+  position: absolute;
+  right: 0.6%;
+  display: grid;
+  place-items: center;
+  width: max(7.2%, 2.1rem);
+  min-height: 0;
+  aspect-ratio: 1;
+  padding: 0;
+  border: 2px solid var(--deck);
+  border-radius: 50%;
+  background: var(--night);
+  color: var(--deck);
+  translate: 0 -42%;
+  touch-action: manipulation;
+}
+
+.turn.clockwise { right: auto; left: 0.6% }
+.turn:hover { background: var(--floor); color: white }
+.turn :global(svg) { width: 55%; height: 55% }

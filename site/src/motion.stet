@@ -1,0 +1,27 @@
+// Where the decks are drawn. A turn happens at once in the rules, and the picture catches up.
+import ./game
+import ./ride { Deck }
+
+// Each deck's turn in hours, from the top down.
+live targets = Deck.all.map(deck => F64(game.ride.turn_of(deck)))
+pub var turns = @targets
+
+task catch_up {
+  run while @turns != @targets
+
+  var last_frame = await Window.next_frame()
+  loop {
+    now = await Window.next_frame()
+    share = if is_reduced() { 1.0 } else { 1.0 - ((last_frame - now) / 70.0).exp() }
+    last_frame = now
+    @turns = Deck.all.map(deck => toward(@turns[Int(deck)], @targets[Int(deck)], share))
+  }
+}
+
+pub fn is_reduced() -> Bool { Window.matches_media("(prefers-reduced-motion: reduce)") }
+
+// Goes a share of the shorter way round, and lands exactly on the target once it's close.
+fn toward(turn: F64, target: F64, share: F64) -> F64 {
+  left = ((target - turn + 6.0).floor_mod(12.0) - 6.0) * (1.0 - share)
+  if left.abs() < 0.005 { target } else { target - left }
+}
