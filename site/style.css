@@ -57,4 +57,4 @@ body { background: var(--night) }
 .tip { color: var(--soft); font-size: 0.95rem }
 .eyebrow { font: 700 0.75rem var(--font-sans); letter-spacing: 0.12em; text-transform: uppercase; color: var(--soft) }
 
-.plate { border: 1px solid var(--line); border-radius: 16px; background: #0a1130d9 }
+.plate { border: 1px solid var(--line); border-radius: 16px; background: #0d1438f2 }

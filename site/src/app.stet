@@ -1,5 +1,6 @@
 import ./carousel { Carousel }
 import ./game
+import ./gauges { Gauges }
 import ./queue { Queue }
 
 view Page() {
@@ -14,5 +15,6 @@ view Page() {
     </section>
     <Queue/>
     <div class="stage"><Carousel/></div>
+    <Gauges/>
   </main>
 }

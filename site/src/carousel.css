@@ -27,4 +27,4 @@
 
 .turn.clockwise { right: auto; left: 0.6% }
 .turn:hover { background: var(--floor); color: white }
-.turn :global(svg) { width: 55%; height: 55% }
+.turn :global(svg) { width: 1.35rem; height: 1.35rem }

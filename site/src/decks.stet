@@ -1,7 +1,7 @@
 // One deck of the carousel, with its mounts and its riders.
 import ./arrow { Arrow }
 import ./creatures { Creature }
-import ./layout { hand, hub, mount_point, radius, squash, translation }
+import ./layout { hand, hub, mount_point, nearest_hour, radius, squash, translation }
 import ./ride { Animal, Deck, Ride, Seat }
 
 const outer = radius + 36.0
@@ -40,9 +40,9 @@ pub view Ring(ride: Ride, deck: Deck, turn: F64) {
         <BrokenMount/>
       } else {
         <ellipse class="pad" rx="21" ry="10"/>
-        <text class="numeral" y="4">
-          {numerals[(turn.round().to_int_clamped(-9999, 9999) + mount).floor_mod(12)]}
-        </text>
+        if ride.rider(Seat { deck, mount }) is none {
+          <text class="numeral" y="4">{numerals[nearest_hour(turn + F64(mount))]}</text>
+        }
       }
     </g>
   }

@@ -1,9 +1,26 @@
 // The animal that the player has picked up, and what a press on a mount does with it.
 import ./game
-import ./ride { Seat }
+import ./layout { Spot }
+import ./ride { Ride, Seat }
 import ./words
 
 pub var held: Size? = none
+
+// The mount that the pointer or the keyboard's focus is on.
+pub var aim: Spot? = none
+
+// The ride as it would be if the animal were put down there.
+pub live preview = with_held_seated() else game.ride
+pub live is_previewing = @preview != game.ride
+
+fn with_held_seated() -> Ride? {
+  (animal, spot) = (try @held, try @aim)
+  var ride = game.ride
+  ride.play(:seat(animal, ride.seat_facing(spot.deck, spot.hour))) catch _ { return none }
+  ride
+}
+
+pub fn aim_at(spot: Spot?) { @aim = spot }
 
 pub fn pick_up(animal: Size) {
   @held = animal

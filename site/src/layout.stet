@@ -1,9 +1,13 @@
 // Where things are in the carousel's picture. The pole is at x = 0, and y runs down.
 import math { tau }
 import vectors { Vec2, vec2 }
+import ./exact { Hour }
 import ./ride { Deck }
 
 pub type Point = Vec2<F64>
+
+// A place in the picture. Which mount is there depends on how its deck is turned.
+pub data Spot { deck: Deck, hour: Hour }
 
 pub const width = 720.0
 pub const height = 880.0
@@ -20,6 +24,8 @@ pub fn hand(hour: F64) -> Point { vec2((tau * hour / 12.0).sin(), -(tau * hour /
 pub fn mount_point(deck: Deck, hour: F64) -> Point {
   hub(deck) + vec2(hand(hour).x, hand(hour).y * squash) * radius
 }
+
+pub fn nearest_hour(hour: F64) -> Hour { hour.floor_mod(12.0).round().to_int_clamped(0, 12) % 12 }
 
 pub fn translation(point: Point) -> Text {
   "translate({point.x.to_fixed(1)} {point.y.to_fixed(1)})"

@@ -2,12 +2,12 @@
 import ./exact { Hour, hour_after }
 import ./game
 import ./hand
-import ./layout { mount_point }
+import ./layout { Spot, mount_point }
 import ./ride { Deck }
 import ./words
 
 // The 36 buttons are one stop for Tab, and the arrow keys move among them.
-var cursor: (Deck, Hour) = (:top, 0)
+var cursor = Spot { deck: :top, hour: 0 }
 
 pub view Mounts() {
   for deck in Deck.all {
@@ -16,6 +16,7 @@ pub view Mounts() {
 }
 
 view Mount(deck: Deck, hour: Hour) {
+  live spot = Spot { deck, hour }
   live seat = game.ride.seat_facing(deck, hour)
   live rider = game.ride.rider(@seat)
   live is_loose = @rider is some(id) and not game.ride.animals[id].is_bolted
@@ -33,8 +34,14 @@ view Mount(deck: Deck, hour: Hour) {
     role="button"
     aria-label={words.mount_label(game.ride, @seat)}
     aria-pressed={@rider is not none and @rider == hand.held}
-    tabindex={if @cursor == (deck, hour) { 0 } else { -1 }}
-    on.focus={@cursor = (deck, hour)}
+    tabindex={if @cursor == @spot { 0 } else { -1 }}
+    on.focus={
+      @cursor = @spot
+      hand.aim_at(@spot)
+    }
+    on.blur={hand.aim_at(none)}
+    on.pointerenter={hand.aim_at(@spot)}
+    on.pointerleave={hand.aim_at(none)}
     on.click={hand.press_mount(@seat)}
     on.keydown={press_key(event, deck, hour)}
   />

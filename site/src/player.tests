@@ -16,3 +16,5 @@ pub fn contents(tab: BrowserTab, name: Str) -> Text {
 }
 
 pub fn notice(tab: BrowserTab) -> Text { tab.texts(css(".notice")).join("") }
+
+pub fn readings(tab: BrowserTab) -> List<Text> { tab.texts(css(".reading")) }

@@ -1,0 +1,43 @@
+.gauges { grid-area: gauges; display: grid; gap: 0.75rem; align-content: start }
+
+.gauge {
+  --tone: #ff9d85;
+  display: grid;
+  grid-template-columns: 1fr auto;
+  align-items: center;
+  padding: 0.75rem 0.9rem 0.6rem;
+  transition: border-color 0.3s;
+}
+
+.closed { --tone: #8cf0a8; border-color: #8cf0a8aa }
+h3 { font: 700 1.1rem var(--font-heading) }
+
+.reading {
+  display: flex;
+  align-items: center;
+  gap: 0.25rem;
+  color: var(--tone);
+  font-size: 0.9rem;
+  font-weight: 700;
+  font-variant-numeric: tabular-nums;
+}
+
+.chain, .detail { grid-column: 1 / -1 }
+.chain { width: 100%; max-height: max(50dvh - 11.5rem, 8rem); margin-block: 0.3rem; overflow: visible }
+.detail { color: var(--soft); font-size: 0.8rem; text-align: center }
+
+.dial { fill: var(--soft); opacity: 0.55; font: 10px var(--font-heading); text-anchor: middle }
+.home { fill: none; stroke: white; stroke-width: 2 }
+.closed .home { fill: #8cf0a855; stroke: var(--tone) }
+.gap { stroke: white; stroke-width: 1.5; stroke-dasharray: 2 5; stroke-linecap: round }
+.held { filter: drop-shadow(0 0 4px white) }
+
+.weight {
+  fill: var(--deck);
+  stroke: var(--night);
+  stroke-width: 3;
+  paint-order: stroke;
+  font: 700 11px var(--font-sans);
+  text-anchor: middle;
+  dominant-baseline: central;
+}

@@ -1,0 +1,82 @@
+// The panels that show the two chains.
+import icons { Icon }
+import vectors { vec2 }
+import ./arrow { Arrow }
+import ./chain { Force, Frame, Link, gap, gap_size, links }
+import ./hand
+import ./layout { Point, translation }
+import ./motion
+
+const room = vec2(206.0, 136.0)
+
+pub view Gauges() {
+  <div class="gauges">
+    for force in Force.all { <Gauge force={force}/> }
+  </div>
+}
+
+view Gauge(force: Force) {
+  live left_over = gap(hand.preview, force)
+  live is_closed = @left_over.is_zero()
+  live reading = match (hand.is_previewing, @is_closed) {
+    (false, true) => "Closed"
+    (false, false) => "Off by {gap_size(@left_over)}"
+    (true, true) => "Would close"
+    (true, false) => "Would be {gap_size(@left_over)}"
+  }
+
+  <section
+    class="gauge plate force-{force.name}"
+    class.closed={@is_closed}
+    aria-label={force.title}
+  >
+    <h3>{force.title}</h3>
+    <p class="reading">
+      if @is_closed { <Icon name={icons.check}/> }
+      {@reading}
+    </p>
+    <Chain force={force} is_closed={@is_closed}/>
+    <p class="detail">{force.detail}</p>
+  </section>
+}
+
+view Chain(force: Force, is_closed: Bool) {
+  live arrows = links(hand.preview, motion.turns, force)
+  live frame = Frame.around(@arrows, room)
+  live start = @frame.place(vec2(0.0, 0.0))
+  live end = @frame.place(@arrows.last()?.to else vec2(0.0, 0.0))
+
+  <svg
+    class="chain"
+    viewBox="-135 -100 270 200"
+    role="img"
+    aria-label="{force.title}, drawn as a chain of {@arrows.size.with_noun("arrow", "arrows")}"
+  >
+    <g class="dial">
+      <text y="-88">"XII"</text>
+      <text x="126" y="4">"III"</text>
+      <text y="96">"VI"</text>
+      <text x="-126" y="4">"IX"</text>
+    </g>
+    <g transform={translation(@start)}><circle class="home" r="7"/></g>
+    if not is_closed {
+      <line class="gap" x1={@end.x} y1={@end.y} x2={@start.x} y2={@start.y}/>
+    }
+    for link in @arrows { <LinkArrow link={link} frame={@frame}/> }
+  </svg>
+}
+
+// The arrows are bowed, or one that doubled back would hide the one before it.
+view LinkArrow(link: Link, frame: Frame) {
+  (from, to) = (frame.place(link.from), frame.place(link.to))
+
+  <g class="arrow-of {link.deck.name}" class.held={hand.held == link.animal}>
+    <Arrow from={from} to={to} bow={0.09}/>
+    <text class="weight" transform={translation(beside(from, to))}>{link.label}</text>
+  </g>
+}
+
+fn beside(from: Point, to: Point) -> Point {
+  aside = -(to - from).perpendicular()
+  from.mix(to, 0.5) + aside * 0.045 + aside.normalize_or_zero() * vec2(14.0, 10.0)
+}

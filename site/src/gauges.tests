@@ -1,0 +1,53 @@
+import test_tabs { BrowserTab, css, open_tab }
+import ./player { contents, mount, readings, seat }
+
+with test_tabs
+
+// Ride 1 starts with a 3 on the top deck at 10 o'clock, a 6 in the middle at 2, and a 1 on the
+// bottom at 7. So the pull is (2.098, 3.634), and the rock is (2.098, 9.634).
+test "the readings and the arrows' labels follow the animals" {
+  tab = open_tab("/")
+  expect readings(tab) == ["Off by 4.20", "Off by 9.86"]
+  expect tab.texts(css(".force-pull .weight")) == ["3", "6", "1"]
+  expect tab.texts(css(".force-rock .weight")) == ["3×3", "6×2", "1×1"]
+
+  seat(tab, "whale 6", "middle-8")
+  seat(tab, "squid 3", "top-4")
+  expect readings(tab) == ["Off by 1.00", "Off by 1.00"] and tab.count(css(".gap")) == 2
+  seat(tab, "crab 1", "bottom-1")
+  expect readings(tab) == ["Closed", "Closed"] and tab.count(css(".gap")) == 0
+}
+
+test "a twin on the wrong deck closes the first chain and not the second" {
+  tab = open_tab("/")
+  seat(tab, "whale 6", "middle-8")
+  seat(tab, "crab 1", "bottom-1")
+  seat(tab, "squid 3", "bottom-4")
+  expect readings(tab) == ["Closed", "Off by 6.00"]
+  expect tab.texts(css(".force-rock .bottom .weight")) == ["1×1", "3×1", "1×1"]
+}
+
+fn gap_end(tab: BrowserTab, name: Str) -> F64 {
+  (tab.attribute(css(".force-pull .gap"), name) else "").to_float() else panic("there's no gap")
+}
+
+test "the gap is drawn toward the side that the ride pulls to" {
+  tab = open_tab("/")
+  across = gap_end(tab, "x1") - gap_end(tab, "x2")
+  up = gap_end(tab, "y2") - gap_end(tab, "y1")
+  expect across > 0.0 and (up / across - 3.634 / 2.098).abs() < 0.01
+}
+
+test "holding an animal over a mount previews it, and changes nothing" {
+  tab = open_tab("/")
+  seat(tab, "whale 6", "middle-8")
+  seat(tab, "squid 3", "top-4")
+  tab.click("Pick up crab 1")
+  tab.hover(mount("top-1"))
+  expect readings(tab) == ["Would close", "Would be 2.00"] and contents(tab, "top-1") == "empty"
+  tab.hover(mount("bottom-7"))
+  expect readings(tab) == ["Off by 1.00", "Off by 1.00"]
+  tab.hover(mount("bottom-1"))
+  tab.hover(css("h1"))
+  expect readings(tab) == ["Off by 1.00", "Off by 1.00"]
+}
