@@ -1,6 +1,7 @@
 import ./carousel { Carousel }
 import ./game
 import ./gauges { Gauges }
+import ./launch { Launch }
 import ./queue { Queue }
 
 view Page() {
@@ -16,5 +17,6 @@ view Page() {
     <Queue/>
     <div class="stage"><Carousel/></div>
     <Gauges/>
+    <Launch/>
   </main>
 }

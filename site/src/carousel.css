@@ -28,3 +28,8 @@
 .turn.clockwise { right: auto; left: 0.6% }
 .turn:hover { background: var(--floor); color: white }
 .turn :global(svg) { width: 1.35rem; height: 1.35rem }
+
+.brake { fill: transparent; cursor: pointer }
+.spinning .turn { opacity: 0.25 }
+.spinning :global(.numeral) { display: none }
+.lit :global(.bulb) { fill: white; stroke: #ffe08a66; stroke-width: 9; paint-order: stroke; opacity: 1 }

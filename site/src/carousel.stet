@@ -2,14 +2,15 @@
 import icons { Icon }
 import ./decks { Riders, Ring }
 import ./game
-import ./layout { height, hub, width }
+import ./launch { Ticket }
+import ./layout { height, hub, translation, width }
 import ./motion
 import ./mounts { Mounts }
 import ./ride { Deck }
-import ./scenery { Canopy, Jetty, Pole, Seascape }
+import ./scenery { Canopy, Fireworks, Jetty, Pole, Seascape }
 
 pub view Carousel() {
-  <div class="carousel">
+  <div class="carousel" class.spinning={game.is_spinning} class.lit={game.has_passed}>
     <svg
       id="picture"
       viewBox="{-width / 2.0} 0 {width} {height}"
@@ -18,25 +19,35 @@ pub view Carousel() {
     >
       <g aria-hidden="true">
         <Seascape/>
+        if game.has_passed { <Fireworks/> }
         <Jetty/>
         <Machine/>
       </g>
       <Mounts/>
+
+      // The mounts aren't under their buttons while the ride spins, so a press only stops it.
+      if game.is_spinning {
+        <rect class="brake" x={-width / 2.0} width={width} height={height} on.click={game.stop()}/>
+      }
     </svg>
     for deck in Deck.all {
       <TurnButton deck={deck} is_clockwise={true}/>
       <TurnButton deck={deck} is_clockwise={false}/>
     }
+    if game.has_passed { <Ticket/> }
   </div>
 }
 
 view Machine() {
-  <g class="machine">
+  live pose = motion.pose
+
+  <g class="machine" transform="{translation(@pose.shift)} rotate({@pose.tilt.to_fixed(2)} 0 800)">
     <Pole/>
-    <Canopy hour={0.0}/>
+    <Canopy hour={@pose.hours}/>
     for deck in Deck.all.reversed() {
-      <Ring ride={game.ride} deck={deck} turn={motion.turns[Int(deck)]}/>
-      <Riders ride={game.ride} deck={deck} turn={motion.turns[Int(deck)]}/>
+      turn = motion.turns[Int(deck)] + @pose.hours
+      <Ring ride={game.ride} deck={deck} turn={turn}/>
+      <Riders ride={game.ride} deck={deck} turn={turn}/>
     }
   </g>
 }

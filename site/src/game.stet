@@ -1,5 +1,6 @@
 // The ride that's being played.
-import ./ride { Move }
+import ./balance { Verdict, inspect }
+import ./ride { Move, Ride }
 import ./tour
 import ./words
 
@@ -12,17 +13,62 @@ pub var ride = @puzzle.start
 // What the last step did, or why it couldn't be taken.
 pub var notice: Notice? = none
 
+// The inspector's word on the ride as it stands. Any change withdraws it.
+pub var verdict: Verdict? = none
+pub var is_spinning = false
+
+pub live has_passed = @verdict == :passes
+pub live has_next = @number < tour.rides.size
+
+// An animal that has been picked up, and hasn't moved yet.
+pub var held: Size? = none
+
+pub fn open(ride_number: Int) {
+  @number = ride_number
+  @notice = none
+  @held = none
+  show(@puzzle.start)
+}
+
+fn show(next: Ride) {
+  @ride = next
+  @verdict = none
+  @is_spinning = false
+}
+
+pub fn start() {
+  let_go()
+  @verdict = inspect(@ride)
+  @is_spinning = @ride.waiting_count() == 0
+}
+
+pub fn stop() { @is_spinning = false }
+
 // Returns false, and says why, if the move is against the rules.
 pub fn play(move: Move) -> ignorable Bool {
-  var next = @ride
-  next.play(move) catch refusal {
+  next = @ride.after(move) catch refusal {
     refuse(words.reason(refusal))
     return false
   }
 
   @notice = Notice { text: words.report(@ride, move) }
-  @ride = next
+  show(next)
+
+  // A deck can be turned with an animal in hand, to bring a sound mount round.
+  if move is not :turn(_, _) { @held = none }
   true
+}
+
+pub fn pick_up(animal: Size) {
+  stop()
+  @held = animal
+  say("Choose a mount for {words.animal_name(@ride.animals[animal])}.")
+}
+
+pub fn let_go() {
+  animal = @held else return
+  @held = none
+  say("You let go of {words.animal_name(@ride.animals[animal])}.")
 }
 
 pub fn say(text: Str) { @notice = Notice { text } }

@@ -3,11 +3,12 @@ import icons { Icon }
 import vectors { vec2 }
 import ./arrow { Arrow }
 import ./chain { Force, Frame, Link, gap, gap_size, links }
+import ./game
 import ./hand
 import ./layout { Point, translation }
 import ./motion
 
-const room = vec2(206.0, 136.0)
+const room = vec2(206.0, 166.0)
 
 pub view Gauges() {
   <div class="gauges">
@@ -48,14 +49,14 @@ view Chain(force: Force, is_closed: Bool) {
 
   <svg
     class="chain"
-    viewBox="-135 -100 270 200"
+    viewBox="-135 -115 270 230"
     role="img"
     aria-label="{force.title}, drawn as a chain of {@arrows.size.with_noun("arrow", "arrows")}"
   >
     <g class="dial">
-      <text y="-88">"XII"</text>
+      <text y="-104">"XII"</text>
       <text x="126" y="4">"III"</text>
-      <text y="96">"VI"</text>
+      <text y="111">"VI"</text>
       <text x="-126" y="4">"IX"</text>
     </g>
     <g transform={translation(@start)}><circle class="home" r="7"/></g>
@@ -70,7 +71,7 @@ view Chain(force: Force, is_closed: Bool) {
 view LinkArrow(link: Link, frame: Frame) {
   (from, to) = (frame.place(link.from), frame.place(link.to))
 
-  <g class="arrow-of {link.deck.name}" class.held={hand.held == link.animal}>
+  <g class="arrow-of {link.deck.name}" class.held={game.held == link.animal}>
     <Arrow from={from} to={to} bow={0.09}/>
     <text class="weight" transform={translation(beside(from, to))}>{link.label}</text>
   </g>

@@ -1,6 +1,8 @@
 // Where the decks are drawn. A turn happens at once in the rules, and the picture catches up.
+import ./balance { balance_of }
 import ./game
 import ./ride { Deck }
+import ./spin { Pose }
 
 // Each deck's turn in hours, from the top down.
 live targets = Deck.all.map(deck => F64(game.ride.turn_of(deck)))
@@ -18,7 +20,27 @@ task catch_up {
   }
 }
 
-pub fn is_reduced() -> Bool { Window.matches_media("(prefers-reduced-motion: reduce)") }
+var last_pose = Pose {}
+pub live pose = if game.is_spinning { @last_pose } else { Pose {} }
+
+task go_round {
+  run while game.is_spinning
+
+  @last_pose = Pose {}
+  if not is_reduced() {
+    var last_frame = await Window.next_frame(), elapsed = 0.0
+    while elapsed < spin.seconds {
+      now = await Window.next_frame()
+      elapsed += (now - last_frame) / 1000.0
+      last_frame = now
+      @last_pose = spin.pose(balance_of(game.ride), elapsed)
+    }
+  }
+
+  game.stop()
+}
+
+fn is_reduced() -> Bool { Window.matches_media("(prefers-reduced-motion: reduce)") }
 
 // Goes a share of the shorter way round, and lands exactly on the target once it's close.
 fn toward(turn: F64, target: F64, share: F64) -> F64 {

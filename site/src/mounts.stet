@@ -27,13 +27,13 @@ view Mount(deck: Deck, hour: Hour) {
     id={mount_id(deck, hour)}
     class="mount"
     class.loose={@is_loose}
-    class.open={@is_open and hand.held is not none}
+    class.open={@is_open and game.held is not none}
     cx={@point.x}
     cy={@point.y - (if @rider is none { 3.0 } else { 19.0 })}
     r={if @rider is none { 25 } else { 30 }}
     role="button"
     aria-label={words.mount_label(game.ride, @seat)}
-    aria-pressed={@rider is not none and @rider == hand.held}
+    aria-pressed={@rider is not none and @rider == game.held}
     tabindex={if @cursor == @spot { 0 } else { -1 }}
     on.focus={
       @cursor = @spot
@@ -54,7 +54,9 @@ fn press_key(event: KeyEvent, deck: Deck, hour: Hour) {
   seat = game.ride.seat_facing(deck, hour)
   match event.key {
     "Enter" | " " => if not event.repeat { hand.press_mount(seat) }
-    "Delete" | "Backspace" => if game.ride.rider(seat) is some(animal) { hand.send_back(animal) }
+    "Delete" | "Backspace" => if game.ride.rider(seat) is some(animal) {
+      game.play(:unseat(animal))
+    }
     "ArrowRight" => Window.focus(mount_id(deck, hour_after(hour, 1)))
     "ArrowLeft" => Window.focus(mount_id(deck, hour_after(hour, -1)))
     "ArrowUp" => Window.focus(mount_id(Deck.all.get(Int(deck) - 1) else deck, hour))

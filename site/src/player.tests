@@ -18,3 +18,11 @@ pub fn contents(tab: BrowserTab, name: Str) -> Text {
 pub fn notice(tab: BrowserTab) -> Text { tab.texts(css(".notice")).join("") }
 
 pub fn readings(tab: BrowserTab) -> List<Text> { tab.texts(css(".reading")) }
+
+pub fn verdict(tab: BrowserTab) -> Text { tab.texts(css(".verdict")).join("") }
+
+pub fn solve_first_ride(tab: BrowserTab) {
+  seat(tab, "whale 6", "middle-8")
+  seat(tab, "squid 3", "top-4")
+  seat(tab, "crab 1", "bottom-1")
+}

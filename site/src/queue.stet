@@ -31,7 +31,7 @@ view Place(id: Size, animal: Animal) {
     class="plain place"
     class.aboard={@is_aboard}
     aria-label="{if @is_aboard { "Call back" } else { "Pick up" }} {words.animal_name(animal)}"
-    aria-pressed={not @is_aboard and hand.held == id}
+    aria-pressed={not @is_aboard and game.held == id}
     on.click={hand.press_queue(id)}
   >
     <Portrait weight={animal.weight}/>

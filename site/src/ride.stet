@@ -80,6 +80,12 @@ pub fn Ride.play(edit self, move: Move) {
   }
 }
 
+pub fn Ride.after(self, move: Move) -> Ride {
+  var next = self
+  next.play(move)
+  next
+}
+
 // If the mount is taken, the two animals trade places.
 fn Ride.seat(edit self, id: Size, seat: Seat) {
   spec is_free = not old @broken.has(seat)

@@ -12,3 +12,18 @@
 .panel.striped { fill: #1f97a6 }
 .valance { fill: #e3cfa9 }
 .striped .valance { fill: #15717f }
+
+.firework path { stroke: var(--deck); stroke-width: 4; stroke-linecap: round; stroke-dasharray: 22 200; opacity: 0 }
+.firework:nth-of-type(2) { --delay: 0.5s }
+.firework:nth-of-type(3) { --delay: 1.1s }
+.firework:nth-of-type(4) { --delay: 0.8s }
+
+@media (prefers-reduced-motion: no-preference) {
+  .firework path { animation: burst 1.6s var(--delay, 0s) 4 ease-out }
+}
+
+@keyframes burst {
+  from { stroke-dashoffset: 22; opacity: 1 }
+  70% { opacity: 1 }
+  to { stroke-dashoffset: -78; opacity: 0 }
+}

@@ -1,5 +1,6 @@
 // The parts of the picture that are only for show.
 import ./layout { hand }
+import ./ride { Deck }
 
 // The sky and the sea run past the picture's edges, to fill the window behind it.
 pub view Seascape() {
@@ -28,6 +29,21 @@ pub view Seascape() {
   <path class="moon" d="M-268 24 a30 30 0 1 0 24 46 a27 27 0 0 1 -24 -46 z"/>
   <rect x="-2400" y="610" width="4800" height="900" fill="url(#sea)"/>
   <rect x="-2400" y="630" width="4800" height="400" fill="url(#ripples)"/>
+}
+
+pub view Fireworks() {
+  <Firework deck={:top} x={-250} y={70}/>
+  <Firework deck={:middle} x={260} y={60}/>
+  <Firework deck={:bottom} x={-130} y={20}/>
+  <Firework deck={:top} x={130} y={10}/>
+}
+
+view Firework(deck: Deck, x: Int, y: Int) {
+  <g class="firework {deck.name}" transform="translate({x} {y})">
+    for spark in 0..16 {
+      <path d="M0 0 V-80" transform="rotate({22.5 * F64(spark)})"/>
+    }
+  </g>
 }
 
 pub view Jetty() {

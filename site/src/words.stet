@@ -1,4 +1,5 @@
 // What the page calls things.
+import ./balance { Verdict }
 import ./ride { Animal, Move, Refusal, Ride, Seat, Weight }
 
 pub type Species = crab | squid | whale
@@ -52,5 +53,16 @@ pub fn first_step(ride: Ride) -> Str {
     "Pick up an animal, and then choose its mount."
   } else {
     "Turn a deck with its arrows."
+  }
+}
+
+pub fn finding(verdict: Verdict) -> Text {
+  match verdict {
+    :waiting(count) =>
+      "Not yet: {count.with_noun("animal is", "animals are")} still waiting to board."
+    :pulls_and_rocks => "Failed: the ride pulls sideways, and it rocks."
+    :pulls => "Failed: the rocking cancels, but the ride pulls sideways."
+    :rocks => "Failed: the pulls cancel, but the pole rocks."
+    :passes => "Passed: no sideways pull, and no rocking."
   }
 }

@@ -1,0 +1,47 @@
+.launch { grid-area: launch; display: grid; align-content: end }
+
+.verdict { color: #ffb199; font-size: 0.9rem; font-weight: 600; line-height: 1.35; text-align: center }
+.verdict:not(:empty) { margin-bottom: 0.6rem }
+.verdict.passed { color: #8cf0a8 }
+
+.start {
+  min-height: 3.2rem;
+  border: 2px solid var(--gold);
+  border-radius: 16px;
+  background: var(--night);
+  color: var(--gold);
+  font: 700 1.25rem var(--font-heading);
+}
+
+.start:hover, .start.ready { background: var(--gold); color: var(--ink) }
+.start.ready { box-shadow: 0 0 28px #ffd16699 }
+
+.ticket {
+  position: absolute;
+  bottom: 1.5%;
+  left: 50%;
+  display: flex;
+  align-items: center;
+  gap: 1.2rem;
+  padding: 0.6rem 1.6rem;
+  background: var(--cream);
+  color: var(--ink);
+  width: max-content;
+  translate: -50% 0;
+  rotate: -2deg;
+  /* These bite a notch out of each end. */
+  mask:
+    radial-gradient(circle 10px at 0 50%, #0000 97%, #000) left / 51% 100% no-repeat,
+    radial-gradient(circle 10px at 100% 50%, #0000 97%, #000) right / 51% 100% no-repeat;
+}
+
+.ticket small { display: block; color: #9c3563; font-size: 0.65rem; font-weight: 700; letter-spacing: 0.1em; text-transform: uppercase }
+.ticket strong { font: 700 clamp(1.1rem, 2.4vw, 1.6rem) / 1.1 var(--font-heading) }
+.ticket button { border: 0; background: #15717f; color: white; font-weight: 700 }
+.ticket button:focus-visible { outline-color: var(--ink) }
+
+@media (prefers-reduced-motion: no-preference) {
+  .ticket { animation: arrive 0.5s cubic-bezier(0.3, 1.5, 0.5, 1) }
+}
+
+@keyframes arrive { from { opacity: 0; scale: 0.5 } }

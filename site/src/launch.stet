@@ -1,0 +1,35 @@
+// Starting the ride, and what the inspector makes of it.
+import icons { Icon }
+import ./balance { inspect }
+import ./game
+import ./words
+
+pub view Launch() {
+  <section class="launch" aria-label="Inspection">
+    <p role="status" class="verdict" class.passed={game.has_passed}>
+      if game.verdict is some(verdict) { {words.finding(verdict)} }
+    </p>
+    <button
+      class="start"
+      class.ready={inspect(game.ride) == :passes and not game.has_passed}
+      on.click={game.start()}
+    >
+      <Icon name={icons.play}/>
+      "Start the ride"
+    </button>
+  </section>
+}
+
+pub view Ticket() {
+  <div class="ticket">
+    <p>
+      <small>"Inspected and passed"</small>
+      <strong>"Smooth sailing!"</strong>
+    </p>
+    if game.has_next {
+      <button on.click={game.open(game.number + 1)}>
+        "Next ride" <Icon name={icons.arrow_right}/>
+      </button>
+    }
+  </div>
+}

@@ -1,0 +1,73 @@
+import test_tabs { css, open_tab, wait }
+import ./player { contents, mount, seat, solve_first_ride, verdict }
+
+with test_tabs
+
+test "the ride won't start until everyone is aboard" {
+  tab = open_tab("/")
+  seat(tab, "crab 1", "bottom-1")
+  tab.click("Start the ride")
+  expect verdict(tab) == "Not yet: 2 animals are still waiting to board."
+  expect tab.count(css(".spinning")) == 0
+}
+
+test "each fault is named, and a move withdraws the verdict" {
+  tab = open_tab("/")
+  seat(tab, "whale 6", "middle-8")
+  seat(tab, "crab 1", "bottom-1")
+  seat(tab, "squid 3", "bottom-4")
+  tab.click("Start the ride")
+  expect verdict(tab) == "Failed: the pulls cancel, but the pole rocks."
+  expect not tab.is_visible("Next ride") and tab.count(css(".spinning")) == 1
+
+  tab.click("Turn the top deck clockwise")
+  expect verdict(tab) == "" and tab.count(css(".spinning")) == 0
+  tab.click("Start the ride")
+  expect verdict(tab) == "Failed: the ride pulls sideways, and it rocks."
+}
+
+test "a balanced ride passes, spins level, and comes to rest" {
+  tab = open_tab("/")
+  tab.set_frame_rate(4)
+  solve_first_ride(tab)
+  tab.double_click("Start the ride")
+  expect verdict(tab) == "Passed: no sideways pull, and no rocking."
+  wait(2s)
+  expect tab.attribute(css(".machine"), "transform") == "translate(0.0 0.0) rotate(0.00 0 800)"
+  expect tab.count(css(`.rider[transform="translate(221.7 458.0)"]`)) == 0
+  wait(5s)
+  expect tab.count(css(`.rider[transform="translate(221.7 458.0)"]`)) == 1
+  expect tab.count(css(".spinning")) == 0 and tab.is_visible("Smooth sailing!")
+}
+
+test "the next ride starts clean, even if the last was spinning or an animal was in hand" {
+  tab = open_tab("/")
+  solve_first_ride(tab)
+  tab.click("Start the ride")
+  tab.press_in(mount("top-4"), "enter")
+  tab.click("Next ride")
+  expect tab.texts(css("h2")) == ["Three’s Company"] and verdict(tab) == ""
+  tab.click(mount("top-4"))
+  expect contents(tab, "top-4") == "empty"
+
+  tab.click(css(".place:first-child"))
+  tab.click(mount("top-6"))
+  expect contents(tab, "top-6") == "broken"
+}
+
+test "a press on the spinning ride stops it, and seats nobody" {
+  tab = open_tab("/")
+  solve_first_ride(tab)
+  tab.click("Start the ride")
+  tab.click(css(".brake"))
+  expect tab.count(css(".spinning")) == 0 and contents(tab, "top-4") == "squid 3"
+}
+
+test "the ride stays still for someone who has asked for less motion" {
+  tab = open_tab("/")
+  tab.set_reduced_motion(true)
+  solve_first_ride(tab)
+  tab.click("Start the ride")
+  wait(100ms)
+  expect tab.count(css(".spinning")) == 0 and tab.is_visible("Next ride")
+}
