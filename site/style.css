@@ -44,7 +44,7 @@ body { background: var(--night) }
 }
 
 /* The seascape spills out of the stage, so everything else is lifted above it. */
-.fair > :not(.stage, dialog, [popover]) { z-index: 1 }
+:where(.fair > :not(.stage)) { z-index: 1 }
 
 .stage { grid-area: stage; align-self: center; margin-block: -1.25rem }
 

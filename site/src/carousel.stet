@@ -47,7 +47,7 @@ view Machine() {
     for deck in Deck.all.reversed() {
       turn = motion.turns[Int(deck)] + @pose.hours
       <Ring ride={game.ride} deck={deck} turn={turn}/>
-      <Riders ride={game.ride} deck={deck} turn={turn}/>
+      <Riders ride={game.ride} deck={deck} turn={turn} held={game.held}/>
     }
   </g>
 }

@@ -13,3 +13,5 @@
 .padlock path { fill: none; stroke: #eef2f8; stroke-width: 2.5 }
 .padlock rect { fill: #eef2f8; stroke: var(--ink); stroke-width: 1.2 }
 .padlock circle { fill: var(--ink) }
+
+.held { opacity: 0.55 }

@@ -60,7 +60,7 @@ view BrokenMount() {
   </g>
 }
 
-pub view Riders(ride: Ride, deck: Deck, turn: F64) {
+pub view Riders(ride: Ride, deck: Deck, turn: F64, held: Size?) {
   riders = back_to_front(ride, deck, turn)
 
   <g class={deck.name}>
@@ -70,7 +70,11 @@ pub view Riders(ride: Ride, deck: Deck, turn: F64) {
     }
   </g>
   for rider in riders {
-    <g class="rider {deck.name}" transform={translation(mount_point(deck, rider.hour))}>
+    <g
+      class="rider {deck.name}"
+      class.held={held == rider.id}
+      transform={translation(mount_point(deck, rider.hour))}
+    >
       <g transform="translate(0 -19) scale(1.14)"><Creature weight={rider.animal.weight}/></g>
       if rider.animal.is_bolted { <Padlock/> }
     </g>

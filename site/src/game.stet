@@ -68,7 +68,9 @@ pub fn pick_up(animal: Size) {
 pub fn let_go() {
   animal = @held else return
   @held = none
-  say("You let go of {words.animal_name(@ride.animals[animal])}.")
+  if @notice?.is_refusal != true {
+    say("You let go of {words.animal_name(@ride.animals[animal])}.")
+  }
 }
 
 pub fn say(text: Str) { @notice = Notice { text } }

@@ -27,6 +27,28 @@ pub fn mount_point(deck: Deck, hour: F64) -> Point {
 
 pub fn nearest_hour(hour: F64) -> Hour { hour.floor_mod(12.0).round().to_int_clamped(0, 12) % 12 }
 
+// From -6 to 6 hours, where more than zero is clockwise.
+pub fn shorter_way(from: F64, to: F64) -> F64 { (to - from + 6.0).floor_mod(12.0) - 6.0 }
+
+// The hour at which a point lies, as seen from a deck's hub.
+pub fn hour_at(deck: Deck, point: Point) -> F64 {
+  away = point - hub(deck)
+  away.x.atan2(-away.y / squash) * 12.0 / tau
+}
+
+// The nearest mount, if any is in reach. Riders stand above their mounts, so it aims a little high.
+pub fn spot_near(point: Point) -> Spot? {
+  var nearest: Spot? = none, reach = 72.0
+  for deck in Deck.all {
+    for hour in 0..12 {
+      distance = (mount_point(deck, F64(hour)) - vec2(0.0, 8.0) - point).length()
+      if distance < reach { (nearest, reach) = (Spot { deck, hour }, distance) }
+    }
+  }
+
+  nearest
+}
+
 pub fn translation(point: Point) -> Text {
   "translate({point.x.to_fixed(1)} {point.y.to_fixed(1)})"
 }

@@ -1,11 +1,13 @@
 // Where the decks are drawn. A turn happens at once in the rules, and the picture catches up.
 import ./balance { balance_of }
 import ./game
+import ./hand
+import ./layout { shorter_way }
 import ./ride { Deck }
 import ./spin { Pose }
 
 // Each deck's turn in hours, from the top down.
-live targets = Deck.all.map(deck => F64(game.ride.turn_of(deck)))
+live targets = Deck.all.map(deck => F64(game.ride.turn_of(deck)) + hand.twist_of(deck))
 pub var turns = @targets
 
 task catch_up {
@@ -44,6 +46,6 @@ fn is_reduced() -> Bool { Window.matches_media("(prefers-reduced-motion: reduce)
 
 // Goes a share of the shorter way round, and lands exactly on the target once it's close.
 fn toward(turn: F64, target: F64, share: F64) -> F64 {
-  left = ((target - turn + 6.0).floor_mod(12.0) - 6.0) * (1.0 - share)
+  left = shorter_way(turn, target) * (1.0 - share)
   if left.abs() < 0.005 { target } else { target - left }
 }

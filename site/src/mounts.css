@@ -1,3 +1,4 @@
+.rim { fill: none; stroke: transparent; stroke-width: 56; cursor: ew-resize }
 .mount { fill: transparent; stroke-width: 3; outline: none }
 .loose { cursor: grab }
 .open { cursor: pointer }

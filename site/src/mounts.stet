@@ -1,8 +1,9 @@
 // An invisible button over each mount. They stay at their hours while the decks turn beneath them.
+import ./drags
 import ./exact { Hour, hour_after }
 import ./game
 import ./hand
-import ./layout { Spot, mount_point }
+import ./layout { Spot, hub, mount_point, radius, squash }
 import ./ride { Deck }
 import ./words
 
@@ -10,6 +11,15 @@ import ./words
 var cursor = Spot { deck: :top, hour: 0 }
 
 pub view Mounts() {
+  for deck in Deck.all {
+    <ellipse
+      class="rim"
+      cy={hub(deck).y + 4.0}
+      rx={radius}
+      ry={radius * squash}
+      on.pointerdown={drags.begin(:deck(deck), event)}
+    />
+  }
   for deck in Deck.all {
     for hour in 0..12 { <Mount deck={deck} hour={hour}/> }
   }
@@ -42,7 +52,14 @@ view Mount(deck: Deck, hour: Hour) {
     on.blur={hand.aim_at(none)}
     on.pointerenter={hand.aim_at(@spot)}
     on.pointerleave={hand.aim_at(none)}
-    on.click={hand.press_mount(@seat)}
+    on.pointerdown={
+      if @is_loose and @rider is some(id) {
+        drags.begin(:animal(id), event)
+      } else if game.held is none {
+        drags.begin(:deck(deck), event)
+      }
+    }
+    on.click={if not drags.is_end_of_drag(event) { hand.press_mount(@seat) }}
     on.keydown={press_key(event, deck, hour)}
   />
 }

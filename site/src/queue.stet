@@ -1,6 +1,7 @@
 // The animals that are waiting to board.
 import icons { Icon }
 import ./creatures { Portrait }
+import ./drags
 import ./game
 import ./hand
 import ./ride { Animal }
@@ -32,7 +33,8 @@ view Place(id: Size, animal: Animal) {
     class.aboard={@is_aboard}
     aria-label="{if @is_aboard { "Call back" } else { "Pick up" }} {words.animal_name(animal)}"
     aria-pressed={not @is_aboard and game.held == id}
-    on.click={hand.press_queue(id)}
+    on.pointerdown={if not @is_aboard { drags.begin(:animal(id), event) }}
+    on.click={if not drags.is_end_of_drag(event) { hand.press_queue(id) }}
   >
     <Portrait weight={animal.weight}/>
     if @is_aboard { <Icon name={icons.undo_2}/> }

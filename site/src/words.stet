@@ -50,9 +50,9 @@ pub fn report(ride: Ride, move: Move) -> Text {
 
 pub fn first_step(ride: Ride) -> Str {
   if ride.waiting_count() > 0 {
-    "Pick up an animal, and then choose its mount."
+    "Drag an animal to a mount, or press one and then the other."
   } else {
-    "Turn a deck with its arrows."
+    "Drag a deck round, or use the arrows beside it."
   }
 }
 

@@ -1,0 +1,110 @@
+// Dragging an animal to a mount, and dragging a deck round.
+import page
+import vectors { vec2 }
+import extra/sortable/dragging
+import ./creatures { Portrait }
+import ./game
+import ./hand { Twist }
+import ./layout { Point, hour_at, shorter_way, spot_near, width }
+import ./ride { Deck }
+
+pub type Grip = animal(Size) | deck(Deck)
+
+var grip: Grip? = none
+
+// The hour that the pointer was last at, as seen from the hub of the deck that it's turning.
+var last_hour = 0.0
+
+live drag = dragging.drag<Grip>(
+  on.lift: lift(value),
+  on.follow: follow(),
+  on.drop: drop(),
+  on.cancel: cancel(),
+)
+
+pub fn begin(target: Grip, event: PointerEvent) {
+  note_new_press()
+  @drag.begin(target, event.handle, on_handle: true)
+}
+
+// A finger that has hold of something mustn't scroll the page.
+pub live is_pressed = @drag.is_pressed
+
+// A drag that ends where it began is followed by a click, which mustn't count as a second press.
+var has_dragged = false
+
+// The page calls this for every press but those that `begin` takes, which don't bubble up to it.
+pub fn note_new_press() { @has_dragged = false }
+
+// A click from the keyboard has a count of zero.
+pub fn is_end_of_drag(click: PointerEvent) -> Bool { @has_dragged and click.click_count > 0 }
+
+fn lift(target: Grip) {
+  @has_dragged = true
+  @grip = target
+  match target {
+    :animal(animal) => game.pick_up(animal)
+    :deck(deck) => {
+      game.stop()
+      @last_hour = hour_at(deck, pointer())
+      hand.set_twist(Twist { deck, hours: 0.0 })
+    }
+  }
+}
+
+fn follow() {
+  if hand.twist is some(twist) {
+    hour = hour_at(twist.deck, pointer())
+    hand.set_twist(Twist { ..twist, hours: twist.hours + shorter_way(@last_hour, hour) })
+    @last_hour = hour
+  } else {
+    hand.aim_at(spot_near(pointer()))
+  }
+}
+
+fn drop() {
+  if hand.twist is some(twist) {
+    if twist.steps() != 0 { game.play(:turn(twist.deck, twist.steps())) }
+  } else if game.held is some(animal) {
+    drop_animal(animal)
+  }
+
+  release()
+}
+
+// An animal that's dropped away from every mount goes back to the queue. One that's dropped where
+// it was stays in hand, since that was most likely a shaky click.
+fn drop_animal(animal: Size) {
+  from = game.ride.animals[animal].seat
+  to = spot_near(pointer()).map(spot => game.ride.seat_facing(spot.deck, spot.hour))
+  if to == from { return }
+  game.play(if to is some(seat) { :seat(animal, seat) } else { :unseat(animal) })
+  game.let_go()
+}
+
+// Calls off any drag, and lets go of any animal.
+pub fn cancel() {
+  @drag.stop()
+  release()
+  game.let_go()
+}
+
+fn release() {
+  @grip = none
+  hand.set_twist(none)
+  hand.aim_at(none)
+}
+
+// Where the pointer is, in the picture's own units.
+fn pointer() -> Point {
+  box = page.rect("#picture") else panic("the carousel is always drawn")
+  vec2(@drag.pointer.x - box.x - box.width / 2.0, @drag.pointer.y - box.y) * (width / box.width)
+}
+
+pub view Carried() {
+  if @grip is some(:animal(_)) and game.held is some(animal) {
+    <div class="carried" style.left="{@drag.pointer.x}px" style.top="{@drag.pointer.y}px">
+      <Portrait weight={game.ride.animals[animal].weight}/>
+    </div>
+  }
+}

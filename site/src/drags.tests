@@ -1,0 +1,86 @@
+import test_tabs { css, open_blank_tab, open_tab, wait }
+import ./player { contents, mount, notice, readings, seat }
+
+with test_tabs
+
+// Points of an <svg> are given in its own units.
+const picture = css("#picture")
+
+test "an animal is dragged aboard, to another mount, and off again" {
+  tab = open_tab("/")
+  tab.drag("Pick up whale 6", mount("top-3"))
+  expect contents(tab, "top-3") == "whale 6"
+  tab.drag(mount("top-3"), mount("bottom-11"))
+  expect contents(tab, "top-3") == "empty" and contents(tab, "bottom-11") == "whale 6"
+  tab.drag(mount("bottom-11"), css("h1"))
+  expect tab.is_visible("3 waiting to board") and tab.count(css(`[aria-pressed="true"]`)) == 0
+}
+
+test "a drop on a bolted animal is refused, and leaves nothing in hand" {
+  tab = open_tab("/")
+  seat(tab, "crab 1", "top-3")
+  tab.drag(mount("top-3"), mount("middle-2"))
+  expect contents(tab, "top-3") == "crab 1"
+  expect notice(tab) == "That animal is bolted on. It only moves when its deck turns."
+  expect tab.count(css(`[aria-pressed="true"]`)) == 0 and tab.count(css(".carried")) == 0
+}
+
+test "a drag is previewed, and Escape calls it off" {
+  tab = open_tab("/")
+  tab.hover("Pick up whale 6")
+  tab.pointer_down()
+  tab.point_at(picture, -222.0, 522.0)
+  expect readings(tab) == ["Would be 3.16", "Would be 9.06"] and tab.count(css(".carried")) == 1
+  tab.press("escape")
+  tab.pointer_up()
+  expect contents(tab, "middle-8") == "empty" and readings(tab) == ["Off by 4.20", "Off by 9.86"]
+  expect tab.count(css(".carried")) == 0
+}
+
+test "a deck is dragged round by its rim, and settles on the nearest hour" {
+  tab = open_tab("/")
+  tab.point_at(picture, 65.0, 568.0)
+  tab.pointer_down()
+  for x in [58.0, 0.0, -100.0, -250.0] { tab.point_at(picture, x, 568.0) }
+  expect contents(tab, "middle-2") == "whale 6, bolted on"
+  tab.pointer_up()
+  expect contents(tab, "middle-4") == "whale 6, bolted on"
+  expect notice(tab) == "Turned the middle deck 2 steps clockwise."
+  wait(1s)
+  expect tab.attribute(css(".rider.middle"), "transform") == "translate(221.7 522.0)"
+}
+
+test "a finger drags an animal, and an interrupted touch moves nothing" {
+  set_time_limit(120s)
+  tab = open_blank_tab()
+  tab.add_touch_screen()
+  tab.visit("/")
+  seat(tab, "crab 1", "top-3")
+
+  tab.finger_down(picture, 256.0, 275.0)
+  tab.finger_move(picture, 0.0, 554.0)
+  tab.cancel_touch()
+  expect contents(tab, "top-3") == "crab 1" and tab.count(css(".carried")) == 0
+
+  tab.finger_down(picture, 256.0, 275.0)
+  tab.finger_move(picture, 0.0, 554.0)
+  tab.finger_up()
+  expect contents(tab, "middle-6") == "crab 1"
+
+  tab.tap("Pick up whale 6")
+  tab.tap(mount("bottom-3"))
+  expect contents(tab, "bottom-3") == "whale 6"
+}
+
+test "a shaky click still picks an animal up, and still seats it" {
+  tab = open_tab("/")
+  tab.point_at("Pick up whale 6", 20.0, 20.0)
+  tab.pointer_down()
+  tab.point_at("Pick up whale 6", 32.0, 30.0)
+  tab.pointer_up()
+  tab.point_at(picture, 250.0, 287.0)
+  tab.pointer_down()
+  tab.point_at(picture, 262.0, 290.0)
+  tab.pointer_up()
+  expect contents(tab, "top-3") == "whale 6"
+}
