@@ -1,6 +1,6 @@
 // Whether a ride passes its inspection.
 import ./exact { Hour, Pull, toward }
-import ./ride { Animal, Deck, Ride, Weight }
+import ./ride { Animal, Deck, Ride, Seat, Weight }
 
 // A seated animal, as the pole feels it.
 pub data Load { weight: Weight, deck: Deck, hour: Hour }
@@ -8,6 +8,9 @@ pub data Load { weight: Weight, deck: Deck, hour: Hour }
 pub data Balance { pull: Pull = Pull {}, rock: Pull = Pull {} }
 
 pub type Verdict = waiting(count: Int) | pulls_and_rocks | pulls | rocks | passes
+
+// The mount that it's on, if its deck hasn't been turned.
+pub fn Load.seat(self) -> Seat { Seat { deck: @deck, mount: @hour } }
 
 pub fn Balance.plus(self, load: Load) -> Balance {
   pull = toward(load.hour).times(load.weight)

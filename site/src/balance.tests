@@ -1,10 +1,9 @@
 import math { tau }
-import ./ride { Seat }
 
 fn ride_with(loads: [Load]) -> Ride {
   var ride = Ride([])
   for load in loads {
-    seat = Seat { deck: load.deck, mount: load.hour }
+    seat = load.seat()
     if ride.rider(seat) is none { ride.bolt_on(load.weight, seat) }
   }
 

@@ -1,13 +1,13 @@
 // The ride that's being played.
 import ./balance { Verdict, inspect }
 import ./ride { Move, Ride }
-import ./tour
+import ./tour { RideNumber }
 import ./words
 
 pub data Notice { text: Text, is_refusal: Bool = false }
 
-pub var number = 1
-pub live puzzle = tour.rides[@number - 1]
+pub var number: RideNumber = 1
+pub live puzzle = tour.puzzle(@number)
 pub var ride = @puzzle.start
 
 // What the last step did, or why it couldn't be taken.
@@ -18,12 +18,12 @@ pub var verdict: Verdict? = none
 pub var is_spinning = false
 
 pub live has_passed = @verdict == :passes
-pub live has_next = @number < tour.rides.size
+pub live next_number = RideNumber.of(@number + 1)
 
 // An animal that has been picked up, and hasn't moved yet.
 pub var held: Size? = none
 
-pub fn open(ride_number: Int) {
+pub fn open(ride_number: RideNumber) {
   @number = ride_number
   @notice = none
   @held = none

@@ -26,8 +26,8 @@ pub view Ticket() {
       <small>"Inspected and passed"</small>
       <strong>"Smooth sailing!"</strong>
     </p>
-    if game.has_next {
-      <button on.click={game.open(game.number + 1)}>
+    if game.next_number is some(next) {
+      <button on.click={game.open(next)}>
         "Next ride" <Icon name={icons.arrow_right}/>
       </button>
     }

@@ -11,7 +11,7 @@ pub data Puzzle { title: Text, tip: Text, start: Ride, answer: List<Load> }
 pub fn Puzzle.new(title: Str, tip: Str, plan: Plan, turns: [Int; 3]) -> Puzzle {
   var start = Ride(plan.broken)
   for load in plan.loads.sorted_by(load => -load.weight) {
-    seat = Seat { deck: load.deck, mount: load.hour }
+    seat = load.seat()
     if plan.bolted.has(seat) {
       start.bolt_on(load.weight, seat)
     } else {

@@ -5,7 +5,7 @@ pub fn solved(puzzle: Puzzle) -> Ride {
   var ride = puzzle.start
   for deck in Deck.all { ride.play(:turn(deck, -ride.turn_of(deck))) }
   for load in puzzle.answer {
-    seat = Seat { deck: load.deck, mount: load.hour }
+    seat = load.seat()
     if ride.rider(seat) is not none { continue }
     animal = ride.animals.find_where(animal => animal.seat is none and animal.weight == load.weight)
     ride.play(:seat(animal else panic("the queue is short of an animal"), seat))

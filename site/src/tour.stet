@@ -1,7 +1,14 @@
-// The rides that were designed by hand. Each brings in one idea, and its plan gives the answer
-// away.
+// The rides, in order. The first twelve were designed by hand, and the rest are mysteries.
+import ./mystery
 import ./puzzle { Plan, Puzzle }
 
+pub const last_ride = 999
+
+pub type RideNumber = Int where 1 <= it <= last_ride
+
+pub fn puzzle(number: RideNumber) -> Puzzle { rides.get(number - 1) else mystery.make(number) }
+
+// Each of these brings in one idea. Their plans give the answers away.
 pub const rides: List<Puzzle> = [
   Puzzle(
     "Opposite Numbers",
