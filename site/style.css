@@ -44,11 +44,12 @@ body { background: var(--night) }
 }
 
 /* The seascape spills out of the stage, so everything else is lifted above it. */
-:where(.fair > :not(.stage)) { z-index: 1 }
+:where(.fair > :not(.stage, dialog)) { z-index: 1 }
 
 .stage { grid-area: stage; align-self: center; margin-block: -1.25rem }
 
-.sign { grid-area: sign }
+.sign { grid-area: sign; display: grid; gap: 0.9rem }
+.sign nav { display: flex; gap: 0.4rem }
 .sign h1 { font-size: 2.4rem; line-height: 1; color: var(--gold) }
 .sign h1 small { display: block; font-size: 0.5em; font-style: italic; font-weight: 400; color: var(--cream) }
 
@@ -58,3 +59,13 @@ body { background: var(--night) }
 .eyebrow { font: 700 0.75rem var(--font-sans); letter-spacing: 0.12em; text-transform: uppercase; color: var(--soft) }
 
 .plate { border: 1px solid var(--line); border-radius: 16px; background: #0d1438f2 }
+.earned { color: var(--gold) }
+
+button:where(:not(.plain, .ghost)) { border-color: var(--line); background: #1a2350; color: var(--cream) }
+button:where(:not(.plain, .ghost, :disabled):hover) { background: #2a356e }
+
+dialog { border: 1px solid var(--line); background: #111944; color: var(--cream) }
+dialog[open] { display: grid; gap: 0.8rem }
+dialog > * { margin: 0 }
+dialog header { display: flex; align-items: center; gap: 0.8rem }
+dialog h2 { margin-inline-end: auto; color: var(--gold); font: 700 1.6rem var(--font-heading) }

@@ -1,14 +1,19 @@
 // The ride that's being played.
+import storage
 import ./balance { Verdict, inspect }
+import ./progress { Progress }
 import ./ride { Move, Ride }
 import ./tour { RideNumber }
 import ./words
 
 pub data Notice { text: Text, is_refusal: Bool = false }
 
-pub var number: RideNumber = 1
+live saved = storage.slot("sea-carousel", Progress {}, on.outside_change: follow_other_tab())
+pub live progress = @saved.value
+
+pub var number: RideNumber = @progress.last_ride
 pub live puzzle = tour.puzzle(@number)
-pub var ride = @puzzle.start
+pub var ride = @progress.resume(@number)
 
 // What the last step did, or why it couldn't be taken.
 pub var notice: Notice? = none
@@ -27,7 +32,21 @@ pub fn open(ride_number: RideNumber) {
   @number = ride_number
   @notice = none
   @held = none
-  show(@puzzle.start)
+  show(@progress.resume(ride_number))
+  save()
+}
+
+fn follow_other_tab() {
+  latest = @progress.resume(@number)
+  if latest == @ride { return }
+  @held = none
+  show(latest)
+  say("This ride was changed in another tab.")
+}
+
+fn save() {
+  (ride_number, seated, is_pass) = (@number, @ride, @has_passed)
+  @saved.change(it => it.remember(ride_number, seated, is_pass))
 }
 
 fn show(next: Ride) {
@@ -40,6 +59,7 @@ pub fn start() {
   let_go()
   @verdict = inspect(@ride)
   @is_spinning = @ride.waiting_count() == 0
+  save()
 }
 
 pub fn stop() { @is_spinning = false }
@@ -53,6 +73,7 @@ pub fn play(move: Move) -> ignorable Bool {
 
   @notice = Notice { text: words.report(@ride, move) }
   show(next)
+  save()
 
   // A deck can be turned with an animal in hand, to bring a sound mount round.
   if move is not :turn(_, _) { @held = none }

@@ -26,3 +26,8 @@ pub fn solve_first_ride(tab: BrowserTab) {
   seat(tab, "squid 3", "top-4")
   seat(tab, "crab 1", "bottom-1")
 }
+
+pub fn choose(tab: BrowserTab, number: Int) {
+  tab.click("All rides")
+  tab.click(css(`.tile[aria-label^="Ride ` + "{number}:" + `"]`))
+}

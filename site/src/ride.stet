@@ -1,4 +1,5 @@
 // The carousel, its animals, and the moves that a player can make.
+import json { Json }
 import ./exact { Hour, hour_after }
 
 pub type Weight = Int where 1 <= it <= 9
@@ -10,8 +11,11 @@ pub table Deck | height: Int | title: Str {
   bottom       | 1           | "Bottom"
 }
 
+pub Deck is Json
+
 // A mount is named by the hour that it faces before its deck has been turned.
 pub data Seat { deck: Deck, mount: Hour }
+pub Seat is Json
 
 // An animal with no seat is waiting in the queue.
 pub data Animal { weight: Weight, seat: Seat? = none, is_bolted: Bool = false }

@@ -1,0 +1,23 @@
+.picker { width: min(44rem, 100% - 1.5rem); max-width: none }
+.tally { color: var(--soft) }
+.tiles { display: grid; grid-template-columns: repeat(auto-fill, minmax(8.5rem, 1fr)); gap: 0.5rem }
+
+.tile {
+  position: relative;
+  display: grid;
+  align-content: start;
+  justify-content: start;
+  gap: 0.1rem;
+  padding: 0.6rem 0.75rem;
+  border: 2px solid transparent;
+  border-radius: var(--radius);
+  background: #ffffff12;
+  font-size: 0.9rem;
+  text-align: start;
+}
+
+.tile:hover { background: #ffffff24 }
+.tile[aria-current] { border-color: var(--gold) }
+.tile b { font: 700 1.6rem / 1.1 var(--font-heading) }
+.tile :global(svg) { position: absolute; top: 0.7rem; right: 0.7rem; fill: var(--gold); color: var(--gold) }
+.passed { background: #15717f77 }
