@@ -69,3 +69,5 @@ dialog[open] { display: grid; gap: 0.8rem }
 dialog > * { margin: 0 }
 dialog header { display: flex; align-items: center; gap: 0.8rem }
 dialog h2 { margin-inline-end: auto; color: var(--gold); font: 700 1.6rem var(--font-heading) }
+
+.tools { grid-area: tools; display: flex; gap: 0.4rem; align-self: end }

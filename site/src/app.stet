@@ -1,5 +1,9 @@
 import icons { Icon }
+import widgets/tooltips
 import ./carousel { Carousel }
+import ./commands
+import ./help { Help }
+import ./tools { Tools }
 import ./drags
 import ./game
 import ./gauges { Gauges }
@@ -13,7 +17,7 @@ view Page() {
   <main
     class="fair dark"
     on.pointerdown={drags.note_new_press()}
-    on.keydown.escape={drags.cancel()}
+    on.keydown={commands.press(event)}
     on.touchmove={if drags.is_pressed { event.prevent_default() }}
   >
     <header class="sign">
@@ -22,6 +26,14 @@ view Page() {
         <button aria-label="All rides" on.click={@is_choosing = true}>
           <Icon name={icons.ferris_wheel}/>
           <span class="wide-only">"All rides"</span>
+        </button>
+        <button
+          class="icon"
+          aria-label="How to play"
+          data-tip="How to play"
+          on.click={commands.run(:help)}
+        >
+          <Icon name={icons.circle_question_mark}/>
         </button>
       </nav>
     </header>
@@ -36,8 +48,11 @@ view Page() {
     <Queue/>
     <div class="stage"><Carousel/></div>
     <Gauges/>
+    <Tools/>
     <Launch/>
     <drags.Carried/>
+    <tooltips.Tooltips/>
+    if commands.shows_help { <Help on.close={commands.close_help()}/> }
     if @is_choosing { <Picker on.close={@is_choosing = false}/> }
   </main>
 }

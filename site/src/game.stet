@@ -1,5 +1,6 @@
 // The ride that's being played.
 import storage
+import extra/undo { History }
 import ./balance { Verdict, inspect }
 import ./progress { Progress }
 import ./ride { Move, Ride }
@@ -14,6 +15,7 @@ pub live progress = @saved.value
 pub var number: RideNumber = @progress.last_ride
 pub live puzzle = tour.puzzle(@number)
 pub var ride = @progress.resume(@number)
+pub var history = History<Ride>.new()
 
 // What the last step did, or why it couldn't be taken.
 pub var notice: Notice? = none
@@ -32,6 +34,7 @@ pub fn open(ride_number: RideNumber) {
   @number = ride_number
   @notice = none
   @held = none
+  @history.clear()
   show(@progress.resume(ride_number))
   save()
 }
@@ -40,6 +43,7 @@ fn follow_other_tab() {
   latest = @progress.resume(@number)
   if latest == @ride { return }
   @held = none
+  @history.clear()
   show(latest)
   say("This ride was changed in another tab.")
 }
@@ -72,12 +76,38 @@ pub fn play(move: Move) -> ignorable Bool {
   }
 
   @notice = Notice { text: words.report(@ride, move) }
-  show(next)
-  save()
+  step_to(next)
 
   // A deck can be turned with an animal in hand, to bring a sound mount round.
   if move is not :turn(_, _) { @held = none }
   true
+}
+
+fn step_to(next: Ride) {
+  if next != @ride { @history.record(@ride) }
+  show(next)
+  save()
+}
+
+pub fn start_over() {
+  let_go()
+  step_to(@puzzle.start)
+  say("The ride is back as it began.")
+}
+
+pub fn undo() {
+  if @history.undo(edit @ride) { land("Undone.") }
+}
+
+pub fn redo() {
+  if @history.redo(edit @ride) { land("Redone.") }
+}
+
+fn land(text: Str) {
+  @held = none
+  show(@ride)
+  save()
+  say(text)
 }
 
 pub fn pick_up(animal: Size) {

@@ -1,0 +1,44 @@
+// The keyboard's shortcuts. One list feeds both the keys and the help.
+import widgets/shortcuts { Command }
+import ./drags
+import ./game
+import ./ride { Deck }
+
+pub type Action = turn(Deck, Int) | start | undo | redo | let_go | help
+
+pub const commands: List<Command<Action>> = [
+  Command { id: :turn(:top, 1), label: "Top deck clockwise", keys: "q" },
+  Command { id: :turn(:top, -1), label: "Top deck back", keys: "w" },
+  Command { id: :turn(:middle, 1), label: "Middle deck clockwise", keys: "a" },
+  Command { id: :turn(:middle, -1), label: "Middle deck back", keys: "s" },
+  Command { id: :turn(:bottom, 1), label: "Bottom deck clockwise", keys: "z" },
+  Command { id: :turn(:bottom, -1), label: "Bottom deck back", keys: "x" },
+  Command { id: :undo, label: "Undo", keys: "mod+z" },
+  Command { id: :redo, label: "Redo", keys: "mod+shift+z" },
+  Command { id: :start, label: "Start the ride", keys: "g" },
+  Command { id: :let_go, label: "Let go", keys: "escape" },
+  Command { id: :help, label: "How to play", keys: "?" },
+]
+
+pub var shows_help = false
+var listener = shortcuts.Listener()
+
+pub fn press(key: KeyEvent) {
+  if @listener.press(key, commands) is some(action) { run(action) }
+}
+
+pub fn close_help() { @shows_help = false }
+
+pub fn run(action: Action) {
+  // A deck can be turned under an animal that's being carried, but anything else ends the drag.
+  if action is not :turn(_, _) { drags.cancel() }
+
+  match action {
+    :turn(deck, steps) => game.play(:turn(deck, steps))
+    :start => game.start()
+    :undo => game.undo()
+    :redo => game.redo()
+    :let_go => game.stop()
+    :help => @shows_help = true
+  }
+}

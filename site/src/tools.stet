@@ -1,0 +1,27 @@
+// The buttons for second thoughts.
+import icons { Icon }
+import ./game
+
+pub view Tools() {
+  <div class="tools" role="group" aria-label="Tools">
+    <button
+      class="icon"
+      aria-label="Undo"
+      data-tip="Undo"
+      disabled={not game.history.can_undo()}
+      on.click={game.undo()}
+    >
+      <Icon name={icons.undo_2}/>
+    </button>
+    <button
+      class="icon"
+      aria-label="Redo"
+      data-tip="Redo"
+      disabled={not game.history.can_redo()}
+      on.click={game.redo()}
+    >
+      <Icon name={icons.redo_2}/>
+    </button>
+    <button disabled={game.ride == game.puzzle.start} on.click={game.start_over()}>"Reset"</button>
+  </div>
+}
