@@ -27,7 +27,14 @@ pub view Carousel() {
 
       // The mounts aren't under their buttons while the ride spins, so a press only stops it.
       if game.is_spinning {
-        <rect class="brake" x={-width / 2.0} width={width} height={height} on.click={game.stop()}/>
+        <rect
+          class="brake"
+          role="presentation"
+          x={-width / 2.0}
+          width={width}
+          height={height}
+          on.click={game.stop()}
+        />
       }
     </svg>
     for deck in Deck.all {

@@ -4,7 +4,7 @@ import ./drags
 import ./game
 import ./ride { Deck }
 
-pub type Action = turn(Deck, Int) | start | undo | redo | let_go | help
+pub type Action = turn(Deck, Int) | start | hint | undo | redo | let_go | help
 
 pub const commands: List<Command<Action>> = [
   Command { id: :turn(:top, 1), label: "Top deck clockwise", keys: "q" },
@@ -15,6 +15,7 @@ pub const commands: List<Command<Action>> = [
   Command { id: :turn(:bottom, -1), label: "Bottom deck back", keys: "x" },
   Command { id: :undo, label: "Undo", keys: "mod+z" },
   Command { id: :redo, label: "Redo", keys: "mod+shift+z" },
+  Command { id: :hint, label: "Hint", keys: "h" },
   Command { id: :start, label: "Start the ride", keys: "g" },
   Command { id: :let_go, label: "Let go", keys: "escape" },
   Command { id: :help, label: "How to play", keys: "?" },
@@ -36,6 +37,7 @@ pub fn run(action: Action) {
   match action {
     :turn(deck, steps) => game.play(:turn(deck, steps))
     :start => game.start()
+    :hint => game.take_hint()
     :undo => game.undo()
     :redo => game.redo()
     :let_go => game.stop()

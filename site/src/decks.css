@@ -15,3 +15,12 @@
 .padlock circle { fill: var(--ink) }
 
 .held { opacity: 0.55 }
+
+@media (prefers-reduced-motion: no-preference) {
+  .landing { animation: land 0.35s ease-out }
+}
+
+@keyframes land {
+  from { translate: 0 -22px; scale: 0.9 1.1 }
+  55% { translate: 0 0; scale: 1.15 0.85 }
+}

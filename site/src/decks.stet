@@ -75,7 +75,9 @@ pub view Riders(ride: Ride, deck: Deck, turn: F64, held: Size?) {
       class.held={held == rider.id}
       transform={translation(mount_point(deck, rider.hour))}
     >
-      <g transform="translate(0 -19) scale(1.14)"><Creature weight={rider.animal.weight}/></g>
+      <g class="landing" key={rider.animal.seat?.mount else 0}>
+        <g transform="translate(0 -19) scale(1.14)"><Creature weight={rider.animal.weight}/></g>
+      </g>
       if rider.animal.is_bolted { <Padlock/> }
     </g>
   }

@@ -2,6 +2,7 @@
 import storage
 import extra/undo { History }
 import ./balance { Verdict, inspect }
+import ./hint
 import ./progress { Progress }
 import ./ride { Move, Ride }
 import ./tour { RideNumber }
@@ -87,6 +88,13 @@ fn step_to(next: Ride) {
   if next != @ride { @history.record(@ride) }
   show(next)
   save()
+}
+
+pub fn take_hint() {
+  let_go()
+  move = hint.next_move(@puzzle, @ride) else return say("It’s balanced. Start the ride!")
+  report = words.report(@ride, move)
+  if play(move) { say("Hint: {report}") }
 }
 
 pub fn start_over() {

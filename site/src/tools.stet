@@ -23,5 +23,9 @@ pub view Tools() {
       <Icon name={icons.redo_2}/>
     </button>
     <button disabled={game.ride == game.puzzle.start} on.click={game.start_over()}>"Reset"</button>
+    <button data-tip="Makes one move toward an answer" on.click={game.take_hint()}>
+      <Icon name={icons.lightbulb}/>
+      "Hint"
+    </button>
   </div>
 }
