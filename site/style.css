@@ -18,6 +18,7 @@
 }
 
 body { background: var(--night) }
+h1, h2, h3, p { margin: 0 }
 
 /* Whatever belongs to a deck takes its color. */
 .top { --deck: var(--top); --floor: #9c3563 }
@@ -48,12 +49,13 @@ body { background: var(--night) }
 
 .stage { grid-area: stage; align-self: center; margin-block: -1.25rem }
 
-.sign { grid-area: sign; display: grid; gap: 0.9rem }
+.sign { grid-area: sign; display: grid; gap: 0.7rem }
+.goal { color: var(--soft); font: italic 1rem / 1.3 var(--font-heading) }
 .sign nav { display: flex; gap: 0.4rem }
 .sign h1 { font-size: 2.4rem; line-height: 1; color: var(--gold) }
 .sign h1 small { display: block; font-size: 0.5em; font-style: italic; font-weight: 400; color: var(--cream) }
 
-.brief { grid-area: brief }
+.brief { grid-area: brief; padding-top: 0.4rem }
 .brief h2 { margin-block: 0.1rem 0.4rem; font: 700 1.6rem/1.15 var(--font-heading) }
 .tip { color: var(--soft); font-size: 0.95rem }
 .eyebrow { font: 700 0.75rem var(--font-sans); letter-spacing: 0.12em; text-transform: uppercase; color: var(--soft) }
@@ -71,3 +73,23 @@ dialog header { display: flex; align-items: center; gap: 0.8rem }
 dialog h2 { margin-inline-end: auto; color: var(--gold); font: 700 1.6rem var(--font-heading) }
 
 .tools { grid-area: tools; display: flex; gap: 0.4rem; align-self: end }
+
+/* A narrow window has one column, with the queue just above the carousel and the chains below it. */
+@media (width < 62rem) {
+  .fair {
+    display: flex;
+    flex-direction: column;
+    justify-content: start;
+    gap: 0.55rem;
+    padding: 0.7rem max(0.6rem, 50% - 21rem) 1rem;
+  }
+
+  .sign { display: flex; align-items: center; justify-content: space-between }
+  .sign h1 { font-size: 1.6rem }
+  .goal, .sign .label { display: none }
+  .brief { padding: 0 }
+  .brief h2 { margin-block: 0 0.15rem; font-size: 1.2rem }
+  .tip { font-size: 0.85rem; line-height: 1.35 }
+  .stage { align-self: stretch; margin: -0.4rem -0.5rem }
+  .tools { align-self: center }
+}

@@ -22,10 +22,11 @@ view Page() {
   >
     <header class="sign">
       <h1><small>"Balance the"</small> " Sea Carousel"</h1>
+      <p class="goal">"Seat every animal, and close both chains of arrows."</p>
       <nav aria-label="Game">
         <button aria-label="All rides" on.click={@is_choosing = true}>
           <Icon name={icons.ferris_wheel}/>
-          <span class="wide-only">"All rides"</span>
+          <span class="label">"All rides"</span>
         </button>
         <button
           class="icon"
@@ -48,8 +49,8 @@ view Page() {
     <Queue/>
     <div class="stage"><Carousel/></div>
     <Gauges/>
-    <Tools/>
     <Launch/>
+    <Tools/>
     <drags.Carried/>
     <tooltips.Tooltips/>
     if commands.shows_help { <Help on.close={commands.close_help()}/> }

@@ -1,4 +1,5 @@
 import test_tabs { css, open_tab }
+import ./player { choose }
 
 with test_tabs
 
@@ -12,4 +13,17 @@ test "the first ride shows its bolted animals, each on its own mount" {
 
   // Two o'clock is 256 sin 60° to the right of the hub, and 64 cos 60° above it.
   expect tab.attribute(css(".rider.middle"), "transform") == "translate(221.7 458.0)"
+}
+
+test "the fullest ride fits a phone, a tablet and a small laptop" {
+  set_time_limit(120s)
+  tab = open_tab("/")
+  choose(tab, 12)
+  for (width, height) in [(340, 640), (390, 800), (820, 1100), (1024, 700), (1366, 650)] {
+    tab.resize(width, height)
+    for target in [css(".queue"), css(".gauges"), css("#picture"), css(".tools"), css("nav")] {
+      box = tab.bounding_box(target)
+      expect box.x >= 0.0 and box.x + box.width <= F64(width)
+    }
+  }
 }

@@ -33,3 +33,7 @@
 .spinning .turn { opacity: 0.25 }
 .spinning :global(.numeral) { display: none }
 .lit :global(.bulb) { fill: white; stroke: #ffe08a66; stroke-width: 9; paint-order: stroke; opacity: 1 }
+
+@media (width < 62rem) {
+  .carousel { width: min(100%, max(60dvh, 29rem) * 720 / 880) }
+}

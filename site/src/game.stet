@@ -61,7 +61,8 @@ fn show(next: Ride) {
 }
 
 pub fn start() {
-  let_go()
+  @held = none
+  @notice = none
   @verdict = inspect(@ride)
   @is_spinning = @ride.waiting_count() == 0
   save()

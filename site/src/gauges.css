@@ -23,7 +23,7 @@ h3 { font: 700 1.1rem var(--font-heading) }
 }
 
 .chain, .detail { grid-column: 1 / -1 }
-.chain { width: 100%; max-height: max(50dvh - 10.5rem, 8rem); margin-block: 0.3rem; overflow: visible }
+.chain { width: 100%; max-height: max(50dvh - 9.5rem, 8rem); margin-block: 0.3rem; overflow: visible }
 .detail { color: var(--soft); font-size: 0.8rem; text-align: center }
 
 .dial { fill: var(--soft); opacity: 0.55; font: 10px var(--font-heading); text-anchor: middle }
@@ -40,4 +40,15 @@ h3 { font: 700 1.1rem var(--font-heading) }
   font: 700 11px var(--font-sans);
   text-anchor: middle;
   dominant-baseline: central;
+}
+
+@media (width < 62rem) {
+  .gauges { grid-template-columns: 1fr 1fr; gap: 0.4rem }
+  .gauge { padding: 0.4rem 0.55rem }
+  h3 { font-size: 0.85rem }
+  .reading { font-size: 0.72rem; white-space: nowrap }
+  .chain { max-height: 16dvh; min-height: 6.5rem; margin-block: 0.1rem }
+  .detail, .short .weight { display: none }
+  .dial, .weight { font-size: 17px }
+  .chain :global(.shaft) { stroke-width: 4.5 }
 }

@@ -71,7 +71,11 @@ view Chain(force: Force, is_closed: Bool) {
 view LinkArrow(link: Link, frame: Frame) {
   (from, to) = (frame.place(link.from), frame.place(link.to))
 
-  <g class="arrow-of {link.deck.name}" class.held={game.held == link.animal}>
+  <g
+    class="arrow-of {link.deck.name}"
+    class.short={(to - from).length() < 24.0}
+    class.held={game.held == link.animal}
+  >
     <Arrow from={from} to={to} bow={0.09}/>
     <text class="weight" transform={translation(beside(from, to))}>{link.label}</text>
   </g>

@@ -1,15 +1,17 @@
 .queue { grid-area: queue; display: grid; gap: 0.6rem; align-self: start; padding: 0.9rem }
-.places { display: flex; flex-wrap: wrap; gap: 0.4rem }
+.places { display: grid; grid-template-columns: repeat(auto-fit, minmax(3.6rem, 1fr)); gap: 0.4rem }
 .places:empty { display: none }
 
 .place {
   position: relative;
-  width: 5.2rem;
+  max-width: 5.6rem;
+  min-width: 0;
   padding: 0.15rem;
   border: 2px solid transparent;
   border-radius: var(--radius);
   background: #ffffff14;
   cursor: grab;
+  touch-action: none;
   transition: translate 0.15s, background 0.15s;
 }
 
@@ -22,3 +24,11 @@
 
 .notice { min-height: 2.8em; font-size: 0.9rem; line-height: 1.4 }
 .refusal { color: #ffb199; font-weight: 600 }
+
+@media (width < 62rem) {
+  .queue { align-self: stretch; gap: 0.3rem; padding: 0.5rem 0.6rem }
+  .places { grid-template-columns: repeat(auto-fit, minmax(2.2rem, 1fr)); gap: 0.2rem; justify-items: center }
+  .place { width: 100%; max-width: 3.6rem; padding: 0 }
+  .aboard :global(svg:not(.portrait)) { right: 1px; top: 1px; width: 0.7rem; height: 0.7rem }
+  .notice { font-size: 0.8rem }
+}

@@ -1,5 +1,6 @@
 // The animals that are waiting to board.
 import icons { Icon }
+import ./balance { inspect }
 import ./creatures { Portrait }
 import ./drags
 import ./game
@@ -20,7 +21,7 @@ pub view Queue() {
       }
     </div>
     <p role="status" class="notice" class.refusal={game.notice?.is_refusal else false}>
-      {game.notice?.text else words.first_step(game.ride)}
+      {game.notice?.text else words.next_step(inspect(game.ride))}
     </p>
   </section>
 }

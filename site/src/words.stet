@@ -48,12 +48,10 @@ pub fn report(ride: Ride, move: Move) -> Text {
   }
 }
 
-pub fn first_step(ride: Ride) -> Str {
-  if ride.waiting_count() > 0 {
-    "Drag an animal to a mount, or press one and then the other."
-  } else {
-    "Drag a deck round, or use the arrows beside it."
-  }
+pub table next_step(verdict: Verdict) -> Str {
+  :waiting(_) => "Drag an animal to a mount, or press one and then the other."
+  :passes     => "Everyone is seated, and both chains are closed."
+  else        => "Drag a deck round, or use the arrows beside it."
 }
 
 pub fn finding(verdict: Verdict) -> Text {
