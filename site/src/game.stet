@@ -3,6 +3,7 @@ import storage
 import extra/undo { History }
 import ./balance { Verdict, inspect }
 import ./hint
+import ./organ
 import ./progress { Progress }
 import ./ride { Move, Ride }
 import ./tour { RideNumber }
@@ -70,6 +71,12 @@ pub fn start() {
 
 pub fn stop() { @is_spinning = false }
 
+task play_music {
+  run while @is_spinning
+
+  await organ.waltz(@has_passed)
+}
+
 // Returns false, and says why, if the move is against the rules.
 pub fn play(move: Move) -> ignorable Bool {
   next = @ride.after(move) catch refusal {
@@ -79,6 +86,7 @@ pub fn play(move: Move) -> ignorable Bool {
 
   @notice = Notice { text: words.report(@ride, move) }
   step_to(next)
+  if move is :seat(animal, _) { organ.land(@ride.animals[animal].weight) } else { organ.tick() }
 
   // A deck can be turned with an animal in hand, to bring a sound mount round.
   if move is not :turn(_, _) { @held = none }
