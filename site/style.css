@@ -57,6 +57,7 @@ h1, h2, h3, p { margin: 0 }
 
 .brief { grid-area: brief; padding-top: 0.4rem }
 .brief h2 { margin-block: 0.1rem 0.4rem; font: 700 1.6rem/1.15 var(--font-heading) }
+.brief h2:focus { outline: none }
 .tip { color: var(--soft); font-size: 0.95rem }
 .eyebrow { font: 700 0.75rem var(--font-sans); letter-spacing: 0.12em; text-transform: uppercase; color: var(--soft) }
 

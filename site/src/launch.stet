@@ -2,6 +2,7 @@
 import icons { Icon }
 import ./balance { inspect }
 import ./game
+import ./tour { RideNumber }
 import ./words
 
 pub view Launch() {
@@ -20,6 +21,12 @@ pub view Launch() {
   </section>
 }
 
+// The ticket is about to go, so the focus moves to the new ride's title, and brings it into view.
+fn go_on(next: RideNumber) {
+  game.open(next)
+  Window.focus("ride-title")
+}
+
 pub view Ticket() {
   <div class="ticket">
     <p>
@@ -27,7 +34,7 @@ pub view Ticket() {
       <strong>"Smooth sailing!"</strong>
     </p>
     if game.next_number is some(next) {
-      <button on.click={game.open(next)}>
+      <button on.click={go_on(next)}>
         "Next ride" <Icon name={icons.arrow_right}/>
       </button>
     }

@@ -47,6 +47,7 @@ test "the next ride starts clean, even if the last was spinning or an animal was
   tab.press_in(mount("top-4"), "enter")
   tab.click("Next ride")
   expect tab.texts(css("h2")) == ["Three’s Company"] and verdict(tab) == ""
+  expect tab.is_focused(css("h2"))
   tab.click(mount("top-4"))
   expect contents(tab, "top-4") == "empty"
 

@@ -35,7 +35,7 @@ pub view Brief() {
       "Ride {game.number}"
       if game.progress.has_passed(game.number) { <span class="earned">" · Passed"</span> }
     </p>
-    <h2>{game.puzzle.title}</h2>
+    <h2 id="ride-title" tabindex="-1">{game.puzzle.title}</h2>
     <p class="tip">{game.puzzle.tip}</p>
   </section>
 }
