@@ -1,5 +1,5 @@
-import test_tabs { css, open_tab }
-import ./player { choose }
+import test_tabs { css, open_tab, wait }
+import ./player { choose, contents }
 
 with test_tabs
 
@@ -26,4 +26,22 @@ test "the fullest ride fits a phone, a tablet and a small laptop" {
       expect box.x >= 0.0 and box.x + box.width <= F64(width)
     }
   }
+}
+
+test "the broken mounts and the hours are drawn where the buttons say that they are" {
+  tab = open_tab("/")
+  choose(tab, 2)
+  tab.click("Turn the top deck clockwise")
+  wait(1s)
+  expect contents(tab, "top-7") == "broken" and tab.count(css(".broken")) == 4
+  expect tab.count(css(`[transform="translate(-128.0 345.4)"] .broken`)) == 1
+  expect tab.texts(css(`[transform="translate(256.0 290.0)"] .numeral`)) == ["III"]
+}
+
+test "random presses never break the page" {
+  set_time_limit(120s)
+  tab = open_tab("/")
+  tab.set_frame_rate(4)
+  tab.run_random_steps(60)
+  expect tab.count(css(".mount")) == 36
 }

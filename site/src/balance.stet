@@ -90,6 +90,31 @@ spec fn rock_by(ride: Ride, animal: Animal, part: Part) -> Int {
   }
 }
 
+spec fn pull_on_deck(ride: Ride, animals: [Animal], deck: Deck, part: Part) -> Int {
+  animals.sum(animal => if animal.seat?.deck == deck { pull_by(ride, animal, part) } else { 0 })
+}
+
+proof fn sums_split_by_deck(ride: Ride, animals: [Animal], part: Part) {
+  spec top = pull_on_deck(ride, animals, :top, part)
+  spec middle = pull_on_deck(ride, animals, :middle, part)
+  spec bottom = pull_on_deck(ride, animals, :bottom, part)
+  claim animals.sum(animal => pull_by(ride, animal, part)) == top + middle + bottom
+  claim animals.sum(animal => rock_by(ride, animal, part)) == 3 * top + 2 * middle + bottom
+
+  if animals.size > 0 { sums_split_by_deck(ride, animals[..animals.size - 1], part) }
+}
+
+// The help tells players what a balanced ride looks like, and this holds it to its word.
+pub proof fn balanced_rides_are_sandwiches(ride: Ride, part: Part) {
+  require inspect(ride) == :passes
+
+  spec top = pull_on_deck(ride, ride.animals, :top, part)
+  claim pull_on_deck(ride, ride.animals, :bottom, part) == top
+  claim pull_on_deck(ride, ride.animals, :middle, part) == -2 * top
+
+  sums_split_by_deck(ride, ride.animals, part)
+}
+
 // A ride that passes can't twist its pole at any height, wherever that's held. So the choice of the
 // floor as the pivot makes no difference to which rides pass.
 pub proof fn steady_about_any_pivot(ride: Ride, pivot: Int, part: Part) {

@@ -6,7 +6,11 @@
 // A direction, as on a clock that's seen from above. Hour 0 is twelve o'clock, at the back.
 pub type Hour = Int where 0 <= it < 12
 
-pub fn hour_after(hour: Int, steps: Int) -> Hour { (hour.floor_mod(12) + steps.floor_mod(12)) % 12 }
+pub fn hour_after(hour: Int, steps: Int) -> Hour {
+  claim result == (hour + steps).floor_mod(12)
+
+  (hour.floor_mod(12) + steps.floor_mod(12)) % 12
+}
 
 // The number `(whole + roots × √3) / 2`.
 pub data Surd { whole: Int = 0, roots: Int = 0 }

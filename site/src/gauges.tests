@@ -1,5 +1,5 @@
 import test_tabs { BrowserTab, css, open_tab }
-import ./player { contents, mount, readings, seat }
+import ./player { choose, contents, mount, readings, seat }
 
 with test_tabs
 
@@ -50,4 +50,30 @@ test "holding an animal over a mount previews it, and changes nothing" {
   tab.hover(mount("bottom-1"))
   tab.hover(css("h1"))
   expect readings(tab) == ["Off by 1.00", "Off by 1.00"]
+}
+
+// The tip of an arrow is where its head's path begins.
+fn tip_of(tab: BrowserTab, arrow: Str) -> Point {
+  path = tab.attribute(css("{arrow} .head"), "d") else panic("there's no such arrow")
+  numbers = path[1..].split(' ').list()
+  vec2(numbers[0].to_float() else panic("no x"), numbers[1].to_float() else panic("no y"))
+}
+
+test "the whale's arrow is six times the crab's, and twelve times in the second chain" {
+  tab = open_tab("/")
+  for (force, ratio) in [("pull", 6.0), ("rock", 12.0)] {
+    tips = ["top", "middle", "bottom"].map(deck => tip_of(tab, ".force-{force} .{deck}"))
+    (whale, crab) = (tips[1] - tips[0], tips[2] - tips[1])
+    expect (whale.length() / crab.length() - ratio).abs() < 0.2
+    expect (whale.normalize_or_zero() - vec2(0.866, -0.5)).length() < 0.02
+    expect (crab.normalize_or_zero() - vec2(-0.5, 0.866)).length() < 0.02
+  }
+}
+
+test "a near miss is shown as a miss" {
+  tab = open_tab("/")
+  choose(tab, 8)
+  tab.click(css(".place:first-child"))
+  tab.click(mount("middle-6"))
+  expect readings(tab) == ["Off by 0.07", "Off by 0.14"] and tab.count(css(".closed")) == 0
 }

@@ -40,7 +40,7 @@ pub view Help(on.close) {
       </li>
     </ol>
     <p class="aside">
-      "Both chains close when the top and bottom decks pull alike, and the middle deck pulls twice"
+      "Both chains close only when the top and bottom decks pull alike, and the middle deck pulls twice"
       " as hard the other way. It has to be exact."
     </p>
     <details>

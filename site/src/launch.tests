@@ -1,5 +1,5 @@
 import test_tabs { css, open_tab, wait }
-import ./player { contents, mount, seat, solve_first_ride, verdict }
+import ./player { choose, contents, mount, seat, solve_first_ride, verdict }
 
 with test_tabs
 
@@ -71,4 +71,13 @@ test "the ride stays still for someone who has asked for less motion" {
   tab.click("Start the ride")
   wait(100ms)
   expect tab.count(css(".spinning")) == 0 and tab.is_visible("Next ride")
+}
+
+test "a ride that rocks is seen to tip" {
+  tab = open_tab("/")
+  tab.set_frame_rate(4)
+  choose(tab, 3)
+  tab.click("Start the ride")
+  wait(2s)
+  expect tab.count(css(`.machine[transform*="rotate("]:not([transform*="0.00 0 800"])`)) == 1
 }
