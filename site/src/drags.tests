@@ -43,6 +43,7 @@ test "a deck is dragged round by its rim, and settles on the nearest hour" {
   tab.pointer_down()
   for x in [58.0, 0.0, -100.0, -250.0] { tab.point_at(picture, x, 568.0) }
   expect contents(tab, "middle-2") == "whale 6, bolted on"
+  expect readings(tab) == ["Would be 3.16", "Would be 3.16"]
   tab.pointer_up()
   expect contents(tab, "middle-4") == "whale 6, bolted on"
   expect notice(tab) == "Turned the middle deck 2 steps clockwise."

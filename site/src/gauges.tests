@@ -77,3 +77,11 @@ test "a near miss is shown as a miss" {
   tab.click(mount("middle-6"))
   expect readings(tab) == ["Off by 0.07", "Off by 0.14"] and tab.count(css(".closed")) == 0
 }
+
+test "on the carousel, each arrow points at its animal, and a heavier one reaches further" {
+  tab = open_tab("/")
+  whale = tip_of(tab, ".machine .middle") - vec2(0.0, 490.0)
+  crab = tip_of(tab, ".machine .bottom") - vec2(0.0, 690.0)
+  expect (whale - vec2(221.7, -32.0) * 0.548).length() < 0.2
+  expect (crab - vec2(-128.0, 55.4) * 0.258).length() < 0.2
+}

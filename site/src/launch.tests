@@ -73,11 +73,12 @@ test "the ride stays still for someone who has asked for less motion" {
   expect tab.count(css(".spinning")) == 0 and tab.is_visible("Next ride")
 }
 
-test "a ride that rocks is seen to tip" {
+test "a ride that pulls and rocks is seen to shift and tip" {
   tab = open_tab("/")
   tab.set_frame_rate(4)
   choose(tab, 3)
   tab.click("Start the ride")
   wait(2s)
   expect tab.count(css(`.machine[transform*="rotate("]:not([transform*="0.00 0 800"])`)) == 1
+  expect tab.count(css(`.machine[transform*="0.0 0.0)"], .machine[transform*="0.0 -0.0)"]`)) == 0
 }

@@ -1,5 +1,5 @@
 import test_tabs { css, open_tab, wait }
-import ./player { contents, notice, seat }
+import ./player { contents, mount, notice, seat }
 
 test "a deck goes the shorter way round" {
   expect toward(11.0, 0.0, 0.5) == -0.5
@@ -27,4 +27,12 @@ test "an animal boards the mount that's arriving, while the deck is still moving
   seat(tab, "squid 3", "top-3")
   wait(1s)
   expect contents(tab, "top-3") == "squid 3" and contents(tab, "top-9") == "squid 3, bolted on"
+}
+
+test "an animal stays in hand while a deck is turned for it" with test_tabs {
+  tab = open_tab("/")
+  tab.click("Pick up crab 1")
+  tab.click("Turn the top deck clockwise")
+  tab.click(mount("top-10"))
+  expect contents(tab, "top-10") == "crab 1"
 }
