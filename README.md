@@ -62,8 +62,8 @@ The brief left these open, so they were decided here:
   positions of the first thirty. They don't always take the shortest way.
 - All that's drawn or worded: the chains, the size of a gap, the carousel and the verdict's text.
   The drawings use floats, but "Closed" and the verdict come from the exact sums.
-- That a press, a drag, a touch or a key makes the move that it should, and that Undo, saving and a
-  second tab keep the right arrangement.
+- That a press, a drag, a touch or a key reaches the seating or the turn that it should, and that
+  Undo, saving and a second tab keep the right arrangement.
 
 Nothing checks how the organ sounds.
 

@@ -60,6 +60,7 @@ test "a finger drags an animal, and an interrupted touch moves nothing" {
 
   tab.finger_down(picture, 256.0, 275.0)
   tab.finger_move(picture, 0.0, 554.0)
+  expect tab.name_of(css(".open.aimed")) == "Middle deck, 6 o’clock: empty"
   tab.cancel_touch()
   expect contents(tab, "top-3") == "crab 1" and tab.count(css(".carried")) == 0
 

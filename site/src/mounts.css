@@ -4,7 +4,4 @@
 .open { cursor: pointer }
 .mount:focus-visible { stroke: white }
 .mount[aria-pressed="true"] { stroke: white; stroke-dasharray: 7 6 }
-
-@media (hover: hover) {
-  .open:hover { fill: #ffffff26; stroke: white }
-}
+.open.aimed { fill: #ffffff26; stroke: white }

@@ -38,6 +38,7 @@ view Mount(deck: Deck, hour: Hour) {
     class="mount"
     class.loose={@is_loose}
     class.open={@is_open and game.held is not none}
+    class.aimed={hand.aim == @spot}
     cx={@point.x}
     cy={@point.y - (if @rider is none { 3.0 } else { 19.0 })}
     r={if @rider is none { 25 } else { 30 }}
