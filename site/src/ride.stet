@@ -49,14 +49,24 @@ pub fn Ride.bolt_on(edit self, weight: Weight, seat: Seat) {
   @animals.push(Animal { weight, seat, is_bolted: true })
 }
 
-pub fn Ride.rider(self, seat: Seat) -> Size? { @animals.find_where(animal => animal.seat == seat) }
+pub fn Ride.rider(self, seat: Seat) -> Size? {
+  claim (result is none) == every animal in @animals { animal.seat != seat }
+  claim if result is some(id) { id < @animals.size and @animals[id].seat == seat }
+
+  @animals.find_where(animal => animal.seat == seat)
+}
 
 pub fn Ride.waiting_count(self) -> Int { @animals.count(animal => animal.seat is none) }
 
 // How many hours clockwise the deck has been turned.
 pub fn Ride.turn_of(self, deck: Deck) -> Hour { @turns[Int(deck)] }
 
-pub fn Ride.hour_of(self, seat: Seat) -> Hour { hour_after(seat.mount, @turn_of(seat.deck)) }
+pub fn Ride.hour_of(self, seat: Seat) -> Hour {
+  // A deck's mounts face twelve different hours, in clockwise order, however it's turned.
+  claim result == (seat.mount + @turn_of(seat.deck)) % 12
+
+  hour_after(seat.mount, @turn_of(seat.deck))
+}
 
 pub fn Ride.seat_facing(self, deck: Deck, hour: Hour) -> Seat {
   claim result.deck == deck and @hour_of(result) == hour
@@ -65,17 +75,13 @@ pub fn Ride.seat_facing(self, deck: Deck, hour: Hour) -> Seat {
 }
 
 pub fn Ride.play(edit self, move: Move) {
-  // No move mends a mount, loses an animal, changes a weight or shifts an animal that's bolted on.
-  claim @broken == old @broken and @animals.size == old @animals.size
-  claim every id, before in old @animals {
-    @animals[id].weight == before.weight and @animals[id].is_bolted == before.is_bolted
-  }
-
-  claim every id, before in old @animals {
-    if before.is_bolted { @animals[id] == before }
-  }
-
+  claim succeeds == is_legal(old self, move)
+  claim if succeeds { does_just(move, old self, self) }
   claim if fails { identical(self, old self) }
+  claim if fails Refusal.broken_mount { move is :seat(_, seat) and @broken.has(seat) }
+
+  // No move mends a mount, loses an animal, changes a weight or shifts an animal that's bolted on.
+  claim is_rearrangement(old self, self)
 
   match move {
     :seat(animal, seat) => @seat(animal, seat)
@@ -84,7 +90,15 @@ pub fn Ride.play(edit self, move: Move) {
   }
 }
 
+// The page makes its moves and its previews by this, so it has the claims too.
 pub fn Ride.after(self, move: Move) -> Ride {
+  claim succeeds == is_legal(self, move)
+  claim if succeeds {
+    does_just(move, self, result) and is_rearrangement(self, result)
+  }
+
+  claim if fails Refusal.broken_mount { move is :seat(_, seat) and @broken.has(seat) }
+
   var next = self
   next.play(move)
   next
@@ -92,19 +106,6 @@ pub fn Ride.after(self, move: Move) -> Ride {
 
 // If the mount is taken, the two animals trade places.
 fn Ride.seat(edit self, id: Size, seat: Seat) {
-  spec is_free = not old @broken.has(seat)
-    and every other in old @animals { not (other.is_bolted and other.seat == seat) }
-  claim succeeds == (id < old @animals.size and not (old @animals)[id].is_bolted and is_free)
-  claim if succeeds { @animals[id].seat == seat and @turns == old @turns }
-  claim if succeeds {
-    every other, before in old @animals {
-      if other != id {
-        @animals[other].seat
-          == if before.seat == seat { (old @animals)[id].seat } else { before.seat }
-      }
-    }
-  }
-
   @check_is_loose(id)
   if @broken.has(seat) { fail Refusal.broken_mount }
   if @rider(seat) is some(other) {
@@ -121,17 +122,60 @@ fn Ride.unseat(edit self, id: Size) {
 }
 
 fn Ride.turn(edit self, deck: Deck, steps: Int) {
-  // The whole deck turns as a unit, and the others stay still.
-  claim @animals == old @animals
-  claim every seat: Seat {
-    @hour_of(seat)
-      == hour_after((old self).hour_of(seat), if seat.deck == deck { steps } else { 0 })
-  }
-
   @turns[Int(deck)] = hour_after(@turn_of(deck), steps)
 }
 
 fn Ride.check_is_loose(self, id: Size) {
   animal = @animals.get(id) else fail Refusal.no_such_animal
   if animal.is_bolted { fail Refusal.bolted_animal }
+}
+
+// The rest of this file says what the moves have to do, for the claims above.
+
+pub spec fn is_legal(ride: Ride, move: Move) -> Bool {
+  match move {
+    :seat(id, seat) => is_loose(ride, id)
+      and not ride.broken.has(seat)
+      and every other in ride.animals { not (other.is_bolted and other.seat == seat) }
+    :unseat(id) => is_loose(ride, id)
+    :turn(_, _) => true
+  }
+}
+
+spec fn is_loose(ride: Ride, id: Size) -> Bool {
+  id < ride.animals.size and not ride.animals[id].is_bolted
+}
+
+// Every animal and every mount is where a legal move should leave it.
+pub spec fn does_just(move: Move, before: Ride, after: Ride) -> Bool {
+  after.animals.size == before.animals.size
+    and every id, animal in after.animals { animal.seat == seat_after(before, move, id) }
+    and every seat: Seat {
+      after.hour_of(seat) == (before.hour_of(seat) + steps_for(seat.deck, move)).floor_mod(12)
+    }
+}
+
+spec fn seat_after(before: Ride, move: Move, id: Int) -> Seat? {
+  seat = before.animals.get(id)?.seat
+  match move {
+    :seat(moved, chosen) if id == moved => chosen
+    :seat(moved, chosen) if seat == chosen => before.animals.get(moved)?.seat
+    :unseat(moved) if id == moved => none
+    else => seat
+  }
+}
+
+spec fn steps_for(deck: Deck, move: Move) -> Int {
+  if move is :turn(turned, steps) and turned == deck { steps } else { 0 }
+}
+
+// The two rides differ only in their decks' turns, and in where their loose animals are.
+pub spec fn is_rearrangement(before: Ride, after: Ride) -> Bool {
+  after.broken == before.broken
+    and after.animals.size == before.animals.size
+    and every id, animal in before.animals {
+      after.animals[id].weight == animal.weight
+        and after.animals[id].is_bolted == animal.is_bolted
+        and (not animal.is_bolted or after.animals[id].seat == animal.seat)
+    }
 }

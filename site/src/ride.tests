@@ -47,3 +47,12 @@ test "a broken mount turns with its deck" {
   expect ride.play(:seat(0, ride.seat_facing(:top, 11))) fails Refusal.broken_mount
   expect ride.play(:seat(0, ride.seat_facing(:top, 2))) succeeds
 }
+
+test "calling an animal back leaves the turns and the other riders alone" {
+  var ride = small_ride()
+  for deck in Deck.all { ride.play(:turn(deck, 1 + Int(deck))) }
+  ride.play(:seat(0, left))
+  before = ride
+  ride.play(:seat(1, right))
+  expect ride.after(:unseat(1)) == before
+}
