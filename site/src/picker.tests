@@ -1,5 +1,5 @@
 import test_tabs { css, open_blank_tab, open_tab }
-import ./player { choose, contents, notice, seat, solve_first_ride }
+import ./player { choose, contents, notice, seat, solve_first_ride, verdict }
 
 with test_tabs
 
@@ -61,4 +61,23 @@ test "the game can be played when nothing can be read or saved" {
   tab.click("Start the ride")
   tab.click("Next ride")
   expect tab.texts(css("h2")) == ["Three’s Company"]
+}
+
+// This is how the page's first version saved. Players have such text, so leave it as it is.
+const early_save = `{"last_ride":999,"records":[{"ride":2,"seats":[],"turns":[],"has_passed":true},`
+  + `{"ride":999,"seats":[{"deck":"top","mount":8},{"deck":"middle","mount":2},`
+  + `{"deck":"bottom","mount":8},{"deck":"top","mount":2},{"deck":"top","mount":0},`
+  + `{"deck":"top","mount":6}],"turns":[0,0,0],"has_passed":false}]}`
+
+test "a game that an earlier version saved opens on the same ride, and the last ride has no next" {
+  tab = open_blank_tab()
+  tab.store(:local, "sea-carousel", early_save)
+  tab.visit("/")
+  expect tab.texts(css("h2")) == ["The Midnight Tango"]
+  expect contents(tab, "top-2") == "crab 2" and contents(tab, "top-8") == "squid 4, bolted on"
+  tab.click("Start the ride")
+  expect verdict(tab) == "Passed: no sideways pull, and no rocking."
+  expect tab.is_visible("Smooth sailing!") and not tab.is_visible("Next ride")
+  tab.click("All rides")
+  expect tab.texts(css(".tile.passed b")) == ["2", "999"]
 }
