@@ -1,11 +1,12 @@
 // The ride that's being played.
 import storage
 import extra/undo { History }
+import ./attempt { Attempt }
 import ./balance { Verdict, inspect }
 import ./hint
 import ./organ
 import ./progress { Progress }
-import ./ride { Move, Ride }
+import ./ride { Move }
 import ./tour { RideNumber }
 import ./words
 
@@ -14,10 +15,11 @@ pub data Notice { text: Text, is_refusal: Bool = false }
 live saved = storage.slot("sea-carousel", Progress {}, on.outside_change: follow_other_tab())
 pub live progress = @saved.value
 
-pub var number: RideNumber = @progress.last_ride
+var attempt = @progress.resume(@progress.last_ride)
+pub live number = @attempt.number
+pub live ride = @attempt.ride
 pub live puzzle = tour.puzzle(@number)
-pub var ride = @progress.resume(@number)
-pub var history = History<Ride>.new()
+pub var history = History<Attempt>.new()
 
 // What the last step did, or why it couldn't be taken.
 pub var notice: Notice? = none
@@ -33,7 +35,6 @@ pub live next_number = RideNumber.of(@number + 1)
 pub var held: Size? = none
 
 pub fn open(ride_number: RideNumber) {
-  @number = ride_number
   @notice = none
   @held = none
   @history.clear()
@@ -43,7 +44,7 @@ pub fn open(ride_number: RideNumber) {
 
 fn follow_other_tab() {
   latest = @progress.resume(@number)
-  if latest == @ride { return }
+  if latest == @attempt { return }
   @held = none
   @history.clear()
   show(latest)
@@ -51,12 +52,12 @@ fn follow_other_tab() {
 }
 
 fn save() {
-  (ride_number, seated, is_pass) = (@number, @ride, @has_passed)
-  @saved.change(it => it.remember(ride_number, seated, is_pass))
+  (current, is_pass) = (@attempt, @has_passed)
+  @saved.change(it => it.remember(current, is_pass))
 }
 
-fn show(next: Ride) {
-  @ride = next
+fn show(next: Attempt) {
+  @attempt = next
   @verdict = none
   @is_spinning = false
 }
@@ -79,7 +80,7 @@ task play_music {
 
 // Returns false, and says why, if the move is against the rules.
 pub fn play(move: Move) -> ignorable Bool {
-  next = @ride.after(move) catch refusal {
+  next = @attempt.after(move) catch refusal {
     refuse(words.reason(refusal))
     return false
   }
@@ -93,8 +94,8 @@ pub fn play(move: Move) -> ignorable Bool {
   true
 }
 
-fn step_to(next: Ride) {
-  if next != @ride { @history.record(@ride) }
+fn step_to(next: Attempt) {
+  if next != @attempt { @history.record(@attempt) }
   show(next)
   save()
 }
@@ -108,21 +109,21 @@ pub fn take_hint() {
 
 pub fn start_over() {
   let_go()
-  step_to(@puzzle.start)
+  step_to(Attempt(@number))
   say("The ride is back as it began.")
 }
 
 pub fn undo() {
-  if @history.undo(edit @ride) { land("Undone.") }
+  if @history.undo(edit @attempt) { land("Undone.") }
 }
 
 pub fn redo() {
-  if @history.redo(edit @ride) { land("Redone.") }
+  if @history.redo(edit @attempt) { land("Redone.") }
 }
 
 fn land(text: Str) {
   @held = none
-  show(@ride)
+  show(@attempt)
   save()
   say(text)
 }

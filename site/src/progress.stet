@@ -1,6 +1,7 @@
 // What the browser remembers between visits.
 import json { Json }
-import ./ride { Deck, Ride, Seat }
+import ./attempt { Attempt }
+import ./ride { Deck, Seat }
 import ./tour { RideNumber }
 
 // `seats` has each animal's seat, and `turns` has each deck's turn.
@@ -21,7 +22,8 @@ pub fn Progress.has_passed(self, number: RideNumber) -> Bool {
 }
 
 // A pass is kept for good, whatever is done to the ride afterward.
-pub fn Progress.remember(edit self, number: RideNumber, ride: Ride, has_passed: Bool) {
+pub fn Progress.remember(edit self, attempt: Attempt, has_passed: Bool) {
+  (number, ride) = (attempt.number, attempt.ride)
   record = Record {
     ride: number,
     seats: ride.animals.map(animal => animal.seat),
@@ -35,24 +37,33 @@ pub fn Progress.remember(edit self, number: RideNumber, ride: Ride, has_passed: 
 }
 
 // The ride as it was left, or as it starts if there's no record that fits it.
-pub fn Progress.resume(self, number: RideNumber) -> Ride {
-  start = tour.puzzle(number).start
+pub fn Progress.resume(self, number: RideNumber) -> Attempt {
+  claim result.number == number
+
+  start = Attempt(number)
   record = @records.first_where(record => record.ride == number) else return start
-  if record.seats.size != start.animals.size or record.turns.size != Deck.all.size { return start }
+  if record.seats.size != start.ride.animals.size or record.turns.size != Deck.all.size {
+    return start
+  }
+
   replay(record, start) catch _ { start }
 }
 
 // Saved text can be edited, so it's played as moves, which can't break the rules.
-fn replay(record: Record, take ride: Ride) -> Ride {
+fn replay(record: Record, start: Attempt) -> Attempt {
+  var attempt = start
   for deck in Deck.all {
-    ride.play(:turn(deck, record.turns[Int(deck)].floor_mod(12) - ride.turn_of(deck)))
+    steps = record.turns[Int(deck)].floor_mod(12) - attempt.ride.turn_of(deck)
+    attempt = attempt.after(:turn(deck, steps))
   }
 
   for animal, saved in record.seats {
-    if saved is some(seat) and ride.animals[animal].seat != seat { ride.play(:seat(animal, seat)) }
+    if saved is some(seat) and attempt.ride.animals[animal].seat != seat {
+      attempt = attempt.after(:seat(animal, seat))
+    }
   }
 
-  ride
+  attempt
 }
 
 // The mystery rides that have been opened, and the first that hasn't.

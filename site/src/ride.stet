@@ -90,7 +90,7 @@ pub fn Ride.play(edit self, move: Move) {
   }
 }
 
-// The page makes its moves and its previews by this, so it has the claims too.
+// The page's moves and previews come through here, so it has the claims too.
 pub fn Ride.after(self, move: Move) -> Ride {
   claim succeeds == is_legal(self, move)
   claim if succeeds {
@@ -99,7 +99,7 @@ pub fn Ride.after(self, move: Move) -> Ride {
 
   claim if fails Refusal.broken_mount { move is :seat(_, seat) and @broken.has(seat) }
 
-  var next = self
+  var next = copy self
   next.play(move)
   next
 }

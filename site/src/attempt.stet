@@ -1,0 +1,23 @@
+// One of the numbered rides, as a player has arranged it.
+import ./ride { Move, Ride, does_just, is_legal, is_rearrangement }
+import ./tour { RideNumber }
+
+// The page keeps the ride in one of these, and so does Undo. So no handler can leave it short of an
+// animal, or save one ride's seats under another's number.
+pub type Attempt { pub readonly number: RideNumber, pub readonly ride: Ride }
+  claim is_rearrangement(tour.puzzle(@number).start, @ride)
+
+pub fn Attempt.new(number: RideNumber) -> Attempt {
+  claim result.number == number and result.ride == tour.puzzle(number).start
+
+  Attempt { number, ride: tour.puzzle(number).start }
+}
+
+pub fn Attempt.after(self, move: Move) -> Attempt {
+  claim succeeds == is_legal(@ride, move)
+  claim if succeeds {
+    result.number == @number and does_just(move, @ride, result.ride)
+  }
+
+  Attempt { number: @number, ride: @ride.after(move) }
+}
