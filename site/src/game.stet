@@ -2,7 +2,7 @@
 import storage
 import extra/undo { History }
 import ./attempt { Attempt }
-import ./balance { Verdict, inspect }
+import ./balance { inspect }
 import ./hint
 import ./organ
 import ./progress { Progress }
@@ -12,7 +12,7 @@ import ./words
 
 pub data Notice { text: Text, is_refusal: Bool = false }
 
-live saved = storage.slot("sea-carousel", Progress {}, on.outside_change: follow_other_tab())
+live saved = storage.slot("sea-carousel", Progress(), on.outside_change: follow_other_tab())
 pub live progress = @saved.value
 
 var attempt = @progress.resume(@progress.last_ride)
@@ -25,7 +25,8 @@ pub var history = History<Attempt>.new()
 pub var notice: Notice? = none
 
 // The inspector's word on the ride as it stands. Any change withdraws it.
-pub var verdict: Verdict? = none
+var is_inspected = false
+pub live verdict = if @is_inspected { some(inspect(@ride)) } else { none }
 pub var is_spinning = false
 
 pub live has_passed = @verdict == :passes
@@ -52,22 +53,23 @@ fn follow_other_tab() {
 }
 
 fn save() {
-  (current, is_pass) = (@attempt, @has_passed)
-  @saved.change(it => it.remember(current, is_pass))
+  current = @attempt
+  @saved.change(it => it.remember(current))
 }
 
 fn show(next: Attempt) {
   @attempt = next
-  @verdict = none
+  @is_inspected = false
   @is_spinning = false
 }
 
 pub fn start() {
   @held = none
   @notice = none
-  @verdict = inspect(@ride)
+  @is_inspected = true
   @is_spinning = @ride.waiting_count() == 0
-  save()
+  started = @attempt
+  @saved.change(it => it.remember_start(started))
 }
 
 pub fn stop() { @is_spinning = false }

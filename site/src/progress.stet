@@ -1,6 +1,7 @@
 // What the browser remembers between visits.
 import json { Json }
 import ./attempt { Attempt }
+import ./balance { inspect }
 import ./ride { Deck, Seat }
 import ./tour { RideNumber }
 
@@ -14,26 +15,70 @@ pub data Record {
 
 Record is Json
 
-pub data Progress { last_ride: RideNumber = 1, records: List<Record> = [] }
+// Other files can't write the fields, so only the methods here change what's saved.
+pub type Progress {
+  pub readonly last_ride: RideNumber = 1,
+  pub readonly records: List<Record> = [],
+}
+  // A pass is kept for good, whatever is done to the ride afterward.
+  claim every method {
+    every number: RideNumber {
+      if (old self).has_passed(number) { @has_passed(number) }
+    }
+  }
+  // Starting a ride is the only way to earn one.
+  claim every pub method except [remember_start] {
+    every number: RideNumber { @has_passed(number) == (old self).has_passed(number) }
+  }
+
 pub Progress is Json
+
+pub fn Progress.new() -> Progress {
+  claim result.last_ride == 1 and result.records.is_empty()
+
+  Progress {}
+}
 
 pub fn Progress.has_passed(self, number: RideNumber) -> Bool {
   @records.any(record => record.ride == number and record.has_passed)
 }
 
-// A pass is kept for good, whatever is done to the ride afterward.
-pub fn Progress.remember(edit self, attempt: Attempt, has_passed: Bool) {
-  (number, ride) = (attempt.number, attempt.ride)
-  record = Record {
-    ride: number,
-    seats: ride.animals.map(animal => animal.seat),
-    turns: Deck.all.map(deck => Int(ride.turn_of(deck))),
-    has_passed: has_passed or @has_passed(number),
+pub fn Progress.remember(edit self, attempt: Attempt) {
+  claim saves_just(attempt, old self, self)
+
+  @put(attempt, is_pass: false)
+}
+
+// Saves a ride that the player has started, with a pass if it has earned one.
+pub fn Progress.remember_start(edit self, attempt: Attempt) {
+  claim saves_just(attempt, old self, self)
+  claim every number: RideNumber {
+    @has_passed(number)
+      == ((old self).has_passed(number)
+        or (number == attempt.number and inspect(attempt.ride) == :passes))
   }
 
-  @records.retain(other => other.ride != number)
+  @put(attempt, is_pass: inspect(attempt.ride) == :passes)
+}
+
+// The page will open on this ride, and the other rides' records are as they were.
+spec fn saves_just(attempt: Attempt, before: Progress, after: Progress) -> Bool {
+  after.last_ride == attempt.number
+    and after.records.filter(record => record.ride != attempt.number)
+      == before.records.filter(record => record.ride != attempt.number)
+}
+
+fn Progress.put(edit self, attempt: Attempt, is_pass: Bool) {
+  record = Record {
+    ride: attempt.number,
+    seats: attempt.ride.animals.map(animal => animal.seat),
+    turns: Deck.all.map(deck => Int(attempt.ride.turn_of(deck))),
+    has_passed: is_pass or @has_passed(attempt.number),
+  }
+
+  @records.retain(other => other.ride != attempt.number)
   @records.push(record)
-  @last_ride = number
+  @last_ride = attempt.number
 }
 
 // The ride as it was left, or as it starts if there's no record that fits it.

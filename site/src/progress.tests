@@ -4,14 +4,14 @@ test "a ride is resumed just as it was left" (number: RideNumber) {
   attempt = finished(number)
   var progress = Progress {}
   expect progress.resume(number).ride == tour.puzzle(number).start
-  progress.remember(attempt, false)
+  progress.remember(attempt)
   expect json.decode<Progress>(json.encode(progress)).resume(number) == attempt
 }
 
 test "a record that puts an animal on a broken mount is ignored" {
   start = Attempt(2)
   var progress = Progress {}
-  progress.remember(start, false)
+  progress.remember(start)
   progress.records[0].seats[0] = start.ride.broken[0]
   expect progress.resume(2) == start
 }
@@ -24,6 +24,18 @@ test "no record can add or lose an animal" (record: Record) {
 test "one new mystery ride is always on offer" {
   var progress = Progress {}
   expect progress.mysteries() == [13]
-  for number in [15, 13] { progress.remember(Attempt(number), false) }
+  for number in [15, 13] { progress.remember(Attempt(number)) }
   expect progress.mysteries() == [13, 14, 15]
+}
+
+test "only starting a balanced ride earns a pass, which outlasts a reset and a failed start" {
+  var progress = Progress {}
+  progress.remember(finished(3))
+  progress.remember_start(Attempt(4))
+  expect not progress.has_passed(3) and not progress.has_passed(4)
+
+  progress.remember_start(finished(3))
+  progress.remember(Attempt(3))
+  progress.remember_start(Attempt(3))
+  expect progress.has_passed(3) and not progress.has_passed(4)
 }
