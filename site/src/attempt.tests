@@ -1,6 +1,7 @@
 import ./balance { inspect }
+import ./exact { Hour }
 import ./puzzle { solved }
-import ./ride { Deck, Refusal }
+import ./ride { Deck, Refusal, Seat }
 
 // Makes the moves that lead to the ride's own answer.
 pub fn finished(number: RideNumber) -> Attempt {
@@ -14,6 +15,26 @@ pub fn finished(number: RideNumber) -> Attempt {
     if not animal.is_bolted and animal.seat is some(seat) {
       attempt = attempt.after(:seat(id, seat))
     }
+  }
+
+  attempt
+}
+
+// An animal's number is taken modulo the ride's, so that most of these are legal.
+pub type Step = seat(u8, Seat) | unseat(u8) | turn(Deck, Hour)
+
+// Takes those of the steps that the rules allow.
+pub fn played(number: RideNumber, steps: [Step]) -> Attempt {
+  var attempt = Attempt(number)
+  count = attempt.ride.animals.size
+  for step in steps {
+    move: Move = match step {
+      :seat(animal, seat) => :seat(Int(animal) % count, seat)
+      :unseat(animal) => :unseat(Int(animal) % count)
+      :turn(deck, hours) => :turn(deck, hours)
+    }
+
+    attempt = attempt.after(move) catch _ { continue }
   }
 
   attempt

@@ -2,7 +2,7 @@
 import json { Json }
 import ./attempt { Attempt }
 import ./balance { inspect }
-import ./ride { Deck, Seat }
+import ./ride { Deck, Ride, Seat, is_rearrangement, same_ride }
 import ./tour { RideNumber }
 
 // `seats` has each animal's seat, and `turns` has each deck's turn.
@@ -61,14 +61,9 @@ pub fn Progress.remember_start(edit self, attempt: Attempt) {
   @put(attempt, is_pass: inspect(attempt.ride) == :passes)
 }
 
-// The page will open on this ride, and the other rides' records are as they were.
-spec fn saves_just(attempt: Attempt, before: Progress, after: Progress) -> Bool {
-  after.last_ride == attempt.number
-    and after.records.filter(record => record.ride != attempt.number)
-      == before.records.filter(record => record.ride != attempt.number)
-}
-
 fn Progress.put(edit self, attempt: Attempt, is_pass: Bool) {
+  claim saves_just(attempt, old self, self)
+
   record = Record {
     ride: attempt.number,
     seats: attempt.ride.animals.map(animal => animal.seat),
@@ -79,11 +74,16 @@ fn Progress.put(edit self, attempt: Attempt, is_pass: Bool) {
   @records.retain(other => other.ride != attempt.number)
   @records.push(record)
   @last_ride = attempt.number
+  proof resumes_as_described(self, attempt)
 }
 
 // The ride as it was left, or as it starts if there's no record that fits it.
 pub fn Progress.resume(self, number: RideNumber) -> Attempt {
   claim result.number == number
+  claim match @records.first_where(record => record.ride == number) {
+    some(record) => if fits(record, tour.puzzle(number).start) { describes(record, result.ride) }
+    none => result.ride == tour.puzzle(number).start
+  }
 
   start = Attempt(number)
   record = @records.first_where(record => record.ride == number) else return start
@@ -96,13 +96,35 @@ pub fn Progress.resume(self, number: RideNumber) -> Attempt {
 
 // Saved text can be edited, so it's played as moves, which can't break the rules.
 fn replay(record: Record, start: Attempt) -> Attempt {
+  proved require record.seats.size == start.ride.animals.size and record.turns.size == 3
+  proved require every animal in start.ride.animals {
+    animal.is_bolted == (animal.seat is not none)
+  }
+
+  claim if succeeds { result.number == start.number }
+  claim if fits(record, start.ride) { succeeds and describes(record, result.ride) }
+
   var attempt = start
-  for deck in Deck.all {
+  for done, deck in Deck.all {
+    invariant attempt.number == start.number and attempt.ride.animals == start.ride.animals
+    invariant attempt.ride.broken == start.ride.broken
+    invariant every each: Deck {
+      if Int(each) < done { has_turn(record, attempt.ride, each) }
+    }
+
     steps = record.turns[Int(deck)].floor_mod(12) - attempt.ride.turn_of(deck)
     attempt = attempt.after(:turn(deck, steps))
   }
 
   for animal, saved in record.seats {
+    invariant attempt.number == start.number and is_rearrangement(start.ride, attempt.ride)
+    invariant every deck: Deck { has_turn(record, attempt.ride, deck) }
+    invariant if fits(record, start.ride) {
+      every id, now in attempt.ride.animals {
+        now.seat == if id < animal { record.seats[id] } else { start.ride.animals[id].seat }
+      }
+    }
+
     if saved is some(seat) and attempt.ride.animals[animal].seat != seat {
       attempt = attempt.after(:seat(animal, seat))
     }
@@ -121,4 +143,51 @@ pub fn Progress.mysteries(self) -> List<RideNumber> {
   }
 
   numbers
+}
+
+// The rest of this file is for the claims above.
+
+// The page will open on this ride, just as it is, and the other rides' records are as they were.
+spec fn saves_just(attempt: Attempt, before: Progress, after: Progress) -> Bool {
+  after.last_ride == attempt.number
+    and (if after.resume(attempt.number) returns resumed { resumed == attempt })
+    and after.records.filter(record => record.ride != attempt.number)
+      == before.records.filter(record => record.ride != attempt.number)
+}
+
+// The record has an arrangement that the rules allow.
+spec fn fits(record: Record, start: Ride) -> Bool {
+  record.turns.size == 3
+    and record.seats.size == start.animals.size
+    and every id, saved in record.seats {
+      (not start.animals[id].is_bolted or saved == start.animals[id].seat)
+        and not (saved is some(seat) and start.broken.has(seat))
+        and every other, taken in record.seats { other == id or saved is none or saved != taken }
+    }
+}
+
+spec fn describes(record: Record, ride: Ride) -> Bool {
+  record.turns.size == 3
+    and record.seats.size == ride.animals.size
+    and every id, animal in ride.animals { animal.seat == record.seats[id] }
+    and every deck: Deck { has_turn(record, ride, deck) }
+}
+
+spec fn has_turn(record: Record, ride: Ride, deck: Deck) -> Bool {
+  record.turns.get(Int(deck)) is some(turn) and ride.turn_of(deck) == turn.floor_mod(12)
+}
+
+proof fn resumes_as_described(progress: Progress, attempt: Attempt) {
+  require progress.records.first_where(record => record.ride == attempt.number) is some(record)
+    and describes(record, attempt.ride)
+  claim if progress.resume(attempt.number) returns resumed { resumed == attempt }
+
+  if progress.records.first_where(record => record.ride == attempt.number) is some(found)
+      and progress.resume(attempt.number) returns resumed {
+    prove fits(found, tour.puzzle(attempt.number).start)
+    prove every id, animal in resumed.ride.animals { animal == attempt.ride.animals[id] }
+    prove every deck: Deck { resumed.ride.turn_of(deck) == attempt.ride.turn_of(deck) }
+    same_ride(resumed.ride, attempt.ride)
+    prove resumed == attempt
+  }
 }

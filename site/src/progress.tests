@@ -1,4 +1,4 @@
-import ./attempt { finished }
+import ./attempt { Step, finished, played }
 
 test "a ride is resumed just as it was left" (number: RideNumber) {
   attempt = finished(number)
@@ -6,6 +6,22 @@ test "a ride is resumed just as it was left" (number: RideNumber) {
   expect progress.resume(number).ride == tour.puzzle(number).start
   progress.remember(attempt)
   expect json.decode<Progress>(json.encode(progress)).resume(number) == attempt
+}
+
+type Few = RideNumber where 11 <= it <= 14
+
+test "several rides, in any state, come back from their saved text" (
+  visits: List<(Few, List<Step>)>,
+) {
+  var progress = Progress {}, latest = Map<Int, Attempt>()
+  for (number, steps) in visits {
+    latest[number] = played(number, steps)
+    progress.remember(latest[number])
+  }
+
+  loaded = json.decode<Progress>(json.encode(progress))
+  expect loaded == progress and loaded.records.size == latest.size
+  for _, attempt in latest { expect loaded.resume(attempt.number) == attempt }
 }
 
 test "a record that puts an animal on a broken mount is ignored" {

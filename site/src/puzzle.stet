@@ -5,7 +5,14 @@ import ./ride { Deck, Ride, Seat, Weight }
 // A balanced carousel whose decks haven't been turned, so that each mount faces its own hour.
 pub data Plan { loads: List<Load> = [], bolted: List<Seat> = [], broken: List<Seat> = [] }
 
-pub data Puzzle { title: Text, tip: Text, start: Ride, answer: List<Load> }
+pub type Puzzle {
+  pub readonly title: Text,
+  pub readonly tip: Text,
+  pub readonly start: Ride,
+  pub readonly answer: List<Load>,
+}
+  // Only bolted animals start aboard.
+  claim every animal in @start.animals { animal.is_bolted == (animal.seat is not none) }
 
 // Sends the loose animals to the queue, heaviest first, and turns each deck away from the answer.
 pub fn Puzzle.new(title: Str, tip: Str, plan: Plan, turns: [Int; 3]) -> Puzzle {
