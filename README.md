@@ -22,8 +22,8 @@ only in Chromium. These commands need Node 22.15 or later, and the tests need Ch
 - Hint makes one move toward an answer. Undo takes back a move, a hint or a reset.
 - It can all be played by keyboard, and `?` lists the keys.
 
-The browser remembers how each ride was left, and which have passed. Every ride is open from the
-start.
+The browser remembers how each ride was left, and which have passed. No ride has to be passed to
+open another. A new player is offered rides 1 to 13, and one more as each mystery ride is opened.
 
 ## The rules
 

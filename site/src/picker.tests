@@ -31,6 +31,13 @@ test "only a pass earns a star, and it's kept when the ride is taken apart" {
   expect tab.texts(css(".tile.passed span")) == ["Opposite Numbers"]
 }
 
+test "a new player is offered rides 1 to 13, and can open any of them without a pass" {
+  tab = open_tab("/")
+  tab.click("All rides")
+  expect tab.texts(css(".tile b")) == List.filled_by(13, i => "{i + 1}")
+  expect tab.count(css(".tile:disabled")) == 0 and tab.texts(css(".tally")) == ["0 rides passed"]
+}
+
 test "a mystery ride opens, and another is offered" {
   tab = open_tab("/")
   choose(tab, 13)

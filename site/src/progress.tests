@@ -55,3 +55,11 @@ test "only starting a balanced ride earns a pass, which outlasts a reset and a f
   progress.remember_start(Attempt(3))
   expect progress.has_passed(3) and not progress.has_passed(4)
 }
+
+test "once every mystery ride has been opened, all are on offer and no more" {
+  var progress = Progress {}
+  for ride in 13..=998 { progress.records.push(Record { ride }) }
+  expect progress.mysteries().size == 987 and progress.mysteries().last() == 999
+  progress.remember(Attempt(999))
+  expect progress.mysteries().size == 987 and progress.mysteries().last() == 999
+}
