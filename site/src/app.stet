@@ -3,13 +3,19 @@ import widgets/tooltips
 import ./carousel { Carousel }
 import ./commands
 import ./drags
+import ./game
 import ./gauges { Gauges }
 import ./help { Help }
 import ./launch { Launch }
+import ./organ
 import ./picker { Picker }
 import ./queue { Queue }
 import ./sign { Brief, Sign }
 import ./tools { Tools }
+
+// Progress's claims are about its methods, so no handler may save a game by another way.
+claim never uses Storage.set except [game.save, game.save_start, organ.toggle]
+claim never uses game.save_start except [game.start]
 
 var is_choosing = false
 

@@ -57,6 +57,11 @@ fn save() {
   @saved.change(it => it.remember(current))
 }
 
+fn save_start() {
+  started = @attempt
+  @saved.change(it => it.remember_start(started))
+}
+
 fn show(next: Attempt) {
   @attempt = next
   @is_inspected = false
@@ -68,8 +73,7 @@ pub fn start() {
   @notice = none
   @is_inspected = true
   @is_spinning = @ride.waiting_count() == 0
-  started = @attempt
-  @saved.change(it => it.remember_start(started))
+  save_start()
 }
 
 pub fn stop() { @is_spinning = false }
