@@ -27,7 +27,9 @@ pub fn solve_first_ride(tab: BrowserTab) {
   seat(tab, "crab 1", "bottom-1")
 }
 
+pub fn tile(number: Int) -> Text { css(`.tile[aria-label^="Ride ` + "{number}:" + `"]`) }
+
 pub fn choose(tab: BrowserTab, number: Int) {
   tab.click("All rides")
-  tab.click(css(`.tile[aria-label^="Ride ` + "{number}:" + `"]`))
+  tab.click(tile(number))
 }
