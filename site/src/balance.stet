@@ -52,6 +52,7 @@ pub fn inspect(ride: Ride) -> Verdict {
   claim (result == :pulls) == (is_full and not pull_cancels and rock_cancels)
   claim (result == :rocks) == (is_full and pull_cancels and not rock_cancels)
   claim (result is :waiting(_)) == not is_full
+  claim if result is :waiting(count) { count == ride.animals.count(animal => animal.seat is none) }
 
   waiting = ride.waiting_count()
   if waiting > 0 { return :waiting(waiting) }

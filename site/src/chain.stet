@@ -1,6 +1,6 @@
 // The two chains of arrows, as seen from straight above. These floats are only for drawing.
 import vectors { vec2 }
-import ./balance { balance_of }
+import ./balance { balance_of, inspect }
 import ./exact { Pull }
 import ./layout { Point, hand }
 import ./ride { Deck, Ride, Seat }
@@ -41,6 +41,13 @@ pub fn gap(ride: Ride, force: Force) -> Pull {
     :pull => balance_of(ride).pull
     :rock => balance_of(ride).rock
   }
+}
+
+// Once everyone is aboard, the panels and the inspector agree about each chain.
+pub proof fn gaps_agree_with_inspection(ride: Ride) {
+  require every animal in ride.animals { animal.seat is not none }
+  claim gap(ride, :pull).is_zero() == (inspect(ride) is :passes | :rocks)
+  claim gap(ride, :rock).is_zero() == (inspect(ride) is :passes | :pulls)
 }
 
 // A gap that isn't zero never reads as 0.00.

@@ -65,7 +65,17 @@ pub proof fn hours_are_30_degrees_apart(hour: Hour) {
 
 // If `whole + roots × √3` is zero, then whole² = 3 roots². Since √3 is irrational, that happens
 // only when both are zero, so `is_zero` never misses a true balance.
-pub proof fn only_zero_cancels(whole: Size, roots: Size) {
+pub proof fn only_zero_cancels(number: Surd) {
+  require number.whole * number.whole == 3 * number.roots * number.roots
+  claim number == Surd {}
+
+  no_square_is_thrice_another(magnitude(number.whole), magnitude(number.roots))
+}
+
+spec fn magnitude(n: Int) -> Int { if n < 0 { -n } else { n } }
+
+proof fn no_square_is_thrice_another(whole: Int, roots: Int) {
+  require whole >= 0 and roots >= 0
   require whole * whole == 3 * roots * roots
   claim whole == 0 and roots == 0
   decreases whole
@@ -74,6 +84,6 @@ pub proof fn only_zero_cancels(whole: Size, roots: Size) {
   if whole > 0 {
     prove whole % 3 == 0
     prove roots < whole
-    only_zero_cancels(roots, whole / 3)
+    no_square_is_thrice_another(roots, whole / 3)
   }
 }
