@@ -1,5 +1,5 @@
 import test_tabs { open_tab }
-import ./exact { Hour }
+import ./attempt { Step, played }
 import ./player { choose, notice, verdict }
 import ./puzzle { Plan, solved }
 import ./tour { RideNumber }
@@ -11,29 +11,25 @@ fn hints_solve(puzzle: Puzzle, take ride: Ride) -> Bool {
   inspect(ride) == :passes
 }
 
-test "hints solve every ride of the tour" {
+test "hints solve every ride from its start" {
   set_time_limit(120s)
-  for puzzle in tour.rides { expect hints_solve(puzzle, puzzle.start) }
+  for number in 1..=tour.last_ride {
+    puzzle = tour.puzzle(number)
+    expect hints_solve(puzzle, puzzle.start)
+  }
 }
 
+// Each run tries one of these too, or the hand-made rides would seldom come up.
 type Early = RideNumber where it <= 30
-type Slip = Int where 0 <= it < 12
-type Mess = seat(Slip, Seat) | turn(Deck, Hour)
 
-test "hints solve a ride from whatever mess it's in" (number: Early, mess: List<Mess>) {
+test "hints solve a ride from whatever mess it's in" (
+  early: Early,
+  other: RideNumber,
+  mess: List<Step>,
+) {
   set_time_limit(120s)
-  puzzle = tour.puzzle(number)
-  var ride = puzzle.start
-  for step in mess {
-    move: Move = match step {
-      :seat(animal, seat) => :seat(animal % ride.animals.size, seat)
-      :turn(deck, steps) => :turn(deck, steps)
-    }
-
-    ride = ride.after(move) catch _ { continue }
-  }
-
-  expect hints_solve(puzzle, ride)
+  expect hints_solve(tour.puzzle(early), played(early, mess).ride)
+  expect hints_solve(tour.puzzle(other), played(other, mess).ride)
 }
 
 test "a hint keeps to an answer that the player has turned" {
@@ -65,7 +61,9 @@ test "the Hint button plays a ride to its end, and then says to start it" with t
   choose(tab, 4)
   tab.click("Hint")
   expect notice(tab).starts_with("Hint: Turned the ")
-  for _ in 0..5 { tab.click("Hint") }
+  tab.press("h")
+  expect notice(tab).starts_with("Hint: ")
+  for _ in 0..4 { tab.click("Hint") }
   expect notice(tab) == "It’s balanced. Start the ride!"
   tab.click("Start the ride")
   expect verdict(tab) == "Passed: no sideways pull, and no rocking."
