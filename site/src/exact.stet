@@ -72,7 +72,9 @@ pub proof fn only_zero_cancels(number: Surd) {
   no_square_is_thrice_another(magnitude(number.whole), magnitude(number.roots))
 }
 
-spec fn magnitude(n: Int) -> Int { if n < 0 { -n } else { n } }
+spec fn magnitude(n: Int) -> Int {
+  if n < 0 { -n } else { n }
+}
 
 proof fn no_square_is_thrice_another(whole: Int, roots: Int) {
   require whole >= 0 and roots >= 0

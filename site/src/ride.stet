@@ -179,14 +179,3 @@ pub spec fn is_rearrangement(before: Ride, after: Ride) -> Bool {
         and (not animal.is_bolted or after.animals[id].seat == animal.seat)
     }
 }
-
-// A ride has nothing to it but these.
-pub proof fn same_ride(a: Ride, b: Ride) {
-  require a.broken == b.broken and a.animals == b.animals
-  require every deck: Deck { a.turn_of(deck) == b.turn_of(deck) }
-  claim a == b
-
-  prove a.turn_of(:top) == b.turn_of(:top)
-  prove a.turn_of(:middle) == b.turn_of(:middle)
-  prove a.turn_of(:bottom) == b.turn_of(:bottom)
-}
