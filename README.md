@@ -30,6 +30,8 @@ open another. A new player is offered rides 1 to 13, and one more as each myster
 - Each deck has twelve mounts, 30° apart, and turns as a unit, with its broken mounts.
 - A broken mount never holds an animal, and no mount holds two.
 - A ride passes only if every animal is aboard, and both the pull and the rocking cancel exactly.
+- A pass is earned by starting a ride that passes, and is kept whatever is done to the ride later.
+- A number always gives the same ride, since saved games rely on that.
 
 The brief left these open, so they were decided here:
 
@@ -41,29 +43,66 @@ The brief left these open, so they were decided here:
 
 ## What's proved
 
-- No ride ever has an animal on a broken mount, or two on one mount, however it was reached. That
-  includes Undo, and a saved game that was edited by hand.
-- No move adds or loses an animal, changes a weight, mends a mount or takes a bolted animal off its
-  mount. A move that's refused changes nothing.
-- Seating is refused only for a broken mount, a bolted animal or an animal that doesn't exist.
-  Otherwise the animal lands on the chosen mount, and nobody else moves but the one that was there.
-- A turn moves all twelve mounts of one deck by the same amount, and no others.
-- The inspection passes a ride if and only if everyone is aboard and both sums are zero. When it
-  fails a ride, it names the right fault.
+Moves, as the page makes them (`Attempt.after`, `Ride.after` and `Ride.play`):
+
+- No ride ever has an animal on a broken mount, or two on one mount. The ride on the page always has
+  the animals, weights and broken mounts that its number starts with, and its bolted animals are on
+  their own mounts. Both hold however it was reached, which includes Undo, Reset, a hint and a saved
+  game that was edited by hand.
+- A move is refused only for a broken mount, a bolted animal or an animal that doesn't exist, and
+  then it changes nothing.
+- A seated animal lands on the chosen mount. Whoever was there takes its old place, on a mount or in
+  the queue. Nobody else moves, and no deck turns.
+- Calling an animal back sends it to the queue. Nobody else moves, and no deck turns.
+- A turn moves all twelve mounts of the chosen deck by the given amount, and no others. Everyone
+  keeps their mount.
+
+The inspection:
+
+- It passes a ride if and only if everyone is aboard and both sums are zero. When it fails a ride, it
+  names the right fault, or the right number of waiting animals. Once everyone is aboard, the gaps
+  that the two panels are given agree with it.
 - Those sums are exact. They're kept as whole numbers a and b in (a + b√3) / 2, the twelve
   directions are truly 30° apart, and such a number is zero only if a and b both are.
 - A ride that passes doesn't rock about any other whole-numbered height either. Its top and bottom
   decks pull alike, and its middle deck pulls twice as hard the other way, as the help says.
 
+What's saved (`Progress`):
+
+- Saving never takes a pass away. It adds one exactly when a ride is started and passes its
+  inspection, and only for that ride's number.
+- Saving one ride leaves the others' records as they were, and makes it the last ride played.
+- A saved ride is resumed with the same seats and turns, and one with no record is as it starts.
+- The mystery rides on offer are those that have a record, and the first that hasn't.
+- The compiler checks that the page writes to the browser's storage only through `game.save`,
+  `game.save_start` and the sound's switch, and that only `game.start` can record a pass.
+
+## Where the proofs stop
+
+- They begin at a move or a save, and end at a value. No claim says which move a control asks for,
+  when the page saves, or what it draws. The three functions that write to storage are only tested.
+- They're about the saved value, and not its text. A pass that's written in by hand is believed. If
+  the text can't be read, the page starts afresh, without its passes. If two tabs save within a few
+  milliseconds, one change may be lost, and nothing outlasts the tab while storage is full.
+- They take each ride's start as given, and assume that making it doesn't panic. The tests make all
+  999.
+- They say nothing of a call that panics. Indexes and sums that aren't proved safe are checked at run
+  time, and so is the rule that a puzzle bolts its animals to free, sound mounts.
+
 ## What's only tested
 
 - Each of the 999 rides can be solved by legal moves. The tests play every one.
-- Hints reach an answer. That's tried from the start of the first twelve rides, and from random
-  positions of the first thirty. They don't always take the shortest way.
-- All that's drawn or worded: the chains, the size of a gap, the carousel and the verdict's text.
-  The drawings use floats, but "Closed" and the verdict come from the exact sums.
-- That a press, a drag, a touch or a key reaches the seating or the turn that it should, and that
-  Undo, saving and a second tab keep the right arrangement.
+- Each number still gives the ride that it first did. The tests hold fingerprints of all 999 starts,
+  and open a game as the first version saved it. Titles and tips aren't in the fingerprints.
+- Hints reach an answer. That's tried from the start of every ride, and from random positions. They
+  don't always take the shortest way.
+- A saved game comes back the same from its text.
+- That a press, a drag, a touch or a key reaches the move that it should, and that Undo, Reset, a
+  reload and a second tab keep the right arrangement, verdict and passes. Besides examples,
+  game.tests plays two rides in two tabs by keyboard, and compares both with a plain model.
+- All that's drawn or worded: the chains, the size of a gap, the carousel, the list of rides and the
+  reason for a refusal. The drawings use floats, but "Closed" and the verdict come from the exact
+  sums.
 
 Nothing checks how the organ sounds.
 
@@ -73,10 +112,11 @@ It's all in site/src, where a file's tests and styles are beside it.
 
 | Files | What they have |
 |-|-|
-| exact, ride, balance | The rules, and all of the claims |
+| exact, ride, balance | The rules, and their claims |
 | puzzle, tour, mystery | The rides, each made backward from its answer |
+| attempt | A ride in play, tied to its number |
 | hint, steering | The search for a hint |
-| progress | What's saved |
+| progress | What's saved, and its claims |
 | layout, chain, spin, words | Geometry and wording, as plain functions |
 | game, hand, drags, motion, commands, organ | The page's state |
 | app, and the rest | The views |
