@@ -83,7 +83,8 @@ What's saved (`Progress`):
   when the page saves, or what it draws. The three functions that write to storage are only tested.
 - They're about the saved value, and not its text. A pass that's written in by hand is believed. If
   the text can't be read, the page starts afresh, without its passes. If two tabs save within a few
-  milliseconds, one change may be lost, and nothing outlasts the tab while storage is full.
+  milliseconds, one change may be lost, and new work lasts only as long as the tab while storage
+  is full.
 - They take each ride's start as given, and assume that making it doesn't panic. The tests make all
   999.
 - They say nothing of a call that panics. Indexes and sums that aren't proved safe are checked at run
