@@ -1,10 +1,7 @@
 import test_tabs { css, open_blank_tab, open_tab, wait }
-import ./player { contents, mount, notice, readings, seat }
+import ./player { contents, mount, notice, picture, readings, seat }
 
 with test_tabs
-
-// Points of an <svg> are given in its own units.
-const picture = css("#picture")
 
 test "an animal is dragged aboard, to another mount, and off again" {
   tab = open_tab("/")

@@ -1,6 +1,9 @@
 // Steps and readings that the page tests share.
 import test_tabs { BrowserTab, css }
 
+// Points of an <svg> are given in its own units.
+pub const picture = css("#picture")
+
 // A mount is written as its deck and its hour, such as "top-3", with 0 for twelve o'clock.
 pub fn mount(name: Str) -> Text { css("#mount-{name}") }
 
