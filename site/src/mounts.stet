@@ -10,6 +10,10 @@ import ./words
 // The 36 buttons are one stop for Tab, and the arrow keys move among them.
 var cursor = Spot { deck: :top, hour: 0 }
 
+// Where two buttons overlap, the later one gets the press. So each side goes from back to front, as
+// its animals are drawn.
+const back_to_front: List<Hour> = [0, 1, 2, 3, 4, 5, 11, 10, 9, 8, 7, 6]
+
 pub view Mounts() {
   for deck in Deck.all {
     <ellipse
@@ -21,7 +25,7 @@ pub view Mounts() {
     />
   }
   for deck in Deck.all {
-    for hour in 0..12 { <Mount deck={deck} hour={hour}/> }
+    for hour in back_to_front { <Mount deck={deck} hour={hour}/> }
   }
 }
 
