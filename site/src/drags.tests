@@ -1,4 +1,4 @@
-import test_tabs { css, open_blank_tab, open_tab, wait }
+import test_tabs { BrowserTab, css, open_blank_tab, open_tab, wait }
 import ./player { contents, mount, notice, picture, readings, seat }
 
 with test_tabs
@@ -82,4 +82,26 @@ test "a shaky click still picks an animal up, and still seats it" {
   tab.point_at(picture, 262.0, 290.0)
   tab.pointer_up()
   expect contents(tab, "top-3") == "whale 6"
+}
+
+fn press_and_slip(tab: BrowserTab, target: Str, at: Point, slip: Point) {
+  tab.point_at(target, at.x, at.y)
+  tab.pointer_down()
+  tab.point_at(target, at.x + slip.x, at.y + slip.y)
+  tab.pointer_up()
+}
+
+test "a shaky click on an animal's head doesn't move it to the mount behind" {
+  tab = open_tab("/")
+  seat(tab, "whale 6", "top-3")
+  press_and_slip(tab, picture, vec2(240.0, 262.0), vec2(-5.0, -3.0))
+  expect notice(tab) == "Choose a mount for whale 6." and contents(tab, "top-3") == "whale 6"
+}
+
+test "a shaky click on a taken mount still trades places" {
+  tab = open_tab("/")
+  seat(tab, "whale 6", "top-6")
+  tab.click("Pick up crab 1")
+  press_and_slip(tab, picture, vec2(0.0, 335.0), vec2(8.0, 0.0))
+  expect contents(tab, "top-6") == "crab 1"
 }
