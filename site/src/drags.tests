@@ -105,3 +105,38 @@ test "a shaky click on a taken mount still trades places" {
   press_and_slip(tab, picture, vec2(0.0, 335.0), vec2(8.0, 0.0))
   expect contents(tab, "top-6") == "crab 1"
 }
+
+// With the whale at 3 o'clock on the top deck, and the bolted whale at 3 o'clock in the middle.
+table Pressed | target: Str         | x: F64 | y: F64 {
+  queue       | ".place:last-child" | 20.0   | 20.0
+  body        | "#picture"          | 256.0  | 271.0
+  head        | "#picture"          | 238.0  | 253.0
+  bolted      | "#picture"          | 256.0  | 471.0
+  empty       | "#picture"          | 256.0  | 687.0
+  rim         | "#picture"          | 65.0   | 568.0
+}
+
+// What the page says and saves after one press, on the game in `saved`.
+fn outcome(tab: BrowserTab, saved: Text?, pressed: Pressed, has_crab: Bool, slip: Point) -> Text {
+  tab.store(:local, "sea-carousel", saved)
+  tab.reload()
+  if has_crab { tab.press_in("Pick up crab 1", "enter") }
+  scale = if pressed == :queue { 1.0 } else { width / tab.bounding_box(picture).width }
+  press_and_slip(tab, css(pressed.target), vec2(pressed.x, pressed.y), slip * scale)
+  "{notice(tab)} {tab.stored(:local, "sea-carousel") else ""}"
+}
+
+// The picture is smallest on a phone, so that's where a slip goes furthest.
+test "a press that slips by nine pixels does just what a steady one does" {
+  set_time_limit(120s)
+  (pressed, has_crab) = (each(Pressed.all), each(false, true))
+  tab = open_tab("/")
+  tab.resize(360, 900)
+  seat(tab, "whale 6", "top-3")
+  tab.press("a")
+  saved = tab.stored(:local, "sea-carousel")
+  steady = outcome(tab, saved, pressed, has_crab, vec2(0.0, 0.0))
+  for slip in [vec2(0.0, -9.0), vec2(-6.4, 6.4)] {
+    expect outcome(tab, saved, pressed, has_crab, slip) == steady
+  }
+}
