@@ -6,17 +6,26 @@ import ./creatures { Portrait }
 import ./game
 import ./hand { Twist }
 import ./layout { Point, hour_at, shorter_way, spot_near, width }
-import ./ride { Deck }
+import ./ride { Deck, Seat }
 
-pub type Grip = animal(Size) | deck(Deck)
+// A deck is held by its rim, or by a mount that has no loose animal.
+pub type Grip = animal(Size) | deck(Deck, mount: Seat?)
 
+// A press has to go further than this many pixels to be a drag. The tracker's own four would turn
+// many a tap into a move, since the mounts at the carousel's sides are so close together.
+const longest_slip = 10.0
+
+var pressed_at = dragging.Point { x: 0.0, y: 0.0 }
+
+// What's been pressed, if the pointer has moved too little to be dragging it.
+var slipping: Grip? = none
 var grip: Grip? = none
 
 // The hour that the pointer was last at, as seen from the hub of the deck that it's turning.
 var last_hour = 0.0
 
 live drag = dragging.drag<Grip>(
-  on.lift: lift(value),
+  on.lift: slip(value),
   on.follow: follow(),
   on.drop: drop(),
   on.cancel: cancel(),
@@ -24,7 +33,7 @@ live drag = dragging.drag<Grip>(
 
 pub fn begin(target: Grip, event: PointerEvent) {
   note_new_press()
-  @drag.begin(target, event.handle, on_handle: true)
+  if @drag.begin(target, event.handle, on_handle: true) { @pressed_at = @drag.pointer }
 }
 
 // A finger that has hold of something mustn't scroll the page.
@@ -39,20 +48,31 @@ pub fn note_new_press() { @has_dragged = false }
 // A click from the keyboard has a count of zero.
 pub fn is_end_of_drag(click: PointerEvent) -> Bool { @has_dragged and click.click_count > 0 }
 
-fn lift(target: Grip) {
+fn slip(target: Grip) {
   @has_dragged = true
-  @grip = target
+  @slipping = target
+  follow()
+}
+
+fn lift(target: Grip) {
+  (@slipping, @grip) = (none, target)
   match target {
     :animal(animal) => game.pick_up(animal)
-    :deck(deck) => {
+    :deck(deck, _) => {
       game.stop()
-      @last_hour = hour_at(deck, pointer())
+      @last_hour = hour_at(deck, in_picture(@pressed_at))
       hand.set_twist(Twist { deck, hours: 0.0 })
     }
   }
 }
 
 fn follow() {
+  if @slipping is some(target) {
+    distance = (@drag.pointer.x - @pressed_at.x).hypot(@drag.pointer.y - @pressed_at.y)
+    if distance <= longest_slip { return }
+    lift(target)
+  }
+
   if hand.twist is some(twist) {
     hour = hour_at(twist.deck, pointer())
     hand.set_twist(Twist { ..twist, hours: twist.hours + shorter_way(@last_hour, hour) })
@@ -63,13 +83,26 @@ fn follow() {
 }
 
 fn drop() {
-  if hand.twist is some(twist) {
+  if @slipping is some(target) {
+    click(target)
+  } else if hand.twist is some(twist) {
     if twist.steps() != 0 { game.play(:turn(twist.deck, twist.steps())) }
   } else if game.held is some(animal) {
     drop_animal(animal)
   }
 
   release()
+}
+
+// The browser sends no click if the pointer has slipped off its button, so this stands in for it.
+fn click(target: Grip) {
+  match target {
+    :animal(animal) => match game.ride.animals[animal].seat {
+      some(seat) => hand.press_mount(seat)
+      none => hand.press_queue(animal)
+    }
+    :deck(_, pressed) => if pressed is some(seat) { hand.press_mount(seat) }
+  }
 }
 
 // An animal that's dropped away from every mount goes back to the queue. One that's dropped where
@@ -90,15 +123,17 @@ pub fn cancel() {
 }
 
 fn release() {
-  @grip = none
+  (@slipping, @grip) = (none, none)
   hand.set_twist(none)
   hand.aim_at(none)
 }
 
-// Where the pointer is, in the picture's own units.
-fn pointer() -> Point {
+fn pointer() -> Point { in_picture(@drag.pointer) }
+
+// A place in the window, in the picture's own units.
+fn in_picture(place: dragging.Point) -> Point {
   box = page.rect("#picture") else panic("the carousel is always drawn")
-  vec2(@drag.pointer.x - box.x - box.width / 2.0, @drag.pointer.y - box.y) * (width / box.width)
+  vec2(place.x - box.x - box.width / 2.0, place.y - box.y) * (width / box.width)
 }
 
 pub view Carried() {

@@ -140,3 +140,21 @@ test "a press that slips by nine pixels does just what a steady one does" {
     expect outcome(tab, saved, pressed, has_crab, slip) == steady
   }
 }
+
+test "a tap that slips counts once, and a finger can still drag to the very next mount" {
+  set_time_limit(120s)
+  tab = open_blank_tab()
+  tab.add_touch_screen()
+  tab.resize(340, 900)
+  tab.visit("/")
+  seat(tab, "whale 6", "top-3")
+  tab.finger_down(picture, 240.0, 262.0)
+  tab.finger_move(picture, 230.0, 252.0)
+  tab.finger_up()
+  expect notice(tab) == "Choose a mount for whale 6."
+
+  tab.finger_down(picture, 256.0, 271.0)
+  tab.finger_move(picture, 222.0, 258.0)
+  tab.finger_up()
+  expect contents(tab, "top-2") == "whale 6"
+}

@@ -21,7 +21,7 @@ pub view Mounts() {
       cy={hub(deck).y + 4.0}
       rx={radius}
       ry={radius * squash}
-      on.pointerdown={drags.begin(:deck(deck), event)}
+      on.pointerdown={drags.begin(:deck(deck, none), event)}
     />
   }
   for deck in Deck.all {
@@ -61,7 +61,7 @@ view Mount(deck: Deck, hour: Hour) {
       if @is_loose and @rider is some(id) {
         drags.begin(:animal(id), event)
       } else if game.held is none {
-        drags.begin(:deck(deck), event)
+        drags.begin(:deck(deck, @seat), event)
       }
     }
     on.click={if not drags.is_end_of_drag(event) { hand.press_mount(@seat) }}
