@@ -1,5 +1,5 @@
 import test_tabs { BrowserTab, css, open_blank_tab, open_tab, wait }
-import ./player { contents, mount, notice, picture, readings, seat }
+import ./player { choose, contents, mount, notice, picture, readings, seat, tile }
 
 with test_tabs
 
@@ -157,4 +157,16 @@ test "a tap that slips counts once, and a finger can still drag to the very next
   tab.finger_move(picture, 222.0, 258.0)
   tab.finger_up()
   expect contents(tab, "top-2") == "whale 6"
+}
+
+test "an animal that's pressed on one ride isn't dragged on the next" {
+  tab = open_tab("/")
+  choose(tab, 12)
+  tab.hover(css(".place:last-child"))
+  tab.pointer_down()
+  tab.press_in("All rides", "enter")
+  tab.press_in(tile(1), "enter")
+  tab.point_at(picture, 0.0, 350.0)
+  tab.pointer_up()
+  expect contents(tab, "top-6") == "empty" and tab.is_visible("3 waiting to board")
 }
