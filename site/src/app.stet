@@ -20,6 +20,9 @@ claim never uses Storage.set except [game.save, game.save_start, organ.toggle]
 // Only starting the ride can earn a pass. To have balanced it isn't enough.
 claim never uses Progress.remember_start except [game.start]
 
+// A drag has hold of a part of this ride, so another opens only by a command, which ends the drag.
+claim never uses game.open except [commands.run]
+
 var is_choosing = false
 
 view Page() {
