@@ -3,8 +3,9 @@ import widgets/shortcuts { Command }
 import ./drags
 import ./game
 import ./ride { Deck }
+import ./tour { RideNumber }
 
-pub type Action = turn(Deck, Int) | start | hint | undo | redo | let_go | help
+pub type Action = turn(Deck, Int) | start | hint | undo | redo | let_go | help | open(RideNumber)
 
 pub const commands: List<Command<Action>> = [
   Command { id: :turn(:top, 1), label: "Top deck clockwise", keys: "q" },
@@ -42,5 +43,6 @@ pub fn run(action: Action) {
     :redo => game.redo()
     :let_go => game.stop()
     :help => @shows_help = true
+    :open(number) => game.open(number)
   }
 }

@@ -1,6 +1,7 @@
 // Starting the ride, and what the inspector makes of it.
 import icons { Icon }
 import ./balance { inspect }
+import ./commands
 import ./game
 import ./tour { RideNumber }
 import ./words
@@ -23,7 +24,7 @@ pub view Launch() {
 
 // The ticket is about to go, so the focus moves to the new ride's title, and brings it into view.
 fn go_on(next: RideNumber) {
-  game.open(next)
+  commands.run(:open(next))
   Window.focus("ride-title")
 }
 

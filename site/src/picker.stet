@@ -1,6 +1,7 @@
 // The dialog in which a ride is chosen.
 import icons { Icon }
 import widgets/dialog
+import ./commands
 import ./game
 import ./tour { RideNumber }
 
@@ -37,7 +38,7 @@ view Tile(number: RideNumber, on.choose) {
     aria-current={if number == game.number { "true" }}
     autofocus={number == game.number}
     on.click={
-      if number != game.number { game.open(number) }
+      if number != game.number { commands.run(:open(number)) }
       on.choose()
     }
   >
