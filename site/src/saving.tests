@@ -1,5 +1,6 @@
 // What the page makes of saved text that it didn't write, or hasn't heard about.
 import test_tabs { BrowserTab, css, open_blank_tab }
+import ./player { contents }
 
 with test_tabs
 
@@ -25,4 +26,35 @@ test "a ride that has two records counts as one pass" {
   tab = open_with(`{"records":[{"ride":1,"has_passed":true},{"ride":1,"has_passed":true}]}`)
   tab.press_in("All rides", "enter")
   expect tab.texts(css(".tally")) == ["1 ride passed"]
+}
+
+// Rides 1 and 3 have passed, and ride 1 has its crab aboard. A "?" marks where the damage goes.
+const crab_aboard = `{"ride":1,"has_passed":true,"turns":[0,0,0],"seats":[`
+  + `{"deck":"middle","mount":2},null,null,{"deck":"top","mount":10},{"deck":"top","mount":3},`
+  + `{"deck":"bottom","mount":7}]}`
+
+const damaged_games = [
+  `{"last_ride":?,"records":[{"ride":3,"has_passed":true},CRAB]}`,
+  `{"records":[?,{"ride":3,"has_passed":true},CRAB]}`,
+  `{"records":[CRAB,{"ride":?,"has_passed":true},{"ride":3,"has_passed":true}]}`,
+  `{"records":[CRAB,{"ride":3,"has_passed":true},{"ride":4,"has_passed":?}]}`,
+  `{"records":[CRAB,{"ride":3,"has_passed":true},{"ride":3,"has_passed":true,"turns":?}]}`,
+  `{"records":[CRAB,{"ride":3,"has_passed":true,"turns":[0,?,0]},{"ride":4,"turns":?}]}`,
+  `{"records":[{"ride":3,"has_passed":true,"seats":?},CRAB]}`,
+  `{"records":[{"ride":3,"has_passed":true,"seats":[{"deck":?,"mount":?}]},CRAB]}`,
+]
+
+test "a bad value in a saved game neither costs nor earns a pass, and spoils no other ride" {
+  set_time_limit(120s)
+  damaged = each(damaged_games).replace("?", each("null", "1000", "1.5", `"attic"`, "[[]]"))
+  tab = open_with(damaged.replace("CRAB", crab_aboard))
+  expect contents(tab, "top-3") == "crab 1"
+
+  // The game has to outlast a save too.
+  tab.press("q")
+  tab.reload()
+  expect contents(tab, "top-4") == "crab 1"
+  tab.press_in("All rides", "enter")
+  expect tab.texts(css(".tile.passed b")) == ["1", "3"]
+  expect tab.texts(css(".tally")) == ["2 rides passed"]
 }
