@@ -82,7 +82,8 @@ What's saved (`Progress`):
 - They begin at a move or a save, and end at a value. No claim says which move a control asks for,
   when the page saves, or what it draws. The three functions that write to storage are only tested.
 - They're about the saved value, and not its text. A pass that's written in by hand is believed. If
-  the text can't be read, the page starts afresh, without its passes. If two tabs save within a few
+  the text isn't JSON, or has no list of records, the page starts afresh, without its passes, and
+  the next save copies that text to the key "sea-carousel.unread". If two tabs save within a few
   milliseconds, one change may be lost, and new work lasts only as long as the tab while storage
   is full.
 - They take each ride's start as given, and assume that making it doesn't panic. The tests make all
@@ -97,7 +98,8 @@ What's saved (`Progress`):
   and open a game as the first version saved it. Titles and tips aren't in the fingerprints.
 - Hints reach an answer. That's tried from the start of every ride, and from random positions. They
   don't always take the shortest way.
-- A saved game comes back the same from its text.
+- A saved game comes back the same from its text. A bad value in a ride's seats or turns costs only
+  that ride's arrangement, and no bad value in one record spoils another.
 - That a press, a drag, a touch or a key reaches the move that it should, and that Undo, Reset, a
   reload and a second tab keep the right arrangement, verdict and passes. Besides examples,
   game.tests plays two rides in two tabs by keyboard, and compares both with a plain model.

@@ -6,7 +6,7 @@ import ./game
 import ./tour { RideNumber }
 
 pub view Picker(on.close) {
-  live passed = game.progress.records.count(record => record.has_passed)
+  live passed = game.progress.pass_count()
 
   <dialog.Dialog class="picker" aria-label="Choose a ride" on.close={on.close()}>
     <header>

@@ -39,8 +39,36 @@ pub fn Progress.new() -> Progress {
   Progress {}
 }
 
+// Reads a saved game, and keeps what it can of one that has a bad value somewhere.
+pub fn Progress.read(text: Str) -> Progress? {
+  if json.try_decode<Progress>(text) is some(whole) { return whole }
+  saved = json.parse(text) catch _ { return none }
+  records = try saved.at("records").as_list()
+  Progress {
+    last_ride: ride_number(saved.at("last_ride")) else 1,
+    records: records.filter_map(record => read_record(record)),
+  }
+}
+
+// A record whose seats or turns can't be read still has its pass.
+fn read_record(saved: json.Node) -> Record? {
+  saved.decode<Record>() catch _ {
+    Record {
+      ride: try ride_number(saved.at("ride")),
+      has_passed: saved.at("has_passed").as_bool() == true,
+    }
+  }
+}
+
+fn ride_number(saved: json.Node) -> RideNumber? { RideNumber.of(try saved.as_int()) }
+
 pub fn Progress.has_passed(self, number: RideNumber) -> Bool {
   @records.any(record => record.ride == number and record.has_passed)
+}
+
+// Text that was edited may have two records for one ride.
+pub fn Progress.pass_count(self) -> Int {
+  Set.of(@records.filter(record => record.has_passed).map(record => record.ride)).size
 }
 
 pub fn Progress.remember(edit self, attempt: Attempt) {
