@@ -1,6 +1,9 @@
 // What the page makes of saved text that it didn't write, or hasn't heard about.
+import json
 import test_tabs { BrowserTab, css, open_blank_tab }
-import ./player { contents }
+import ./attempt { Attempt, finished }
+import ./player { contents, tile }
+import ./progress { Progress }
 
 with test_tabs
 
@@ -57,4 +60,27 @@ test "a bad value in a saved game neither costs nor earns a pass, and spoils no 
   tab.press_in("All rides", "enter")
   expect tab.texts(css(".tile.passed b")) == ["1", "3"]
   expect tab.texts(css(".tally")) == ["2 rides passed"]
+}
+
+// A tab misses a save if it's frozen at the time, or if it saves too before the news arrives.
+fn save_elsewhere(tab: BrowserTab, attempt: Attempt, is_heard: Bool = true) {
+  var saved = json.decode<Progress>(tab.stored(:local, key) else panic("nothing is saved"))
+  saved.remember(attempt)
+  tab.store(:local, key, json.encode(saved), is_heard: is_heard)
+}
+
+test "a move stays made in a tab that has missed another's work on another ride" {
+  tab = open_with("\{}")
+  save_elsewhere(tab, Attempt(2), is_heard: false)
+  tab.press("a")
+  expect contents(tab, "middle-3") == "whale 6, bolted on" and tab.is_enabled("Undo")
+}
+
+test "opening a ride doesn't erase the work that this tab has missed on it" {
+  tab = open_with("\{}")
+  save_elsewhere(tab, finished(2), is_heard: false)
+  tab.press_in("All rides", "enter")
+  tab.press_in(tile(2), "enter")
+  tab.reload()
+  expect tab.is_visible("All aboard")
 }
