@@ -1,8 +1,8 @@
 // What the page makes of saved text that it didn't write, or hasn't heard about.
 import json
-import test_tabs { BrowserTab, css, open_blank_tab }
+import test_tabs { BrowserTab, css, open_blank_tab, wait }
 import ./attempt { Attempt, finished }
-import ./player { contents, tile }
+import ./player { contents, mount, tile }
 import ./progress { Progress }
 
 with test_tabs
@@ -10,8 +10,8 @@ with test_tabs
 const key = "sea-carousel"
 
 // The sound is off, so that these can run in the simulated browser.
-fn open_with(saved: Str) -> BrowserTab {
-  tab = open_blank_tab()
+fn open_with(saved: Str, browser: Str = "tab") -> BrowserTab {
+  tab = open_blank_tab(browser: browser)
   tab.store(:device, "sea-carousel-sound", "false")
   tab.store(:local, key, saved)
   tab.visit("/")
@@ -63,7 +63,7 @@ test "a bad value in a saved game neither costs nor earns a pass, and spoils no 
 }
 
 // A tab misses a save if it's frozen at the time, or if it saves too before the news arrives.
-fn save_elsewhere(tab: BrowserTab, attempt: Attempt, is_heard: Bool = true) {
+fn save_elsewhere(tab: BrowserTab, attempt: Attempt, is_heard: Bool) {
   var saved = json.decode<Progress>(tab.stored(:local, key) else panic("nothing is saved"))
   saved.remember(attempt)
   tab.store(:local, key, json.encode(saved), is_heard: is_heard)
@@ -83,4 +83,40 @@ test "opening a ride doesn't erase the work that this tab has missed on it" {
   tab.press_in(tile(2), "enter")
   tab.reload()
   expect tab.is_visible("All aboard")
+}
+
+// All that a player can do that ends in a save.
+type Step = turn | seat | call_back | undo | redo | reset | hint | start | open
+
+fn take_step(tab: BrowserTab, step: Step) {
+  match step {
+    :turn => tab.press("a")
+    :seat => for target in [mount("bottom-1"), mount("top-0")] { tab.press_in(target, "enter") }
+    :call_back => tab.press_in("Call back crab 1", "enter")
+    :undo => tab.press("ctrl+z")
+    :redo => tab.press("ctrl+shift+z")
+    :reset => tab.press_in("Reset", "enter")
+    :hint => tab.press("h")
+    :start => tab.press("g")
+    :open => for target in ["All rides", tile(2)] { tab.press_in(target, "enter") }
+  }
+}
+
+// What's shown and what's saved, if a step on ride 1 follows another tab's work.
+fn outcome(step: Step, elsewhere: Attempt, is_heard: Bool) -> (Text, Text?) {
+  tab = open_with("\{}", browser: "{is_heard}")
+  tab.set_frame_rate(4)
+  for target in ["Pick up crab 1", mount("bottom-1")] { tab.press_in(target, "enter") }
+  for keys in ["q", "q", "ctrl+z"] { tab.press(keys) }
+  save_elsewhere(tab, elsewhere, is_heard)
+  take_step(tab, step)
+  tab.press("escape")
+  wait(2s)
+  (tab.screen(), tab.stored(:local, key))
+}
+
+test "a tab that has missed a save takes each step as it would have if it had heard" {
+  set_time_limit(120s)
+  (step, elsewhere) = (each(Step.all), finished(each(1, 2)))
+  expect outcome(step, elsewhere, is_heard: false) == outcome(step, elsewhere, is_heard: true)
 }
