@@ -103,6 +103,7 @@ What's saved (`Progress`):
 - That a press, a drag, a touch or a key reaches the move that it should, and that Undo, Reset, a
   reload and a second tab keep the right arrangement, verdict and passes. Besides examples,
   game.tests plays two rides in two tabs by keyboard, and compares both with a plain model.
+- A tab that has missed another's save, as a frozen one does, catches up before its next step.
 - All that's drawn or worded: the chains, the size of a gap, the carousel, the list of rides and the
   reason for a refusal. The drawings use floats, but "Closed" and the verdict come from the exact
   sums.

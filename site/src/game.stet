@@ -36,12 +36,17 @@ pub live next_number = RideNumber.of(@number + 1)
 pub var held: Size? = none
 
 pub fn open(ride_number: RideNumber) {
+  catch_up()
   @notice = none
   @held = none
   @history.clear()
   show(@progress.resume(ride_number))
   save()
 }
+
+// A tab that was frozen has missed the others' saves. Each step begins with this, or its own save
+// would bring the news when the step had already been taken on a stale ride.
+fn catch_up() { @saved.read_again() }
 
 fn follow_other_tab() {
   latest = @progress.resume(@number)
@@ -69,6 +74,7 @@ fn show(next: Attempt) {
 }
 
 pub fn start() {
+  catch_up()
   @held = none
   @notice = none
   @is_inspected = true
@@ -86,6 +92,7 @@ task play_music {
 
 // Returns false, and says why, if the move is against the rules.
 pub fn play(move: Move) -> ignorable Bool {
+  catch_up()
   next = @attempt.after(move) catch refusal {
     refuse(words.reason(refusal))
     return false
@@ -107,6 +114,7 @@ fn step_to(next: Attempt) {
 }
 
 pub fn take_hint() {
+  catch_up()
   let_go()
   move = hint.next_move(@puzzle, @ride) else return say("It’s balanced. Start the ride!")
   report = words.report(@ride, move)
@@ -114,16 +122,19 @@ pub fn take_hint() {
 }
 
 pub fn start_over() {
+  catch_up()
   let_go()
   step_to(Attempt(@number))
   say("The ride is back as it began.")
 }
 
 pub fn undo() {
+  catch_up()
   if @history.undo(edit @attempt) { land("Undone.") }
 }
 
 pub fn redo() {
+  catch_up()
   if @history.redo(edit @attempt) { land("Redone.") }
 }
 
@@ -135,6 +146,7 @@ fn land(text: Str) {
 }
 
 pub fn pick_up(animal: Size) {
+  catch_up()
   stop()
   @held = animal
   say("Choose a mount for {words.animal_name(@ride.animals[animal])}.")
