@@ -84,8 +84,10 @@ What's saved (`Progress`):
 - They're about the saved value, and not its text. A pass that's written in by hand is believed. If
   the text isn't JSON, or has no list of records, the page starts afresh, without its passes, and
   the next save copies that text to the key "sea-carousel.unread". If two tabs save within a few
-  milliseconds, one change may be lost, and new work lasts only as long as the tab while storage
-  is full.
+  milliseconds, one change may be lost. A browser that's killed can lose its last minute of saves.
+- While storage is full, the page says so, and new work lasts only as long as the tab. It's saved
+  by the first step that has room, unless another tab has saved meanwhile. Then this tab saves
+  nothing more until it's reloaded, which loses that work.
 - They take each ride's start as given, and assume that making it doesn't panic. The tests make all
   999.
 - They say nothing of a call that panics. Indexes and sums that aren't proved safe are checked at run

@@ -1,4 +1,4 @@
-import test_tabs { BrowserTab, css, open_tab }
+import test_tabs { BrowserTab, css, open_blank_tab, open_tab }
 import ./player { choose, contents, mount, readings, seat }
 
 with test_tabs
@@ -76,6 +76,19 @@ test "a near miss is shown as a miss" {
   tab.click(css(".place:first-child"))
   tab.click(mount("middle-6"))
   expect readings(tab) == ["Off by 0.07", "Off by 0.14"] and tab.count(css(".closed")) == 0
+}
+
+// The nearest miss that a search of several rides found. The rock is (2 sin 15°)⁵, or 0.037.
+const nearest_miss = `{"last_ride":8,"records":[{"ride":8,"turns":[0,0,11],"seats":[`
+  + `{"deck":"top","mount":7},{"deck":"top","mount":2},{"deck":"middle","mount":1},`
+  + `{"deck":"middle","mount":11},{"deck":"top","mount":8},{"deck":"bottom","mount":10},`
+  + `{"deck":"middle","mount":10},{"deck":"top","mount":5}]}]}`
+
+test "a gap that's too small to see is still shown as a gap" {
+  tab = open_blank_tab()
+  tab.store(:local, "sea-carousel", nearest_miss)
+  tab.visit("/")
+  expect readings(tab) == ["Off by 3.25", "Off by 0.04"] and tab.count(css(".closed")) == 0
 }
 
 test "on the carousel, each arrow points at its animal, and a heavier one reaches further" {

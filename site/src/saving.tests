@@ -120,3 +120,25 @@ test "a tab that has missed a save takes each step as it would have if it had he
   (step, elsewhere) = (each(Step.all), finished(each(1, 2)))
   expect outcome(step, elsewhere, is_heard: false) == outcome(step, elsewhere, is_heard: true)
 }
+
+test "calling back an animal that another tab has just called back leaves nothing to undo" {
+  tab = open_with("\{}")
+  for target in ["Pick up crab 1", mount("bottom-1")] { tab.press_in(target, "enter") }
+  save_elsewhere(tab, Attempt(1), is_heard: false)
+  take_step(tab, :call_back)
+  expect contents(tab, "bottom-1") == "empty" and tab.is_disabled("Undo")
+}
+
+test "a pass that's earned while storage is full is saved by the next step that has room" {
+  tab = open_with("\{}")
+  tab.set_storage_full(true)
+  for keys in ["h", "h", "h", "g"] { tab.press(keys) }
+  take_step(tab, :open)
+  expect tab.has_text(css("body"), "couldn't be saved") and tab.stored(:local, key) == "\{}"
+
+  tab.set_storage_full(false)
+  take_step(tab, :turn)
+  tab.reload()
+  tab.press_in("All rides", "enter")
+  expect tab.texts(css(".tile.passed b")) == ["1"]
+}
