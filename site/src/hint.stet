@@ -7,9 +7,12 @@ import ./steering
 // Each animal more multiplies the search by about thirty.
 const most_to_search = 3
 
-// Returns none if the ride already passes. A player may be close to an answer that the puzzle
-// doesn't know of, so this looks for a quick finish before it steers toward the known one.
+// A player may be close to an answer that the puzzle doesn't know of, so this looks for a quick
+// finish before it steers toward the known one.
 pub fn next_move(puzzle: Puzzle, ride: Ride) -> Move? {
+  // The page takes none to mean "It's balanced", so a search that comes up empty mustn't give it.
+  claim (result is none) == (inspect(ride) == :passes)
+
   if inspect(ride) == :passes { return none }
   if winning_move(ride) is some(move) { return move }
   if finishing_move(ride) is some(move) { return move }

@@ -3,8 +3,8 @@ import ./balance { Load }
 import ./exact { hour_after }
 import ./ride { Animal, Deck, Move, Ride, Seat, Weight }
 
-// Returns none if the ride is already there.
-pub fn next_move(ride: Ride, answer: [Load]) -> Move? {
+// The ride mustn't be balanced yet.
+pub fn next_move(ride: Ride, answer: [Load]) -> Move {
   goals = variations(answer).filter_map(form => goal_for(ride, form))
   step_toward(ride, goals.min_by(goal => goal.cost()) else panic("the answer fits its own puzzle"))
 }
@@ -75,14 +75,14 @@ fn is_needed(animal: Animal, needs: [Need]) -> Bool {
 }
 
 // Each step lowers the goal's cost, so hints can't go round in circles.
-fn step_toward(ride: Ride, goal: Goal) -> Move? {
+fn step_toward(ride: Ride, goal: Goal) -> Move {
   if goal.decks.first_where(deck => deck.steps != 0) is some(crooked) {
     return :turn(crooked.deck, crooked.steps)
   }
 
   needs = goal.decks.flat_map(deck => deck.needs)
-  need = try goal.decks.flat_map(deck => deck.unmet).first()
+  need = goal.decks.flat_map(deck => deck.unmet).first() else panic("the answer is balanced")
   spare =
     ride.animals.find_where(animal => animal.weight == need.weight and not is_needed(animal, needs))
-  :seat(try spare, need.seat)
+  :seat(spare else panic("the answer has this ride's animals"), need.seat)
 }
