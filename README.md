@@ -68,8 +68,8 @@ The inspection:
   directions are truly 30° apart, and such a number is zero only if a and b both are.
 - A ride that passes doesn't rock about any other whole-numbered height either. Its top and bottom
   decks pull alike, and its middle deck pulls twice as hard the other way, as the help says.
-- Hint gives no move, and so says "It's balanced", only if the ride passes. That its search finds a
-  move for any other ride is checked on every call.
+- A hint has no move to offer if and only if the ride passes. That its search finds one for any
+  other ride is checked on every call.
 
 What's saved (`Progress`):
 
@@ -109,8 +109,7 @@ What's saved (`Progress`):
 - That a press, a drag, a touch or a key reaches the move that it should, and that Undo, Reset, a
   reload and a second tab keep the right arrangement, verdict and passes. Besides examples,
   game.tests plays two rides in two tabs by keyboard, and compares both with a plain model.
-- A press reaches the animal that's drawn in front, and one that slips by up to ten pixels is still a
-  click.
+- A press reaches the animal that's drawn in front. It isn't a drag until it has gone ten pixels.
 - A tab that has missed another's save, as a frozen one does, catches up before its next step.
 - All that's drawn or worded: the chains, the size of a gap, the carousel, the list of rides and the
   reason for a refusal. The drawings use floats, but "Closed" and the verdict come from the exact

@@ -12,7 +12,13 @@ import ./words
 
 pub data Notice { text: Text, is_refusal: Bool = false }
 
-live saved = storage.slot("sea-carousel", Progress(), from_text: Progress.read, on.outside_change: follow_other_tab())
+live saved = storage.slot(
+  "sea-carousel",
+  Progress(),
+  from_text: Progress.read,
+  on.outside_change: follow_other_tab(),
+)
+
 pub live progress = @saved.value
 
 var attempt = @progress.resume(@progress.last_ride)

@@ -32,6 +32,14 @@ test "a record that puts an animal on a broken mount is ignored" {
   expect progress.resume(2) == start
 }
 
+test "text with a bad record is read without it, and text that isn't a saved game isn't read" {
+  progress = Progress.read(
+    `{"last_ride":3,"records":[{"ride":0},{"ride":3,"seats":[7],"turns":[1],"has_passed":true}]}`
+  )
+  expect progress == Progress { last_ride: 3, records: [Record { ride: 3, has_passed: true }] }
+  expect Progress.read(`{"records":[`) is none and Progress.read(`{"records":7}`) is none
+}
+
 test "no record can add or lose an animal" (record: Record) {
   ride = Progress { records: [record] }.resume(record.ride).ride
   expect ride.animals.size == tour.puzzle(record.ride).answer.size
