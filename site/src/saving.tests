@@ -1,6 +1,6 @@
 // What the page makes of saved text that it didn't write, or hasn't heard about.
 import json
-import test_tabs { BrowserTab, css, open_blank_tab, wait }
+import test_tabs { BrowserTab, css, open_blank_tab, open_tab, wait }
 import ./attempt { Attempt, finished }
 import ./player { contents, mount, tile }
 import ./progress { Progress }
@@ -141,4 +141,44 @@ test "a pass that's earned while storage is full is saved by the next step that 
   tab.reload()
   tab.press_in("All rides", "enter")
   expect tab.texts(css(".tile.passed b")) == ["1"]
+}
+
+fn is_warned(tab: BrowserTab) -> Bool { tab.has_text(css("body"), "couldn't be saved") }
+
+fn choose(tab: BrowserTab, number: Int) {
+  for target in ["All rides", tile(number)] { tab.press_in(target, "enter") }
+}
+
+// Takes hints until the ride is balanced, and starts it.
+fn pass(tab: BrowserTab) {
+  while tab.count(css(".start.ready")) == 0 { tab.press("h") }
+  tab.press("g")
+}
+
+// The list's count of passes, and the rides that have a star there.
+fn stars(tab: BrowserTab) -> Text {
+  tab.press_in("All rides", "enter")
+  (tally, rides) = (tab.texts(css(".tally")), tab.texts(css(".tile.passed b")))
+  tab.press("escape")
+  "{tally.join("")}: {rides.join(" ")}"
+}
+
+test "a tab that couldn't save does so once there's room, though another has saved meanwhile" {
+  (first, second) = (open_with("\{}"), open_tab("/"))
+  first.set_storage_full(true)
+  pass(first)
+  expect is_warned(first)
+
+  first.set_storage_full(false)
+  choose(second, 2)
+  pass(second)
+  first.press("a")
+  expect not is_warned(first)
+
+  for tab in [first, second] {
+    tab.reload()
+    expect stars(tab) == "2 rides passed: 1 2"
+    expect contents(tab, "middle-3") == "whale 6, bolted on"
+      and contents(tab, "middle-9") == "whale 6"
+  }
 }
