@@ -4,6 +4,7 @@ import test_tabs { BrowserTab, css, open_blank_tab, open_tab, wait }
 import ./attempt { Attempt, finished }
 import ./player { contents, mount, tile }
 import ./progress { Progress }
+import ./ride { Deck }
 
 with test_tabs
 
@@ -181,4 +182,41 @@ test "a tab that couldn't save does so once there's room, though another has sav
     expect contents(tab, "middle-3") == "whale 6, bolted on"
       and contents(tab, "middle-9") == "whale 6"
   }
+}
+
+// The tab passes ride 3 and works on ride 1 with no room, and then another tab passes a ride.
+test "once there's room, any step saves all of a tab's work, and keeps the other tab's" {
+  set_time_limit(120s)
+  (step, (other, is_heard)) = (each(Step.all), each((1, true), (2, true), (2, false), (3, false)))
+  tab = open_with("\{}")
+  tab.set_frame_rate(4)
+  tab.set_storage_full(true)
+  choose(tab, 3)
+  pass(tab)
+  choose(tab, 1)
+  for target in ["Pick up crab 1", mount("bottom-1")] { tab.press_in(target, "enter") }
+  for keys in ["q", "q", "ctrl+z"] { tab.press(keys) }
+
+  tab.set_storage_full(false)
+  var elsewhere = Progress()
+  elsewhere.remember_start(finished(other))
+  tab.store(:local, key, json.encode(elsewhere), is_heard: is_heard)
+  expect is_warned(tab)
+  take_step(tab, step)
+  expect not is_warned(tab)
+
+  shown = board(tab)
+  tab.reload()
+  expect board(tab) == shown
+  expect stars(tab) == if other == 3 { "1 ride passed: 3" } else { "2 rides passed: {other} 3" }
+  for number in [3, max(other, 2)] {
+    choose(tab, number)
+    expect tab.count(css(".start.ready")) == if number is 3 or number == other { 1 } else { 0 }
+  }
+}
+
+// The ride's number, and what's on each mount.
+fn board(tab: BrowserTab) -> List<Text> {
+  tab.texts(css(".brief .eyebrow"))
+    + Deck.all.flat_map(deck => List.filled_by(12, hour => contents(tab, "{deck.name}-{hour}")))
 }
