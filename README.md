@@ -90,8 +90,8 @@ What's saved (`Progress`):
   the next save copies that text to the key "sea-carousel.unread". If two tabs save within a few
   milliseconds, one change may be lost. A browser that's killed can lose its last minute of saves.
 - While storage is full, the page says so, and new work lasts only as long as the tab. It's saved
-  by the first step that has room, unless another tab has saved meanwhile. Then this tab saves
-  nothing more until it's reloaded, which loses that work.
+  by the first step that has room. If another tab has changed the same ride meanwhile, this tab's
+  arrangement stands.
 - They take each ride's start as given, and assume that making it doesn't panic. The tests make all
   999.
 - They say nothing of a call that panics. Indexes and sums that aren't proved safe are checked at run
@@ -129,6 +129,7 @@ It's all in site/src, where a file's tests and styles are beside it.
 | hint, steering | The search for a hint |
 | progress | What's saved, and its claims |
 | layout, chain, spin, words | Geometry and wording, as plain functions |
+| saves | Reading and writing the browser's storage |
 | game, hand, drags, motion, commands, organ | The page's state |
 | app, and the rest | The views |
 

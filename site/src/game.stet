@@ -1,5 +1,4 @@
 // The ride that's being played.
-import storage
 import extra/undo { History }
 import ./attempt { Attempt }
 import ./balance { inspect }
@@ -7,19 +6,15 @@ import ./hint
 import ./organ
 import ./progress { Progress }
 import ./ride { Move }
+import ./saves
 import ./tour { RideNumber }
 import ./words
 
 pub data Notice { text: Text, is_refusal: Bool = false }
 
-live saved = storage.slot(
-  "sea-carousel",
-  Progress(),
-  from_text: Progress.read,
-  on.outside_change: follow_other_tab(),
-)
+live other_tabs = saves.watch(on.change: catch_up())
 
-pub live progress = @saved.value
+pub live progress = saves.progress
 
 var attempt = @progress.resume(@progress.last_ride)
 pub live number = @attempt.number
@@ -50,11 +45,10 @@ pub fn open(ride_number: RideNumber) {
   save()
 }
 
-// A tab that was frozen has missed the others' saves. Each step begins with this, or its own save
-// would bring the news when the step had already been taken on a stale ride.
-fn catch_up() { @saved.read_again() }
-
-fn follow_other_tab() {
+// A tab that was frozen has missed the others' saves. Each step begins with this, or it would be
+// taken on a stale ride, and saved over their work.
+fn catch_up() {
+  saves.read_again()
   latest = @progress.resume(@number)
   if latest == @attempt { return }
   @held = none
@@ -64,13 +58,15 @@ fn follow_other_tab() {
 }
 
 fn save() {
-  current = @attempt
-  @saved.change(it => it.remember(current))
+  var work = Progress()
+  work.remember(@attempt)
+  saves.add(work)
 }
 
 fn save_start() {
-  started = @attempt
-  @saved.change(it => it.remember_start(started))
+  var work = Progress()
+  work.remember_start(@attempt)
+  saves.add(work)
 }
 
 fn show(next: Attempt) {

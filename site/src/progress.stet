@@ -105,6 +105,30 @@ fn Progress.put(edit self, attempt: Attempt, is_pass: Bool) {
   proof resumes_as_described(self, attempt)
 }
 
+// Lays this game over an older one. It has the passes of both, and the older one's arrangement only
+// for a ride that this has no record of.
+pub fn Progress.over(self, older: Progress) -> Progress {
+  claim result.last_ride == @last_ride
+  claim every number: RideNumber {
+    result.has_passed(number) == (@has_passed(number) or older.has_passed(number))
+  }
+
+  claim every number: RideNumber {
+    arrangement(result, number) == (arrangement(self, number) else arrangement(older, number))
+  }
+
+  rides = Set.of(@records.map(record => record.ride))
+  passes = Set.of(older.records.filter(record => record.has_passed).map(record => record.ride))
+  Progress {
+    last_ride: @last_ride,
+    records: older.records.filter(record => not rides.has(record.ride))
+      + @records.map(record => Record {
+        ..record,
+        has_passed: record.has_passed or passes.has(record.ride),
+      }),
+  }
+}
+
 // The ride as it was left, or as it starts if there's no record that fits it.
 pub fn Progress.resume(self, number: RideNumber) -> Attempt {
   claim result.number == number
@@ -187,6 +211,13 @@ spec fn saves_just(attempt: Attempt, before: Progress, after: Progress) -> Bool 
     and (if after.resume(attempt.number) returns resumed { resumed == attempt })
     and after.records.filter(record => record.ride != attempt.number)
       == before.records.filter(record => record.ride != attempt.number)
+}
+
+// The seats and turns that `resume` goes by.
+spec fn arrangement(progress: Progress, number: Int) -> (List<Seat?>, List<Int>)? {
+  progress.records
+    .first_where(record => record.ride == number)
+    .map(record => (record.seats, record.turns))
 }
 
 // The record has an arrangement that the rules allow.

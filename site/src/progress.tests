@@ -71,3 +71,14 @@ test "once every mystery ride has been opened, all are on offer and no more" {
   progress.remember(Attempt(999))
   expect progress.mysteries().size == 987 and progress.mysteries().last() == 999
 }
+
+test "a game that's laid over an older one has the newer arrangements, and the passes of both" {
+  var older = Progress {}, newer = Progress {}
+  for number in [1, 2] { older.remember_start(finished(number)) }
+  newer.remember_start(finished(3))
+  newer.remember(Attempt(2))
+  both = newer.over(older)
+  expect both.last_ride == 2 and both.pass_count() == 3
+  expect [1, 2, 3].map(number => both.resume(number)) == [finished(1), Attempt(2), finished(3)]
+  expect both.over(older) == both and both.over(both) == both
+}

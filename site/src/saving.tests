@@ -4,7 +4,6 @@ import test_tabs { BrowserTab, css, open_blank_tab, open_tab, wait }
 import ./attempt { Attempt, finished }
 import ./player { contents, mount, tile }
 import ./progress { Progress }
-import ./ride { Deck }
 
 with test_tabs
 
@@ -180,7 +179,7 @@ test "a tab that couldn't save does so once there's room, though another has sav
     tab.reload()
     expect stars(tab) == "2 rides passed: 1 2"
     expect contents(tab, "middle-3") == "whale 6, bolted on"
-      and contents(tab, "middle-9") == "whale 6"
+      and contents(tab, "middle-7") == "whale 6"
   }
 }
 
@@ -215,8 +214,24 @@ test "once there's room, any step saves all of a tab's work, and keeps the other
   }
 }
 
-// The ride's number, and what's on each mount.
+// The ride's number, and each deck's animals and empty hours once it has come to rest.
 fn board(tab: BrowserTab) -> List<Text> {
-  tab.texts(css(".brief .eyebrow"))
-    + Deck.all.flat_map(deck => List.filled_by(12, hour => contents(tab, "{deck.name}-{hour}")))
+  tab.press("escape")
+  wait(2s)
+  tab.texts(css(".brief .eyebrow, .machine"))
+}
+
+test "a step that changes nothing still saves what had no room, and only then does the warning go" {
+  tab = open_with("\{}")
+  tab.set_storage_full(true)
+  pass(tab)
+  wait(1m)
+  tab.press("g")
+  expect is_warned(tab)
+
+  tab.set_storage_full(false)
+  tab.press("g")
+  expect not is_warned(tab)
+  tab.reload()
+  expect stars(tab) == "1 ride passed: 1"
 }
