@@ -1,6 +1,6 @@
 // What the page makes of saved text that it didn't write, or hasn't heard about.
 import json
-import test_tabs { BrowserTab, css, open_blank_tab, open_tab, wait }
+import test_tabs { BrowserTab, TabStorageArea, css, open_blank_tab, open_tab, wait }
 import ./attempt { Attempt, finished }
 import ./player { contents, mount, tile }
 import ./progress { Progress }
@@ -234,4 +234,56 @@ test "a step that changes nothing still saves what had no room, and only then do
   expect not is_warned(tab)
   tab.reload()
   expect stars(tab) == "1 ride passed: 1"
+}
+
+// One area's keys and texts.
+type Texts = List<(Text, Text?)>
+
+fn texts_in(tab: BrowserTab, area: TabStorageArea) -> Texts {
+  tab.stored_keys(area).map(name => (name, tab.stored(area, name)))
+}
+
+// What a killed browser would have if it last wrote its texts to disk now.
+fn flush(tab: BrowserTab) -> (Texts, Texts) { (texts_in(tab, :local), texts_in(tab, :unsent)) }
+
+// The page opens on what was flushed, as it does after a crash.
+fn open_flushed(flushed: (Texts, Texts)) -> BrowserTab {
+  tab = open_blank_tab(browser: "restarted")
+  tab.store(:device, "sea-carousel-sound", "false")
+  for (name, text) in flushed.0 { tab.store(:local, name, text) }
+  for (name, text) in flushed.1 { tab.store(:unsent, name, text) }
+  tab.visit("/")
+  tab.set_frame_rate(4)
+  tab
+}
+
+// A moment later, Stet puts back `:unsent`, and nothing else.
+fn put_back(tab: BrowserTab, killed: BrowserTab) {
+  for (name, text) in texts_in(killed, :unsent) { tab.store(:unsent, name, text) }
+}
+
+test "every step outlasts a crash, however long ago the browser last wrote to disk" {
+  set_time_limit(120s)
+  (step, flushed_at) = (each(Step.all), each(0..3))
+  killed = open_with(`{"last_ride":3,"records":[{"ride":4,"has_passed":true}]}`)
+  killed.set_frame_rate(4)
+  var flushes: List<(Texts, Texts)> = [([], [])]
+  pass(killed)
+  flushes.push(flush(killed))
+  choose(killed, 1)
+  for target in ["Pick up crab 1", mount("bottom-1")] { killed.press_in(target, "enter") }
+  for keys in ["q", "q", "ctrl+z"] { killed.press(keys) }
+  flushes.push(flush(killed))
+  take_step(killed, step)
+
+  tab = open_flushed(flushes[flushed_at])
+  put_back(tab, killed)
+  expect board(tab) == board(killed) and not tab.has_text(css(".notice"), "another tab")
+  expect stars(tab) == "2 rides passed: 3 4"
+
+  // What was put back mustn't undo later play.
+  tab.press("z")
+  shown = board(tab)
+  tab.reload()
+  expect board(tab) == shown
 }
