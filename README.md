@@ -31,6 +31,8 @@ open another. A new player is offered rides 1 to 13, and one more as each myster
 - A broken mount never holds an animal, and no mount holds two.
 - A ride passes only if every animal is aboard, and both the pull and the rocking cancel exactly.
 - A pass is earned by starting a ride that passes, and is kept whatever is done to the ride later.
+- A pass or a move that's two seconds old outlasts a crash, and the page comes back on the last ride
+  played. Games that earlier versions saved open as they were, and never undo later play.
 - A number always gives the same ride, since saved games rely on that.
 
 The brief left these open, so they were decided here:
@@ -78,8 +80,8 @@ What's saved (`Progress`):
 - Saving one ride leaves the others' records as they were, and makes it the last ride played.
 - A saved ride is resumed with the same seats and turns, and one with no record is as it starts.
 - The mystery rides on offer are those that have a record, and the first that hasn't.
-- The compiler checks that the page writes to the browser's storage only through `game.save`,
-  `game.save_start` and the sound's switch, and that only `game.start` can record a pass.
+- The compiler checks that the page writes to the browser's storage only through `saves.add`,
+  `saves.make_spare` and the sound's switch, and that only `game.start` can record a pass.
 
 ## Where the proofs stop
 
@@ -88,7 +90,7 @@ What's saved (`Progress`):
 - They're about the saved value, and not its text. A pass that's written in by hand is believed. If
   the text isn't JSON, or has no list of records, the page starts afresh, without its passes, and
   the next save copies that text to the key "sea-carousel.unread". If two tabs save within a few
-  milliseconds, one change may be lost. A browser that's killed can lose its last minute of saves.
+  milliseconds, one change may be lost.
 - While storage is full, the page says so, and new work lasts only as long as the tab. It's saved
   by the first step that has room. If another tab has changed the same ride meanwhile, this tab's
   arrangement stands.

@@ -53,6 +53,7 @@ class Tab:
         self.run(f"document.querySelector({selector!r}).click()")
 
     def open_game(self):
+        self.run("document.body?.replaceChildren()")
         self.call("Page.navigate", url=address)
         self.expect(".start", ["Start the ride"])
 
@@ -101,6 +102,27 @@ def three_passes_outlast_a_crash(profile):
         tab.expect_tally("3 rides passed")
 
 
+# The disk has only the game that an earlier version saved, so the page opens on that each time.
+def an_earlier_game_undoes_no_later_play(profile):
+    records = [{"ride": 1, "has_passed": True}, {"ride": 3, "has_passed": True}]
+    earlier = json.dumps({"last_ride": 3, "records": records})
+    with killed_afterward(profile) as tab:
+        tab.open_game()
+        tab.run(f"localStorage['sea-carousel'] = {earlier!r}")
+        time.sleep(FIRST_FLUSH)
+        tab.open_game()
+        tab.expect(".brief .eyebrow", ["Ride 3 · Passed"])
+        tab.pass_ride()
+        tab.click(".ticket button")
+        tab.pass_ride()
+
+    for _ in range(2):
+        with killed_afterward(profile) as tab:
+            tab.open_game()
+            tab.expect(".brief .eyebrow, .queue h3", ["Ride 4 · Passed", "All aboard"])
+            tab.expect_tally("3 rides passed")
+
+
 if not CHROMIUM:
     sys.exit("Chromium wasn't found on PATH, or by CHROME_PATH")
 
@@ -109,6 +131,6 @@ server = http.server.ThreadingHTTPServer(
 threading.Thread(target=server.serve_forever, daemon=True).start()
 address = f"http://127.0.0.1:{server.server_port}/"
 
-for case in [three_passes_outlast_a_crash]:
+for case in [three_passes_outlast_a_crash, an_earlier_game_undoes_no_later_play]:
     with tempfile.TemporaryDirectory(ignore_cleanup_errors=True) as folder:
         case(folder)

@@ -11,11 +11,12 @@ import ./organ
 import ./picker { Picker }
 import ./progress { Progress }
 import ./queue { Queue }
+import ./saves
 import ./sign { Brief, Sign }
 import ./tools { Tools }
 
 // Progress's claims are about its methods, so no handler may save a game by another way.
-claim never uses Storage.set except [game.save, game.save_start, organ.toggle]
+claim never uses Storage.set except [saves.add, saves.make_spare, organ.toggle]
 
 // Only starting the ride can earn a pass. To have balanced it isn't enough.
 claim never uses Progress.remember_start except [game.start]

@@ -3,6 +3,7 @@ import widgets/shortcuts { Command }
 import ./drags
 import ./game
 import ./ride { Deck }
+import ./saves
 import ./tour { RideNumber }
 
 pub type Action = turn(Deck, Int) | start | hint | undo | redo | let_go | help | open(RideNumber)
@@ -45,4 +46,11 @@ pub fn run(action: Action) {
     :help => @shows_help = true
     :open(number) => game.open(number)
   }
+}
+
+// What a crash took comes back a moment after the page opens, and it may end on another ride.
+task return_to_last_ride {
+  run while saves.is_recovering
+
+  run(:open(game.progress.last_ride))
 }

@@ -1,33 +1,94 @@
 // The saved game in the browser's storage, which other tabs write too.
+//
+// A killed browser can lose a minute of `:local`, so each save also goes to a spare copy in
+// `:unsent`, which Stet puts back a moment after the page opens. Saves are counted in both places,
+// and the spare has the higher count only if a crash has taken some from the other.
+import json { Json }
+import page { StorageArea }
 import storage
 import ./progress { Progress }
 
-const key = "sea-carousel"
+const game_key = "sea-carousel"
+const count_key = "sea-carousel-count"
+const spare_key = "sea-carousel-spare"
 
-// Only for writing, since a slot that has failed to save no longer reads what other tabs save.
-live saved = storage.slot(key, Progress(), from_text: Progress.read)
+data Spare { count: Int = 0, game: Progress = Progress() }
+Spare is Json
+
+live game_slot = storage.slot(game_key, Progress(), from_text: Progress.read)
+live count_slot = storage.slot(count_key, 0)
+live spare_slot = storage.slot(spare_key, Spare {}, area: :unsent)
+
+pub helper watch(on.change) {
+  live texts = storage.watch(game_key, on.outside_change: on.change())
+}
+
+data Stored { game: Progress?, count: Int, spare: Spare? }
+
+// A slot that has failed to save no longer takes what other tabs save, so then this reads its text.
+fn read() -> Stored {
+  Stored {
+    game: if @game_slot.has_failed { Progress.read(text(:local, game_key)) } else { @game_slot.found },
+    count: text(:local, count_key).to_int() else 0,
+    spare: if @spare_slot.has_failed { json.try_decode<Spare>(text(:unsent, spare_key)) } else { @spare_slot.found },
+  }
+}
+
+fn text(area: StorageArea, key: Str) -> Text { Storage.get(area, key) else "" }
+
+fn Stored.is_spare_newer(self) -> Bool {
+  @spare is some(spare) and (@game is none or spare.count > @count)
+}
+
+// Lays both copies over what a tab knew before, with the newer on top.
+fn Stored.over(self, known: Progress) -> Progress {
+  game = @game else known
+  spare = @spare else return game.over(known)
+  (if @is_spare_newer() { spare.game.over(game) } else { game.over(spare.game) }).over(known)
+}
+
+var stored = read()
 
 // The saved game as it was last read, with this tab's unsaved work.
-pub var progress = read() else Progress()
+pub var progress = @stored.over(Progress())
 
 // The rides that this tab has played since its last save that had room.
 var unsaved: Progress? = none
+var has_played = false
 
-pub helper watch(on.change) {
-  live texts = storage.watch(key, on.outside_change: on.change())
-}
-
-fn read() -> Progress? { Progress.read(try Storage.get(:local, key)) }
+// Whether the page may have opened on a game that a crash had set back.
+pub live is_recovering = @stored.is_spare_newer() and not @has_played
 
 pub fn read_again() {
-  if read() is some(stored) { @progress = stored.over(@progress) }
+  @game_slot.read_again()
+  @spare_slot.read_again()
+  @stored = read()
+  @progress = @stored.over(@progress)
   if @unsaved is some(work) { @progress = work.over(@progress) }
 }
 
 // Saves the rides in `work`, and any that couldn't be saved before. The others stay as they are.
 pub fn add(work: Progress) {
+  @has_played = true
   @unsaved = work.over(@unsaved else Progress())
   read_again()
-  @saved.set(@progress)
-  if not @saved.has_failed { @unsaved = none }
+  if write(@progress, max(@stored.count, @stored.spare?.count else 0) +% 1) { @unsaved = none }
+}
+
+// Stops at the first text that has no room, so that the count never vouches for an older game.
+fn write(game: Progress, count: Int) -> Bool {
+  @game_slot.set(game)
+  if @game_slot.has_failed { return false }
+  @count_slot.set(count)
+  if @count_slot.has_failed { return false }
+  @spare_slot.set(Spare { count, game })
+  not @spare_slot.has_failed
+}
+
+// An earlier version of the page kept no spare. This isn't counted as a save, or it could seem
+// newer than one that's about to be put back.
+task make_spare {
+  if not @stored.is_spare_newer() and @progress != (@stored.spare?.game else Progress()) {
+    @spare_slot.set(Spare { count: @stored.count, game: @progress })
+  }
 }

@@ -248,11 +248,11 @@ fn flush(tab: BrowserTab) -> (Texts, Texts) { (texts_in(tab, :local), texts_in(t
 
 // The page opens on what was flushed, as it does after a crash.
 fn open_flushed(flushed: (Texts, Texts)) -> BrowserTab {
-  tab = open_blank_tab(browser: "restarted")
+  tab = open_tab("/", browser: "restarted")
   tab.store(:device, "sea-carousel-sound", "false")
-  for (name, text) in flushed.0 { tab.store(:local, name, text) }
-  for (name, text) in flushed.1 { tab.store(:unsent, name, text) }
-  tab.visit("/")
+  for (name, text) in flushed.0 { tab.store(:local, name, text, is_heard: false) }
+  for (name, text) in flushed.1 { tab.store(:unsent, name, text, is_heard: false) }
+  tab.reload()
   tab.set_frame_rate(4)
   tab
 }
@@ -286,4 +286,57 @@ test "every step outlasts a crash, however long ago the browser last wrote to di
   shown = board(tab)
   tab.reload()
   expect board(tab) == shown
+}
+
+test "a step that's taken before a crash's losses are put back costs no pass" {
+  killed = open_with("\{}")
+  flushed = flush(killed)
+  pass(killed)
+  tab = open_flushed(flushed)
+  for _ in 0..each(1, 9) { tab.press("q") }
+  put_back(tab, killed)
+  tab.reload()
+  expect stars(tab) == "1 ride passed: 1"
+}
+
+// As the page saved before it kept a spare. Players have such text, so leave it as it is.
+const save_without_spare = `{"last_ride":12,"records":[{"ride":1,"seats":[`
+  + `{"deck":"middle","mount":2},{"deck":"middle","mount":6},{"deck":"bottom","mount":10},`
+  + `{"deck":"top","mount":10},{"deck":"bottom","mount":1},{"deck":"bottom","mount":7}],`
+  + `"turns":[0,0,0],"has_passed":true},{"ride":3,"seats":[{"deck":"middle","mount":9},`
+  + `{"deck":"top","mount":3},{"deck":"bottom","mount":3}],"turns":[0,0,0],"has_passed":true},`
+  + `{"ride":12,"seats":[{"deck":"middle","mount":9},{"deck":"top","mount":3},`
+  + `{"deck":"top","mount":6},{"deck":"bottom","mount":1},{"deck":"middle","mount":11},`
+  + `null,null,null,null,null,null],"turns":[9,2,4],"has_passed":false}]}`
+
+fn expect_half_seated_gala(tab: BrowserTab) {
+  expect tab.texts(css(".brief .eyebrow, .queue h3")) == ["Ride 12", "6 waiting to board"]
+  expect contents(tab, "top-0") == "whale 7" and contents(tab, "middle-1") == "squid 4"
+  expect stars(tab) == "2 rides passed: 1 3"
+}
+
+test "a game that has no spare opens as it was left, and doesn't come back over later play" {
+  tab = open_with(save_without_spare)
+  expect_half_seated_gala(tab)
+  take_step(tab, :reset)
+  for _ in 0..2 {
+    tab.reload()
+    expect tab.is_visible("8 waiting to board") and tab.is_disabled("Reset")
+    expect stars(tab) == "2 rides passed: 1 3"
+  }
+}
+
+test "a game that has no spare is given one as it opens, and so outlasts a crash" {
+  killed = open_with(save_without_spare)
+  tab = open_flushed(([], []))
+  put_back(tab, killed)
+  expect_half_seated_gala(tab)
+}
+
+test "the spare doesn't undo what's played later in a tab that keeps none" {
+  tab = open_with(save_without_spare)
+  take_step(tab, :reset)
+  tab.store(:local, key, save_without_spare, is_heard: each(true, false))
+  tab.reload()
+  expect_half_seated_gala(tab)
 }
