@@ -340,3 +340,16 @@ test "the spare doesn't undo what's played later in a tab that keeps none" {
   tab.reload()
   expect_half_seated_gala(tab)
 }
+
+test "a saved pass isn't lost to a tab that saves at the same moment, without having seen it" {
+  tab = open_with("\{}")
+  other = open_with("\{}", browser: "hasn't seen it")
+  pass(tab)
+  other.press("q")
+  for area in [TabStorageArea.local, :unsent] {
+    for (name, text) in texts_in(other, area) { tab.store(area, name, text) }
+  }
+
+  tab.reload()
+  expect stars(tab) == "1 ride passed: 1"
+}
