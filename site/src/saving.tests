@@ -341,15 +341,42 @@ test "the spare doesn't undo what's played later in a tab that keeps none" {
   expect_half_seated_gala(tab)
 }
 
+// The other tab is in a browser of its own, so that it has seen none of this one's saves.
+fn overwrite(tab: BrowserTab, other: BrowserTab, is_heard: Bool = true) {
+  for area in [TabStorageArea.local, :unsent] {
+    for (name, text) in texts_in(other, area) { tab.store(area, name, text, is_heard: is_heard) }
+  }
+}
+
 test "a saved pass isn't lost to a tab that saves at the same moment, without having seen it" {
-  tab = open_with("\{}")
-  other = open_with("\{}", browser: "hasn't seen it")
+  (tab, other) = (open_with("\{}"), open_with("\{}", browser: "other"))
   pass(tab)
   other.press("q")
-  for area in [TabStorageArea.local, :unsent] {
-    for (name, text) in texts_in(other, area) { tab.store(area, name, text) }
-  }
-
+  overwrite(tab, other)
   tab.reload()
   expect stars(tab) == "1 ride passed: 1"
+}
+
+test "when two tabs save at once, both tabs' passes are saved, where a crash can't take them" {
+  set_time_limit(120s)
+  (number, has_other_passed, is_heard) = (each(1, 2), each(false, true), each(true, false))
+  (tab, other) = (open_with("\{}"), open_with("\{}", browser: "other"))
+  pass(tab)
+  choose(other, number)
+  if has_other_passed { pass(other) } else { other.press("q") }
+  overwrite(tab, other, is_heard: is_heard)
+
+  // A tab that was frozen only finds out at its next step, which needn't be one that saves.
+  if not is_heard { tab.press_in(mount("middle-6"), "enter") }
+
+  restarted = open_flushed(([], []))
+  put_back(restarted, tab)
+  tab.reload()
+  expected = if number == 2 and has_other_passed {
+    "2 rides passed: 1 2"
+  } else {
+    "1 ride passed: 1"
+  }
+
+  expect stars(tab) == expected and stars(restarted) == expected
 }
