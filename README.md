@@ -80,7 +80,7 @@ What's saved (`Progress`):
 - Saving one ride leaves the others' records as they were, and makes it the last ride played.
 - A saved ride is resumed with the same seats and turns, and one with no record is as it starts.
 - The mystery rides on offer are those that have a record, and the first that hasn't.
-- The compiler checks that the page writes to the browser's storage only through `saves.add`,
+- The compiler checks that the page writes to the browser's storage only through `saves.save`,
   `saves.make_spare` and the sound's switch, and that only `game.start` can record a pass.
 
 ## Where the proofs stop
@@ -90,7 +90,8 @@ What's saved (`Progress`):
 - They're about the saved value, and not its text. A pass that's written in by hand is believed. If
   the text isn't JSON, or has no list of records, the page starts afresh, without its passes, and
   the next save copies that text to the key "sea-carousel.unread". If two tabs save within a few
-  milliseconds, one change may be lost.
+  milliseconds, one's move may be lost. A pass is saved again by the tab that earned it, unless that
+  has closed in the same moment.
 - While storage is full, the page says so, and new work lasts only as long as the tab. It's saved
   by the first step that has room. If another tab has changed the same ride meanwhile, this tab's
   arrangement stands.

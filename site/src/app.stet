@@ -16,7 +16,7 @@ import ./sign { Brief, Sign }
 import ./tools { Tools }
 
 // Progress's claims are about its methods, so no handler may save a game by another way.
-claim never uses Storage.set except [saves.add, saves.make_spare, organ.toggle]
+claim never uses Storage.set except [saves.save, saves.make_spare, organ.toggle]
 
 // Only starting the ride can earn a pass. To have balanced it isn't enough.
 claim never uses Progress.remember_start except [game.start]

@@ -48,7 +48,7 @@ pub fn open(ride_number: RideNumber) {
 // A tab that was frozen has missed the others' saves. Each step begins with this, or it would be
 // taken on a stale ride, and saved over their work.
 fn catch_up() {
-  saves.read_again()
+  saves.refresh()
   latest = @progress.resume(@number)
   if latest == @attempt { return }
   @held = none

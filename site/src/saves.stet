@@ -59,7 +59,14 @@ var has_played = false
 // Whether the page may have opened on a game that a crash had set back.
 pub live is_recovering = @stored.is_spare_newer() and not @has_played
 
-pub fn read_again() {
+// A browser has no lock on its texts, so a tab that saved just as this one did may have replaced a
+// pass. That's saved again at once, since this tab may be closed without another step.
+pub fn refresh() {
+  read_again()
+  if @unsaved is none and @progress.pass_count() > @stored.over(Progress()).pass_count() { save() }
+}
+
+fn read_again() {
   @game_slot.read_again()
   @spare_slot.read_again()
   @stored = read()
@@ -72,6 +79,10 @@ pub fn add(work: Progress) {
   @has_played = true
   @unsaved = work.over(@unsaved else Progress())
   read_again()
+  save()
+}
+
+fn save() {
   if write(@progress, max(@stored.count, @stored.spare?.count else 0) +% 1) { @unsaved = none }
 }
 
