@@ -1,6 +1,6 @@
 // What the page makes of saved text that it didn't write, or hasn't heard about.
 import json
-import test_tabs { BrowserTab, TabStorageArea, css, open_blank_tab, open_tab, wait }
+import test_tabs { BrowserTab, TabStorageArea, css, open_blank_tab, open_tab, role, wait }
 import ./attempt { Attempt, finished }
 import ./player { contents, mount, tile }
 import ./progress { Progress }
@@ -379,4 +379,19 @@ test "when two tabs save at once, both tabs' passes are saved, where a crash can
   }
 
   expect stars(tab) == expected and stars(restarted) == expected
+}
+
+const unreadable = "Your saved game couldn't be read, so this is a new one."
+
+// Whether the message shows, in an element that a screen reader announces.
+fn is_told(tab: BrowserTab) -> Bool { tab.texts(role(:alert)).has(unreadable) }
+
+test "a player whose saved game can't be read is told, until they turn a deck" {
+  tab = open_with("\{oops")
+  expect is_told(tab) and tab.texts(css(".brief .eyebrow")) == ["Ride 1"]
+  tab.press("q")
+  expect not is_told(tab) and tab.stored(:local, "sea-carousel.unread") == "\{oops"
+  tab.reload()
+  expect not is_told(tab) and contents(tab, "top-11") == "squid 3, bolted on"
+  expect not is_told(open_tab("/", browser: "new player"))
 }
