@@ -395,3 +395,35 @@ test "a player whose saved game can't be read is told, until they turn a deck" {
   expect not is_told(tab) and contents(tab, "top-11") == "squid 3, bolted on"
   expect not is_told(open_tab("/", browser: "new player"))
 }
+
+const unreadable_games = ["", "null", "[]", `{"records":7}`, `{"records":[{"ride":1,"has_pa`]
+
+test "whatever can't be read is told of until the first step, even one that has no room" {
+  set_time_limit(120s)
+  (text, step) = (each(unreadable_games), each(Step.turn, :hint, :start, :open))
+  tab = open_with(text)
+  tab.reload()
+  expect is_told(tab) and tab.stored(:local, key) == text
+
+  tab.set_storage_full(step == :hint)
+  take_step(tab, step)
+  expect not is_told(tab)
+  tab.set_storage_full(false)
+  take_step(tab, :turn)
+  tab.reload()
+  expect not is_told(tab) and tab.stored(:local, "sea-carousel.unread") == text
+}
+
+test "a game that can be read in part isn't called unreadable" {
+  expect not is_told(
+    open_with(each(damaged_games).replace("?", "[[]]").replace("CRAB", crab_aboard))
+  )
+}
+
+test "a game whose text is spoiled is taken from the spare, and isn't called new" {
+  tab = open_with(save_without_spare)
+  tab.store(:local, key, "\{oops", is_heard: false)
+  tab.reload()
+  expect not is_told(tab) and tab.stored(:local, "sea-carousel.unread") == "\{oops"
+  expect_half_seated_gala(tab)
+}
