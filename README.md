@@ -33,6 +33,8 @@ open another. A new player is offered rides 1 to 13, and one more as each myster
 - A pass is earned by starting a ride that passes, and is kept whatever is done to the ride later.
 - A pass or a move that's two seconds old outlasts a crash, and the page comes back on the last ride
   played. Games that earlier versions saved open as they were, and never undo later play.
+- If the saved game can't be read at all, the page says so until the player's first step. A step is
+  anything that's saved, so picking an animal up isn't one.
 - A number always gives the same ride, since saved games rely on that.
 
 The brief left these open, so they were decided here:

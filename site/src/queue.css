@@ -22,7 +22,7 @@
 .aboard :global(.portrait) { opacity: 0.22 }
 .aboard :global(svg:not(.portrait)) { position: absolute; right: 3px; top: 3px; color: var(--soft) }
 
-.notice { min-height: 2.8em; font-size: 0.9rem; line-height: 1.4 }
+.messages { min-height: 2.8em; font-size: 0.9rem; line-height: 1.4 }
 .refusal { color: #ffb199; font-weight: 600 }
 
 @media (width < 62rem) {
@@ -30,5 +30,5 @@
   .places { grid-template-columns: repeat(auto-fit, minmax(2.2rem, 1fr)); gap: 0.2rem; justify-items: center }
   .place { width: 100%; max-width: 3.6rem; padding: 0 }
   .aboard :global(svg:not(.portrait)) { right: 1px; top: 1px; width: 0.7rem; height: 0.7rem }
-  .notice { font-size: 0.8rem }
+  .messages { font-size: 0.8rem }
 }

@@ -6,6 +6,7 @@ import ./drags
 import ./game
 import ./hand
 import ./ride { Animal }
+import ./saves
 import ./words
 
 pub view Queue() {
@@ -20,9 +21,14 @@ pub view Queue() {
         if not animal.is_bolted { <Place id={id} animal={animal}/> }
       }
     </div>
-    <p role="status" class="notice" class.refusal={game.notice?.is_refusal else false}>
-      {game.notice?.text else words.next_step(inspect(game.ride))}
-    </p>
+    <div class="messages">
+      if saves.is_lost {
+        <p role="alert" class="refusal">"Your saved game couldn't be read, so this is a new one."</p>
+      }
+      <p role="status" class="notice" class.refusal={game.notice?.is_refusal else false}>
+        {game.notice?.text else words.next_step(inspect(game.ride))}
+      </p>
+    </div>
   </section>
 }
 

@@ -59,6 +59,9 @@ var has_played = false
 // Whether the page may have opened on a game that a crash had set back.
 pub live is_recovering = @stored.is_spare_newer() and not @has_played
 
+// Whether this is a new game only because the saved one couldn't be read.
+pub live is_lost = @game_slot.is_unreadable and @stored.spare is none and not @has_played
+
 // A browser has no lock on its texts, so a tab that saved just as this one did may have replaced a
 // pass. That's saved again at once, since this tab may be closed without another step.
 pub fn refresh() {
