@@ -15,8 +15,21 @@ import ./saves
 import ./sign { Brief, Sign }
 import ./tools { Tools }
 
-// Progress's claims are about its methods, so no handler may save a game by another way.
-claim never uses Storage.set except [saves.save, saves.make_spare, organ.toggle]
+// Saving never takes a pass away. Each copy that's written has all that the same step has read.
+claim before saves.write_game(game) {
+  any saves.read returned stored { saves.keeps_passes(stored, game) }
+}
+
+claim before saves.write_spare(spare) {
+  any saves.read returned stored { saves.keeps_passes(stored, spare.game) }
+}
+
+claim never uses Storage.set except [
+  saves.write_game,
+  saves.write_count,
+  saves.write_spare,
+  organ.toggle,
+]
 
 // Only starting the ride can earn a pass. To have balanced it isn't enough.
 claim never uses Progress.remember_start except [game.start]

@@ -27,8 +27,11 @@ pub var shows_help = false
 var listener = shortcuts.Listener()
 
 pub fn press(key: KeyEvent) {
-  if @listener.press(key, commands) is some(action) { run(action) }
+  if action_for(key) is some(action) { run(action) }
 }
+
+// This is apart from `press` so that the claims on saving needn't prove each shortcut well formed.
+fn action_for(key: KeyEvent) -> Action? { @listener.press(key, commands) }
 
 pub fn close_help() { @shows_help = false }
 

@@ -23,7 +23,9 @@ pub view Queue() {
     </div>
     <div class="messages">
       if saves.is_lost {
-        <p role="alert" class="refusal">"Your saved game couldn't be read, so this is a new one."</p>
+        <p role="alert" class="refusal">
+          "Your saved game couldn't be read, so this is a new one."
+        </p>
       }
       <p role="status" class="notice" class.refusal={game.notice?.is_refusal else false}>
         {game.notice?.text else words.next_step(inspect(game.ride))}

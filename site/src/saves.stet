@@ -7,13 +7,14 @@ import json { Json }
 import page { StorageArea }
 import storage
 import ./progress { Progress }
+import ./tour { RideNumber }
 
 const game_key = "sea-carousel"
 const count_key = "sea-carousel-count"
 const spare_key = "sea-carousel-spare"
 
-data Spare { count: Int = 0, game: Progress = Progress() }
-Spare is Json
+pub data Spare { count: Int = 0, game: Progress = Progress() }
+pub Spare is Json
 
 live game_slot = storage.slot(game_key, Progress(), from_text: Progress.read)
 live count_slot = storage.slot(count_key, 0)
@@ -23,14 +24,22 @@ pub helper watch(on.change) {
   live texts = storage.watch(game_key, on.outside_change: on.change())
 }
 
-data Stored { game: Progress?, count: Int, spare: Spare? }
+pub data Stored { game: Progress?, count: Int, spare: Spare? }
 
 // A slot that has failed to save no longer takes what other tabs save, so then this reads its text.
 fn read() -> Stored {
   Stored {
-    game: if @game_slot.has_failed { Progress.read(text(:local, game_key)) } else { @game_slot.found },
+    game: if @game_slot.has_failed {
+      Progress.read(text(:local, game_key))
+    } else {
+      @game_slot.found
+    },
     count: text(:local, count_key).to_int() else 0,
-    spare: if @spare_slot.has_failed { json.try_decode<Spare>(text(:unsent, spare_key)) } else { @spare_slot.found },
+    spare: if @spare_slot.has_failed {
+      json.try_decode<Spare>(text(:unsent, spare_key))
+    } else {
+      @spare_slot.found
+    },
   }
 }
 
@@ -81,28 +90,48 @@ fn read_again() {
 pub fn add(work: Progress) {
   @has_played = true
   @unsaved = work.over(@unsaved else Progress())
-  read_again()
   save()
 }
 
-fn save() {
-  if write(@progress, max(@stored.count, @stored.spare?.count else 0) +% 1) { @unsaved = none }
-}
-
 // Stops at the first text that has no room, so that the count never vouches for an older game.
-fn write(game: Progress, count: Int) -> Bool {
-  @game_slot.set(game)
-  if @game_slot.has_failed { return false }
-  @count_slot.set(count)
-  if @count_slot.has_failed { return false }
-  @spare_slot.set(Spare { count, game })
-  not @spare_slot.has_failed
+fn save() {
+  read_again()
+  (game, count) = (@progress, max(@stored.count, @stored.spare?.count else 0) +% 1)
+  if write_game(game) and write_count(count) and write_spare(Spare { count, game }) {
+    @unsaved = none
+  }
 }
 
 // An earlier version of the page kept no spare. This isn't counted as a save, or it could seem
 // newer than one that's about to be put back.
 task make_spare {
+  read_again()
   if not @stored.is_spare_newer() and @progress != (@stored.spare?.game else Progress()) {
-    @spare_slot.set(Spare { count: @stored.count, game: @progress })
+    _ = write_spare(Spare { count: @stored.count, game: @progress })
+  }
+}
+
+// The claims in app.stet are about what these three are given, so they must do nothing else.
+fn write_game(game: Progress) -> Bool {
+  @game_slot.set(game)
+  not @game_slot.has_failed
+}
+
+fn write_count(count: Int) -> Bool {
+  @count_slot.set(count)
+  not @count_slot.has_failed
+}
+
+fn write_spare(spare: Spare) -> Bool {
+  @spare_slot.set(spare)
+  not @spare_slot.has_failed
+}
+
+pub spec fn keeps_passes(stored: Stored, written: Progress) -> Bool {
+  every number: RideNumber {
+    if (stored.game is some(game) and game.has_passed(number))
+        or (stored.spare is some(spare) and spare.game.has_passed(number)) {
+      written.has_passed(number)
+    }
   }
 }

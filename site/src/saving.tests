@@ -427,3 +427,21 @@ test "a game whose text is spoiled is taken from the spare, and isn't called new
   expect not is_told(tab) and tab.stored(:local, "sea-carousel.unread") == "\{oops"
   expect_half_seated_gala(tab)
 }
+
+// Each copy is opened alone too, since either would hide the other's loss.
+test "a game with all 999 rides passed keeps them through a turn, a start and a reload" {
+  set_time_limit(120s)
+  records = List.filled_by(999, i => `{"has_passed":true,"ride":` + "{i + 1}}")
+  tab = open_with(`{"last_ride":7,"records":[` + records.join(",") + "]}")
+  for keys in ["q", "g"] { tab.press(keys) }
+  (texts, spare) = flush(tab)
+  tab.reload()
+  reopened = match each(0..3) {
+    0 => tab
+    1 => open_flushed((texts, []))
+    else => open_flushed(([], spare))
+  }
+
+  reopened.press_in("All rides", "enter")
+  expect reopened.texts(css(".tally, .brief .eyebrow")) == ["Ride 7 · Passed", "999 rides passed"]
+}
