@@ -1,5 +1,6 @@
 // The page: a puzzle about balancing a carousel.
 import widgets/tooltips
+import ./attempt { Attempt }
 import ./carousel { Carousel }
 import ./commands
 import ./drags
@@ -30,6 +31,11 @@ claim never uses Storage.set except [
   saves.write_spare,
   organ.toggle,
 ]
+
+// Every step is taken on the newest saved game. One that doesn't catch up can't save, and a move
+// can be made only by `play`, which catches up before it looks at the ride.
+claim before saves.add(_) { game.catch_up called }
+claim never uses Attempt.after except [game.play, Progress.resume]
 
 // Only starting the ride can earn a pass. To have balanced it isn't enough.
 claim never uses Progress.remember_start except [game.start]

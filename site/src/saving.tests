@@ -76,6 +76,16 @@ test "a move stays made in a tab that has missed another's work on another ride"
   expect contents(tab, "middle-3") == "whale 6, bolted on" and tab.is_enabled("Undo")
 }
 
+test "an arrow's turn stays made in a tab that has missed a move on another ride, and so does that" {
+  tab = open_with("\{}")
+  save_elsewhere(tab, Attempt(2).after(:turn(:top, 1)), is_heard: false)
+  take_step(tab, :arrow)
+  wait(2s)
+  expect contents(tab, "middle-3") == "whale 6, bolted on" and tab.is_enabled("Undo")
+  choose(tab, 2)
+  expect contents(tab, "top-1") == "crab 2, bolted on"
+}
+
 test "opening a ride doesn't erase the work that this tab has missed on it" {
   tab = open_with("\{}")
   save_elsewhere(tab, finished(2), is_heard: false)
@@ -86,11 +96,12 @@ test "opening a ride doesn't erase the work that this tab has missed on it" {
 }
 
 // All that a player can do that ends in a save.
-type Step = turn | seat | call_back | undo | redo | reset | hint | start | open
+type Step = turn | arrow | seat | call_back | undo | redo | reset | hint | start | open
 
 fn take_step(tab: BrowserTab, step: Step) {
   match step {
     :turn => tab.press("a")
+    :arrow => tab.press_in("Turn the middle deck clockwise", "enter")
     :seat => for target in [mount("bottom-1"), mount("top-0")] { tab.press_in(target, "enter") }
     :call_back => tab.press_in("Call back crab 1", "enter")
     :undo => tab.press("ctrl+z")
