@@ -1,0 +1,12 @@
+import test_tabs { css, open_tab }
+import ./player { seat }
+
+with test_tabs
+
+// In an <svg>, whatever comes later is painted on top.
+test "a squid at 12 o'clock on the middle deck isn't painted over by the deck above" {
+  tab = open_tab("/")
+  seat(tab, "squid 3", "middle-0")
+  expect tab.count(css(".machine > .rider.middle .squid")) == 1
+  expect tab.count(css(".rider.middle ~ .ring.top")) == 0
+}
