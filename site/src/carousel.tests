@@ -10,3 +10,9 @@ test "a squid at 12 o'clock on the middle deck isn't painted over by the deck ab
   expect tab.count(css(".machine > .rider.middle .squid")) == 1
   expect tab.count(css(".rider.middle ~ .ring.top")) == 0
 }
+
+test "on every deck, nothing but another animal is painted over an animal" {
+  tab = open_tab("/")
+  expect tab.count(css(".rider")) == 3 and tab.count(css(".machine:last-child > .rider")) == 3
+  expect tab.count(css(".rider ~ :not(.rider)")) == 0
+}
