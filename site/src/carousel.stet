@@ -47,14 +47,18 @@ pub view Carousel() {
 
 view Machine() {
   live pose = motion.pose
+  live turns = motion.turns.map(turn => turn + @pose.hours)
 
   <g class="machine" transform="{translation(@pose.shift)} rotate({@pose.tilt.to_fixed(2)} 0 800)">
     <Pole/>
     <Canopy hour={@pose.hours}/>
     for deck in Deck.all.reversed() {
-      turn = motion.turns[Int(deck)] + @pose.hours
-      <Ring ride={game.ride} deck={deck} turn={turn}/>
-      <Riders ride={game.ride} deck={deck} turn={turn} held={game.held}/>
+      <Ring ride={game.ride} deck={deck} turn={@turns[Int(deck)]}/>
+    }
+
+    // An animal at the back of a deck reaches up past the front of the one above.
+    for deck in Deck.all {
+      <Riders ride={game.ride} deck={deck} turn={@turns[Int(deck)]} held={game.held}/>
     }
   </g>
 }

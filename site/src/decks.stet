@@ -46,6 +46,12 @@ pub view Ring(ride: Ride, deck: Deck, turn: F64) {
       }
     </g>
   }
+  <g class={deck.name}>
+    for rider in back_to_front(ride, deck, turn) {
+      reach = 0.2 + 0.058 * F64(rider.animal.weight)
+      <Arrow from={hub(deck)} to={hub(deck).mix(mount_point(deck, rider.hour), reach)}/>
+    }
+  </g>
 }
 
 fn oval(across: F64, down: F64) -> Text {
@@ -61,15 +67,7 @@ view BrokenMount() {
 }
 
 pub view Riders(ride: Ride, deck: Deck, turn: F64, held: Size?) {
-  riders = back_to_front(ride, deck, turn)
-
-  <g class={deck.name}>
-    for rider in riders {
-      reach = 0.2 + 0.058 * F64(rider.animal.weight)
-      <Arrow from={hub(deck)} to={hub(deck).mix(mount_point(deck, rider.hour), reach)}/>
-    }
-  </g>
-  for rider in riders {
+  for rider in back_to_front(ride, deck, turn) {
     <g
       class="rider {deck.name}"
       class.held={held == rider.id}
