@@ -1,5 +1,8 @@
-import test_tabs { css, open_tab, wait }
+import json
+import test_tabs { BrowserTab, css, open_blank_tab, open_tab, wait }
+import ./attempt { finished }
 import ./player { choose, contents, mount, seat, solve_first_ride, verdict }
+import ./progress { Progress }
 
 with test_tabs
 
@@ -81,4 +84,29 @@ test "a ride that pulls and rocks is seen to shift and tip" {
   wait(2s)
   expect tab.count(css(`.machine[transform*="rotate("]:not([transform*="0.00 0 800"])`)) == 1
   expect tab.count(css(`.machine[transform*="0.0 0.0)"], .machine[transform*="0.0 -0.0)"]`)) == 0
+}
+
+fn pass_fullest_ride(width: Int, height: Int) -> BrowserTab {
+  var game = Progress()
+  game.remember(finished(12))
+  tab = open_blank_tab()
+  tab.store(:local, "sea-carousel", json.encode(game))
+  tab.set_reduced_motion(true)
+  tab.resize(width, height)
+  tab.visit("/")
+  tab.click("Start the ride")
+  tab
+}
+
+fn is_under_ticket(tab: BrowserTab, selector: Str) -> Bool {
+  ticket = tab.bounding_box(css(".ticket"))
+  tab.bounding_boxes(css(selector)).any(box => box.overlaps(ticket))
+}
+
+test "on a phone, the ticket covers no mount, animal or control, and opens the next ride" {
+  tab = pass_fullest_ride(each(320, 340, 390), 800)
+  expect tab.count(css(".mount")) == 36 and tab.count(css(".rider")) == 11
+  expect not is_under_ticket(tab, ".mount, .rider, button:not(.ticket button)")
+  tab.click("Next ride")
+  expect tab.texts(css(".brief .eyebrow")) == ["Ride 13"]
 }
