@@ -110,3 +110,22 @@ test "on a phone, the ticket covers no mount, animal or control, and opens the n
   tab.click("Next ride")
   expect tab.texts(css(".brief .eyebrow")) == ["Ride 13"]
 }
+
+// No animal reaches below its deck, so this holds however a ride is solved. The widths include both
+// sides of each change of layout.
+test "in any window, the ticket is clear of the decks, the controls and the panels" {
+  set_time_limit(120s)
+  tab = pass_fullest_ride(320, 800)
+  for width in [320, 359, 360, 430, 575, 576, 820, 991, 992, 1100, 1366, 1920] {
+    for height in [360, 640, 800, 1100] {
+      tab.resize(width, height)
+      expect not is_under_ticket(
+        tab,
+        ".skirt, .mount, .rider, button:not(.ticket button), .plate, .verdict",
+      )
+      (ticket, whole) = (tab.bounding_box(css(".ticket")), tab.bounding_box(css("main")))
+      expect ticket.x >= 0.0 and ticket.x + ticket.width <= F64(width)
+      expect ticket.y + ticket.height <= whole.y + whole.height
+    }
+  }
+}
