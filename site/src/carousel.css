@@ -35,5 +35,10 @@
 .lit :global(.bulb) { fill: white; stroke: #ffe08a66; stroke-width: 9; paint-order: stroke; opacity: 1 }
 
 @media (width < 62rem) {
-  .carousel { width: min(100%, max(60dvh, 29rem) * 720 / 880) }
+  .carousel {
+    --width: min(100%, max(60dvh, 29rem) * 720 / 880);
+    width: var(--width);
+    /* The ticket needs this much below the bottom deck, however small the jetty is there. */
+    margin-bottom: max(0px, 2.8rem - var(--width) * 92 / 720);
+  }
 }

@@ -16,19 +16,20 @@
 .start:hover, .start.ready { background: var(--gold); color: var(--ink) }
 .start.ready { box-shadow: 0 0 28px #ffd16699 }
 
+/* It hangs from just below the bottom deck, which ends at 783 of the picture's 880. */
 .ticket {
   position: absolute;
-  bottom: 1.5%;
+  top: calc(100% * 788 / 880 + 3px);
   left: 50%;
   display: flex;
   align-items: center;
-  gap: 1.2rem;
-  padding: 0.6rem 1.6rem;
+  gap: 1rem;
+  padding: 0.4rem 1.2rem;
   background: var(--cream);
   color: var(--ink);
   width: max-content;
   translate: -50% 0;
-  rotate: -2deg;
+  rotate: -1deg;
   /* These bite a notch out of each end. */
   mask:
     radial-gradient(circle 10px at 0 50%, #0000 97%, #000) left / 51% 100% no-repeat,
@@ -36,9 +37,17 @@
 }
 
 .ticket small { display: block; color: #9c3563; font-size: 0.65rem; font-weight: 700; letter-spacing: 0.1em; text-transform: uppercase }
-.ticket strong { font: 700 clamp(1.1rem, 2.4vw, 1.6rem) / 1.1 var(--font-heading) }
+.ticket strong { font: 700 clamp(1.1rem, min(1.8vw, 3dvh), 1.6rem) / 1.1 var(--font-heading) }
 .ticket button { border: 0; background: #15717f; color: white; font-weight: 700 }
 .ticket button:focus-visible { outline-color: var(--ink) }
+
+@media (width < 62rem) {
+  .ticket { gap: 0.6rem; padding: 0.2rem 1rem }
+  .ticket small { letter-spacing: 0.04em }
+  .ticket p { line-height: 1.1 }
+  .ticket strong { font-size: 1.1rem }
+  .ticket button { min-height: 2rem; padding-block: 0 }
+}
 
 @media (prefers-reduced-motion: no-preference) {
   .ticket { animation: arrive 0.5s cubic-bezier(0.3, 1.5, 0.5, 1) }

@@ -86,11 +86,13 @@ test "a ride that pulls and rocks is seen to shift and tip" {
   expect tab.count(css(`.machine[transform*="0.0 0.0)"], .machine[transform*="0.0 -0.0)"]`)) == 0
 }
 
+// A touch screen has larger buttons, so this is tried with and without one.
 fn pass_fullest_ride(width: Int, height: Int) -> BrowserTab {
   var game = Progress()
   game.remember(finished(12))
   tab = open_blank_tab()
   tab.store(:local, "sea-carousel", json.encode(game))
+  if each(false, true) { tab.add_touch_screen() }
   tab.set_reduced_motion(true)
   tab.resize(width, height)
   tab.visit("/")
