@@ -1,4 +1,4 @@
-import test_tabs { css, open_tab, wait }
+import test_tabs { BrowserTab, css, open_blank_tab, open_tab, wait }
 import ./player { choose, contents }
 
 with test_tabs
@@ -26,6 +26,28 @@ test "the fullest ride fits a phone, a tablet and a small laptop" {
       expect box.x >= 0.0 and box.x + box.width <= F64(width)
     }
   }
+}
+
+// All that a player needs is in a 390 by 800 window, which hasn't been scrolled.
+fn expect_in_view(tab: BrowserTab) {
+  expect tab.bounding_box(css("main")).y == 0.0
+  needed =
+    ".tip, .queue, .place, .mount, .rider, .turn, .gauge, .chain, .reading, .start, .tools > *"
+  for box in tab.bounding_boxes(css(needed)) {
+    expect box.x >= 0.0 and box.x + box.width <= 390.0
+    expect box.y >= 0.0 and box.y + box.height <= 800.0
+  }
+
+  // The picture has always been this wide here, and the mounts are drawn to its scale.
+  expect tab.bounding_box(css("#picture")).width >= 386.8
+}
+
+test "on a phone, the fullest ride's queue, decks, chains and buttons are in view together" {
+  tab = open_tab("/")
+  tab.resize(390, 800)
+  choose(tab, 12)
+  expect tab.count(css(".place")) == 8
+  expect_in_view(tab)
 }
 
 test "the broken mounts and the hours are drawn where the buttons say that they are" {
