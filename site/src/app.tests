@@ -50,6 +50,39 @@ test "on a phone, the fullest ride's queue, decks, chains and buttons are in vie
   expect_in_view(tab)
 }
 
+// Nothing gets its room by lying over something else, and the chains stay large enough to read.
+fn expect_uncrowded(tab: BrowserTab) {
+  parts = tab.bounding_boxes(css("h1, nav, h2, .tip, .plate, .verdict, .start, .tools"))
+  for at, part in parts {
+    expect not parts[..at].any(other => other.overlaps(part))
+    expect not tab.bounding_boxes(css(".mount, .rider")).any(other => other.overlaps(part))
+  }
+
+  expect tab.bounding_boxes(css(".chain")).all(chain => chain.height >= 80.0)
+}
+
+// The rides differ in their tips and their queues, and a touch screen has larger buttons.
+test "on a phone, every kind of ride stays in view as it's seated and started" {
+  set_time_limit(120s)
+  tab = open_blank_tab()
+  if each(false, true) { tab.add_touch_screen() }
+  tab.resize(390, 800)
+  tab.set_reduced_motion(true)
+  tab.visit("/")
+  for number in 1..=13 {
+    if number > 1 { choose(tab, number) }
+    start = tab.bounding_box(css(".start"))
+    for keys in ["h", "g"] {
+      expect_in_view(tab)
+      tab.press(keys)
+    }
+
+    expect_in_view(tab)
+    expect_uncrowded(tab)
+    expect tab.bounding_box(css(".start")) == start
+  }
+}
+
 test "the broken mounts and the hours are drawn where the buttons say that they are" {
   tab = open_tab("/")
   choose(tab, 2)
