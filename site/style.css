@@ -94,3 +94,30 @@ dialog h2 { margin-inline-end: auto; color: var(--gold); font: 700 1.6rem var(--
   .stage { align-self: stretch; margin: -0.4rem -0.5rem }
   .tools { align-self: center }
 }
+
+/* On a phone it all has to be in view at once. The chains take whatever height is left. */
+@media (width < 36rem) {
+  .fair {
+    display: grid;
+    grid-template:
+      "sign   sign" auto
+      "brief  brief" auto
+      "queue  queue" auto
+      "stage  stage" auto
+      "gauges gauges" minmax(6.8rem, 1fr)
+      "launch launch" auto
+      / minmax(0, 1fr) auto;
+    gap: 0.25rem 0.4rem;
+    padding-block: 0.25rem 0.35rem;
+  }
+
+  .sign h1 { font-size: 1.25rem }
+  .sign h1 small { font-size: 0.6em; letter-spacing: 0 }
+  .brief { display: flex; flex-wrap: wrap; align-items: baseline; column-gap: 0.5rem }
+  .brief h2 { margin: 0; font-size: 1.05rem }
+  .tip { width: 100%; font-size: 0.8rem; line-height: 1.25 }
+  .stage { margin-block: -0.25rem }
+  .tools { grid-area: launch / 2 / auto / 3; align-self: end; gap: 0.25rem }
+  .tools button { min-height: 2.75rem; padding-inline: 0.5rem }
+  .tools button:not(.icon) svg { display: none }
+}

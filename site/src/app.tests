@@ -25,6 +25,8 @@ test "the fullest ride fits a phone, a tablet and a small laptop" {
       box = tab.bounding_box(target)
       expect box.x >= 0.0 and box.x + box.width <= F64(width)
     }
+
+    expect not tab.overflows_horizontally(css(".start, .tools, .sign"))
   }
 }
 

@@ -42,3 +42,8 @@
     margin-bottom: max(0px, 2.8rem - var(--width) * 92 / 720);
   }
 }
+
+/* The roof is flattened, and the sky that it leaves goes behind the queue. */
+@media (width < 36rem) {
+  .carousel { margin-top: calc(var(--width) * -124 / 720) }
+}

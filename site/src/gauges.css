@@ -52,3 +52,9 @@ h3 { font: 700 1.1rem var(--font-heading) }
   .dial, .weight { font-size: 17px }
   .chain :global(.shaft) { stroke-width: 4.5 }
 }
+
+@media (width < 36rem) {
+  .gauges { align-content: stretch }
+  .gauge { grid-template-rows: auto 1fr; padding-block: 0.25rem }
+  .chain { height: 100%; max-height: none; min-height: 0; margin: 0; contain: size }
+}

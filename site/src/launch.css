@@ -49,6 +49,18 @@
   .ticket button { min-height: 2rem; padding-block: 0 }
 }
 
+/* The verdict has the whole width, and Start shares its row with the tools. */
+@media (width < 36rem) {
+  .launch { grid-template-columns: subgrid }
+  .verdict { grid-column: 1 / -1; font-size: 0.8rem; line-height: 1.2 }
+  .verdict:not(:empty) { margin-bottom: 0.25rem }
+  .start { min-height: 2.75rem; padding: 0 0.3rem; border-radius: var(--radius); font-size: 1rem; line-height: 1.1; white-space: normal }
+}
+
+@media (width < 24rem) {
+  .start :global(svg) { display: none }
+}
+
 @media (prefers-reduced-motion: no-preference) {
   .ticket { animation: arrive 0.5s cubic-bezier(0.3, 1.5, 0.5, 1) }
 }

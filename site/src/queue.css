@@ -32,3 +32,9 @@
   .aboard :global(svg:not(.portrait)) { right: 1px; top: 1px; width: 0.7rem; height: 0.7rem }
   .messages { font-size: 0.8rem }
 }
+
+@media (width < 36rem) {
+  .queue { gap: 0.15rem; padding-block: 0.3rem 0.15rem }
+  .place { max-width: 2.8rem }
+  .messages { min-height: 2.4em; line-height: 1.2 }
+}

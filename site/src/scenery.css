@@ -27,3 +27,9 @@
   70% { opacity: 1 }
   to { stroke-dashoffset: -78; opacity: 0 }
 }
+
+@media (width < 36rem) {
+  .roof { transform: translateY(122px) scaleY(0.36) }
+  .moon { display: none }
+  .firework { translate: 0 140px }
+}

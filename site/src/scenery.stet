@@ -61,12 +61,14 @@ pub view Pole() {
 
 // The canopy has a panel for each hour, and is turned by `hour`.
 pub view Canopy(hour: F64) {
-  <path class="pennant" d="M0 8 q18 -3 44 9 q-24 3 -44 11 z"/>
-  <path class="mast" d="M0 6 v40"/>
-  for panel in 0..24 {
-    <Panel from={(hour + F64(panel) / 2.0).floor_mod(12.0)} is_striped={panel % 2 == 0}/>
-  }
-  <circle class="brass" cy="42" r="8"/>
+  <g class="roof">
+    <path class="pennant" d="M0 8 q18 -3 44 9 q-24 3 -44 11 z"/>
+    <path class="mast" d="M0 6 v40"/>
+    for panel in 0..24 {
+      <Panel from={(hour + F64(panel) / 2.0).floor_mod(12.0)} is_striped={panel % 2 == 0}/>
+    }
+    <circle class="brass" cy="42" r="8"/>
+  </g>
 }
 
 // Only the part of a panel that's between 3 and 9 o'clock faces the viewer.
