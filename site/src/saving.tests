@@ -392,6 +392,18 @@ test "when two tabs save at once, both tabs' passes are saved, where a crash can
   expect stars(tab) == expected and stars(restarted) == expected
 }
 
+// Real tabs that save in the same millisecond can each have the last word on one of the copies.
+test "a pass that a race has left in only one copy is soon in both" {
+  (tab, other) = (open_with("\{}"), open_with("\{}", browser: "other"))
+  pass(tab)
+  other.press("q")
+  area = each(TabStorageArea.local, :unsent)
+  for (name, text) in texts_in(other, area) { tab.store(area, name, text) }
+  wait(1s)
+  alone = open_flushed(if area == :local { (flush(tab).0, []) } else { ([], flush(tab).1) })
+  expect stars(alone) == "1 ride passed: 1"
+}
+
 const unreadable = "Your saved game couldn't be read, so this is a new one."
 
 // Whether the message shows, in an element that a screen reader announces.
