@@ -63,6 +63,7 @@ pub var progress = @stored.over(Progress())
 
 // The rides that this tab has played since its last save that had room.
 var unsaved: Progress? = none
+var has_failed = false
 var has_played = false
 
 // Whether the page may have opened on a game that a crash had set back.
@@ -75,7 +76,22 @@ pub live is_lost = @game_slot.is_unreadable and @stored.spare is none and not @h
 // pass. That's saved again at once, since this tab may be closed without another step.
 pub fn refresh() {
   read_again()
-  if @unsaved is none and @progress.pass_count() > @stored.over(Progress()).pass_count() { save() }
+  restore_passes(@stored.over(Progress()))
+  check_each_copy()
+}
+
+// This waits, since one copy is also behind the other in the middle of another tab's save.
+action check_each_copy() {
+  restart if running
+
+  await sleep(500ms)
+  read_again()
+  restore_passes(@stored.game else Progress())
+  restore_passes(@stored.spare?.game else Progress())
+}
+
+fn restore_passes(found: Progress) {
+  if not @has_failed and found.pass_count() < @progress.pass_count() { save() }
 }
 
 fn read_again() {
@@ -96,10 +112,11 @@ pub fn add(work: Progress) {
 // Stops at the first text that has no room, so that the count never vouches for an older game.
 fn save() {
   read_again()
+
+  // The sum wraps, so that a count that was edited by hand can't stop the game from saving.
   (game, count) = (@progress, max(@stored.count, @stored.spare?.count else 0) +% 1)
-  if write_game(game) and write_count(count) and write_spare(Spare { count, game }) {
-    @unsaved = none
-  }
+  @has_failed = not (write_game(game) and write_count(count) and write_spare(Spare { count, game }))
+  if not @has_failed { @unsaved = none }
 }
 
 // An earlier version of the page kept no spare. This isn't counted as a save, or it could seem
