@@ -247,6 +247,20 @@ test "a step that changes nothing still saves what had no room, and only then do
   expect stars(tab) == "1 ride passed: 1"
 }
 
+test "work that had no room is marked as unsaved until it's saved, though the warning is dismissed" {
+  tab = open_with("\{}")
+  tab.set_storage_full(true)
+  tab.press("q")
+  tab.press_in("Dismiss", "enter")
+  tab.focus("Hint")
+  pass(tab)
+  expect tab.is_visible("Your latest play isn’t saved.")
+
+  tab.set_storage_full(false)
+  tab.press("g")
+  expect not tab.is_visible("Your latest play isn’t saved.")
+}
+
 // One area's keys and texts.
 type Texts = List<(Text, Text?)>
 
