@@ -27,6 +27,8 @@ pub view Queue() {
           "Your saved game couldn't be read, so this is a new one."
         </p>
       }
+      // A slot's own warning can be dismissed, and doesn't come back while saves go on failing.
+      if saves.has_failed { <p class="refusal">"Your latest play isn’t saved."</p> }
       <p role="status" class="notice" class.refusal={game.notice?.is_refusal else false}>
         {game.notice?.text else words.next_step(inspect(game.ride))}
       </p>

@@ -63,7 +63,7 @@ pub var progress = @stored.over(Progress())
 
 // The rides that this tab has played since its last save that had room.
 var unsaved: Progress? = none
-var has_failed = false
+pub var has_failed = false
 var has_played = false
 
 // Whether the page may have opened on a game that a crash had set back.
