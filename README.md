@@ -6,10 +6,11 @@ in an idea, and then mystery rides, up to number 999, which are made from their 
 
 It's written in Stet, as HTML and SVG. Stet's pages are experimental, and this one has been tried
 only in Chromium. These commands need Node 22.15 or later, and the tests need Chromium too.
+The script that kills a browser needs Python 3.
 
     stet run --watch    # serves it at http://127.0.0.1:8080
     stet prove          # proves the claims
-    stet test           # runs the tests
+    stet test           # runs the tests, and with --scripts kills a real browser too
     stet release        # writes the site to site/dist
 
 ## How to play
@@ -31,11 +32,16 @@ open another. A new player is offered rides 1 to 13, and one more as each myster
 - A broken mount never holds an animal, and no mount holds two.
 - A ride passes only if every animal is aboard, and both the pull and the rocking cancel exactly.
 - A pass is earned by starting a ride that passes, and is kept whatever is done to the ride later.
+- A pass that has been saved isn't lost to another tab.
+- While storage is full, the page says so. The tab's first step that has room saves all its work. If
+  another tab has changed the same ride meanwhile, this tab's arrangement stands.
 - A pass or a move that's two seconds old outlasts a crash, and the page comes back on the last ride
   played. Games that earlier versions saved open as they were, and never undo later play.
 - If the saved game can't be read at all, the page says so until the player's first step. A step is
   anything that's saved, so picking an animal up isn't one.
 - A number always gives the same ride, since saved games rely on that.
+- No deck hides an animal, and from 320 pixels wide the ticket covers no mount, animal or control.
+- At 390 by 800, the queue, the decks, both chains and the buttons are in view together.
 
 The brief left these open, so they were decided here:
 
@@ -75,32 +81,50 @@ The inspection:
 - A hint has no move to offer if and only if the ride passes. That its search finds one for any
   other ride is checked on every call.
 
-What's saved (`Progress`):
+What's saved (`Progress`, and the claims in app.stet):
 
-- Saving never takes a pass away. It adds one exactly when a ride is started and passes its
-  inspection, and only for that ride's number.
-- Saving one ride leaves the others' records as they were, and makes it the last ride played.
+- Saving never takes a pass away. Whatever game the page writes to storage has every pass that the
+  same step read from either stored copy.
+- Recording a ride adds a pass exactly when it's started and passes its inspection, and only for that
+  ride's number. Laying one game over another gives just the passes of both, and the upper one's
+  arrangement of each ride that it has. Which goes on top is only tested.
+- No step is saved unless it has first caught up with the saved game, and only `game.play` makes a
+  move. That it catches up before it looks at the ride, and what catching up does, are only tested.
+- Recording one ride leaves the others' records as they were, and makes it the last ride played.
 - A saved ride is resumed with the same seats and turns, and one with no record is as it starts.
 - The mystery rides on offer are those that have a record, and the first that hasn't.
-- The compiler checks that the page writes to the browser's storage only through `saves.save`,
-  `saves.make_spare` and the sound's switch, and that only `game.start` can record a pass.
+- The compiler checks that the page writes to the browser's storage only through the three `write_`
+  functions in saves.stet and the sound's switch, and that only `game.start` can record a new pass.
 
 ## Where the proofs stop
 
 - They begin at a move or a save, and end at a value. No claim says which move a control asks for,
-  when the page saves, or what it draws. The three functions that write to storage are only tested.
-- They're about the saved value, and not its text. A pass that's written in by hand is believed. If
-  the text isn't JSON, or has no list of records, the page starts afresh, without its passes, and
-  the next save copies that text to the key "sea-carousel.unread". If two tabs save within a few
-  milliseconds, one's move may be lost. A pass is saved again by the tab that earned it, unless that
-  has closed in the same moment.
-- While storage is full, the page says so, and new work lasts only as long as the tab. It's saved
-  by the first step that has room. If another tab has changed the same ride meanwhile, this tab's
-  arrangement stands.
+  that a step is saved at all, or what the page draws. That `saves.read` gives what's stored, and that
+  the `write_` functions store what they're given, are only tested. The claims in app.stet rest on
+  Stet's experimental model of a page.
+- They're about the saved value, and not its text. A pass that's written in by hand is believed.
 - They take each ride's start as given, and assume that making it doesn't panic. The tests make all
   999.
 - They say nothing of a call that panics. Indexes and sums that aren't proved safe are checked at run
   time, and so is the rule that a puzzle bolts its animals to free, sound mounts.
+
+## How it saves, and what can still be lost
+
+The game is kept under "sea-carousel", as it always has been. Each save also goes to a spare in
+Stet's `:unsent` area, which outlasts a crash. A count of saves tells which copy is the newer, and a
+pass in either one counts. So a game takes twice its size, which is about 0.5 MB for all 999 rides.
+
+- Work that had no room lasts only as long as its tab.
+- If two tabs save within a few milliseconds, one's move may be lost. Its pass is saved again, unless
+  that tab closes within half a second.
+- Stet doesn't say if the browser refuses it IndexedDB, where the spare goes. Saves then outlast a
+  reload, but a crash can take the last minute of them, and the page gives no warning.
+- A tab that still runs an earlier version keeps no spare, so a crash can take its last minute too.
+- After a crash, the page shows an older game for a moment. A move that's made in that moment may be
+  undone, or stand in place of the lost ones. No pass is lost.
+- If the text isn't JSON, or has no list of records, the game comes from the spare. With no spare,
+  it starts afresh. Either way, the next save copies that text to the key "sea-carousel.unread".
+- An open tab saves its passes again if they're erased, so close the game before clearing its data.
 
 ## What's only tested
 
@@ -116,6 +140,10 @@ What's saved (`Progress`):
   game.tests plays two rides in two tabs by keyboard, and compares both with a plain model.
 - A press reaches the animal that's drawn in front. It isn't a drag until it has gone ten pixels.
 - A tab that has missed another's save, as a frozen one does, catches up before its next step.
+- Crashes. test/crash.py kills a real Chromium, and saving.tests plays one after each kind of step.
+- A full storage, two tabs that save at once, an earlier version's game and one that can't be read.
+- That the game fits a phone, with rides 1 to 13, and that the ticket is clear of it in windows of 48
+  sizes. Both are measured in Chromium alone. A shorter phone still has to scroll.
 - All that's drawn or worded: the chains, the size of a gap, the carousel, the list of rides and the
   reason for a refusal. The drawings use floats, but "Closed" and the verdict come from the exact
   sums.
@@ -124,7 +152,7 @@ Nothing checks how the organ sounds.
 
 ## The code
 
-It's all in site/src, where a file's tests and styles are beside it.
+It's in site/src, where a file's tests and styles are beside it.
 
 | Files | What they have |
 |-|-|
@@ -134,7 +162,7 @@ It's all in site/src, where a file's tests and styles are beside it.
 | hint, steering | The search for a hint |
 | progress | What's saved, and its claims |
 | layout, chain, spin, words | Geometry and wording, as plain functions |
-| saves | Reading and writing the browser's storage |
+| saves | The two copies in the browser's storage |
 | game, hand, drags, motion, commands, organ | The page's state |
 | app, and the rest | The views |
 
