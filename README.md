@@ -32,16 +32,29 @@ open another. A new player is offered rides 1 to 13, and one more as each myster
 - A broken mount never holds an animal, and no mount holds two.
 - A ride passes only if every animal is aboard, and both the pull and the rocking cancel exactly.
 - A pass is earned by starting a ride that passes, and is kept whatever is done to the ride later.
-- A pass that has been saved isn't lost to another tab.
+- Its star is gold if the try was unhelped, and otherwise silver. A ride keeps its best star.
+- A try is helped from its first clue on, and that's saved with the ride, like a move. Only Reset
+  begins an unhelped try, even if nothing has moved. Undo and Redo never take help back, and what
+  they bring back from a helped try is helped. A helped try never earns gold.
+- Passes from before there was gold are silver, and a ride that was saved then is helped unless it's
+  just as it starts.
+- A pass or a gold star that has been saved isn't lost to another tab.
+- A deck reads "No pull" or "toward" an hour, and the top and bottom "match", only if that's exact.
+  Deck pulls isn't help, and neither is Hint on a balanced ride.
+- A clue moves nothing. Show me makes its move, and is Hint again once the ride has changed or the
+  page is reloaded. A clue's aim is the pull that its deck would end with if hints were followed. It
+  stays until the next clue, Reset, another ride or a reload.
 - While storage is full, the page says so. The tab's first step that has room saves all its work. If
   another tab has changed the same ride meanwhile, this tab's arrangement stands.
-- A pass or a move that's two seconds old outlasts a crash, and the page comes back on the last ride
-  played. Games that earlier versions saved open as they were, and never undo later play.
+- A star, a clue or a move that's two seconds old outlasts a crash, and the page comes back on the
+  last ride played. Games that earlier versions saved open as they were, and never undo later play.
 - If the saved game can't be read at all, the page says so until the player's first step. A step is
   anything that's saved, so picking an animal up isn't one.
 - A number always gives the same ride, since saved games rely on that.
 - No deck hides an animal, and from 320 pixels wide the ticket covers no mount, animal or control.
-- At 390 by 800, the queue, the decks, both chains and the buttons are in view together.
+- At 390 by 800, the queue, the decks, both chains and the buttons are in view together, and Deck
+  pulls is one press away. At 1366 by 860, all three panels are in view.
+- No two labels of a chain overlap.
 
 The brief left these open, so they were decided here:
 
