@@ -38,6 +38,23 @@ pub fn balance_of(ride: Ride) -> Balance {
   balance
 }
 
+// One deck's total pull, in which its height doesn't count.
+pub fn deck_pull(ride: Ride, deck: Deck) -> Pull {
+  claim every part: Part {
+    part_of(result, part) == pull_on_deck(ride, ride.animals, deck, part)
+  }
+
+  var pull = Pull {}
+  for animal in ride.animals {
+    seat = animal.seat else continue
+    if seat.deck == deck {
+      pull = pull.plus(toward(ride.hour_of(seat)).times(animal.weight))
+    }
+  }
+
+  pull
+}
+
 pub fn inspect(ride: Ride) -> Verdict {
   spec is_full = every animal in ride.animals { animal.seat is not none }
   spec pull_cancels = every part: Part {

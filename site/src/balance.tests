@@ -40,6 +40,14 @@ test "a balanced ride doesn't pass while an animal is waiting" {
   expect inspect(ride) == :waiting(1)
 }
 
+test "a deck's pull counts its own animals once each, and turns with it" {
+  var ride = ride_with([load(7, :top, 2), load(5, :top, 8), load(4, :bottom, 1)])
+  ride.add_to_queue(9)
+  ride.play(:turn(:top, 3))
+  expect Deck.all.map(deck => deck_pull(ride, deck))
+    == [toward(5).times(2), Pull {}, toward(1).times(4)]
+}
+
 test "the exact sums agree with trigonometry" (loads: List<Load>, deck: Deck, steps: Hour) {
   var ride = ride_with(loads)
   ride.play(:turn(deck, steps))

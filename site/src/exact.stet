@@ -44,8 +44,63 @@ pub fn Pull.times(self, factor: Int) -> Pull {
   Pull { east: @east.times(factor), north: @north.times(factor) }
 }
 
+pub fn Pull.minus(self, other: Pull) -> Pull {
+  claim result.is_zero() == (self == other)
+
+  @plus(other.times(-1))
+}
+
 // `only_zero_cancels` shows that no other pull has a length of zero.
 pub fn Pull.is_zero(self) -> Bool { self == Pull {} }
+
+// Where a pull points. `past` is between that hour and the next one clockwise.
+pub type Bearing = nowhere | at(Hour) | past(Hour)
+
+pub fn Pull.bearing(self) -> Bearing {
+  claim (result == :nowhere) == @is_zero()
+  claim if result is :at(hour) { is_in_line(self, toward(hour)) }
+  claim if result is :past(hour) {
+    not is_in_line(self, toward(hour)) and not is_in_line(self, toward(hour_after(hour, 1)))
+  }
+
+  if @is_zero() { return :nowhere }
+  for hour in 0..12 {
+    if @side_of(hour) >= 0 and @side_of(hour_after(hour, 1)) < 0 {
+      return if @side_of(hour) == 0 { :at(hour) } else { :past(hour) }
+    }
+  }
+
+  panic("a pull points somewhere")
+}
+
+// 1 if this is clockwise of the hour, -1 if it's counterclockwise, and 0 if it's in line with it.
+fn Pull.side_of(self, hour: Hour) -> Int {
+  hand = toward(hour)
+  @east.twice_times(hand.north).plus(@north.twice_times(hand.east).times(-1)).sign()
+}
+
+// The product itself may need quarters, which a Surd doesn't have.
+fn Surd.twice_times(self, other: Surd) -> Surd {
+  Surd {
+    whole: @whole * other.whole + 3 * @roots * other.roots,
+    roots: @whole * other.roots + @roots * other.whole,
+  }
+}
+
+// The part with the larger square outweighs the other.
+fn Surd.sign(self) -> Int {
+  if self == Surd {} { return 0 }
+  larger = if @whole * @whole > 3 * @roots * @roots { @whole } else { @roots }
+  if larger > 0 { 1 } else { -1 }
+}
+
+// Their cross product is zero, in both its whole part and its roots.
+spec fn is_in_line(a: Pull, b: Pull) -> Bool {
+  a.east.whole * b.north.whole + 3 * a.east.roots * b.north.roots
+      == a.north.whole * b.east.whole + 3 * a.north.roots * b.east.roots
+    and a.east.whole * b.north.roots + a.east.roots * b.north.whole
+      == a.north.whole * b.east.roots + a.north.roots * b.east.whole
+}
 
 // Floats are only for showing a pull. They never decide whether it's zero.
 pub fn Surd.approximate(self) -> F64 { (F64(@whole) + F64(@roots) * 3.0.sqrt()) / 2.0 }

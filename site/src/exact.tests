@@ -25,3 +25,20 @@ test "a near miss isn't zero, however near it is" {
   miss = toward(1).plus(toward(11)).times(780).plus(toward(6).times(1351))
   expect miss.length() < 0.001 and not miss.is_zero()
 }
+
+test "a pull's bearing is where its angle says" (loads: List<(Hour, Hour)>) {
+  var pull = Pull {}
+  for (hour, weight) in loads {
+    pull = pull.plus(toward(hour).times(weight))
+    hours = pull.east.approximate().atan2(pull.north.approximate()) * 12.0 / tau
+    before = hour_after(0, (hours + 1e-9).floor().to_int() else panic("an angle is finite"))
+    expect pull.bearing()
+      == if pull.length() < 1e-9 {
+        Bearing.nowhere
+      } else if (hours - hours.round()).abs() < 1e-9 {
+        :at(before)
+      } else {
+        :past(before)
+      }
+  }
+}

@@ -1,5 +1,7 @@
 // What the page calls things.
 import ./balance { Verdict }
+import ./chain { gap_size }
+import ./exact { Hour, Pull }
 import ./ride { Animal, Move, Refusal, Ride, Seat, Weight }
 
 pub type Species = crab | squid | whale
@@ -12,9 +14,24 @@ pub table species(weight: Weight) -> Species {
 
 pub fn animal_name(animal: Animal) -> Text { "{species(animal.weight).name} {animal.weight}" }
 
-fn clock_time(ride: Ride, seat: Seat) -> Text {
-  hour = ride.hour_of(seat)
-  "{if hour == 0 { 12 } else { hour }} o’clock"
+fn on_clock(hour: Hour) -> Int {
+  if hour == 0 { 12 } else { hour }
+}
+
+fn clock_time(ride: Ride, seat: Seat) -> Text { "{on_clock(ride.hour_of(seat))} o’clock" }
+
+pub fn pull_reading(pull: Pull) -> Text {
+  match pull.bearing() {
+    :nowhere => "No pull"
+    :at(hour) => "{gap_size(pull)} toward {on_clock(hour)} o'clock"
+    :past(hour) => "{gap_size(pull)} between {on_clock(hour)} and {hour + 1} o'clock"
+  }
+}
+
+pub fn likeness(top: Pull, bottom: Pull) -> Text {
+  difference = top.minus(bottom)
+  if difference.is_zero() { return "Top and bottom match" }
+  "Top and bottom differ by {gap_size(difference)}"
 }
 
 pub fn mount_label(ride: Ride, seat: Seat) -> Text {
