@@ -1,5 +1,5 @@
 import test_tabs { BrowserTab, css, open_blank_tab, open_tab, wait }
-import ./player { choose, contents }
+import ./player { choose, contents, open_wide }
 
 with test_tabs
 
@@ -82,6 +82,33 @@ test "on a phone, every kind of ride stays in view as it's seated and started" {
     expect_in_view(tab)
     expect_uncrowded(tab)
     expect tab.bounding_box(css(".start")) == start
+  }
+}
+
+test "in a small window, one press puts the decks' pulls in the chains' place, and one puts them back" {
+  (width, height) = each((390, 800), (1366, 650))
+  tab = open_tab("/")
+  tab.resize(width, height)
+  choose(tab, 12)
+  start = tab.bounding_box(css(".start"))
+  expect not tab.is_visible(css(".pulls")) and start.y + start.height <= F64(height)
+  tab.click(css(".pulls-switch"))
+  expect tab.is_visible(css(".pulls")) and not tab.is_visible(css(".force-rock"))
+  expect tab.bounding_box(css(".start")) == start and not tab.overflows_horizontally(css(".pulls"))
+  tab.click(css(".pulls-switch"))
+  expect not tab.is_visible(css(".pulls")) and tab.is_visible(css(".force-rock"))
+}
+
+test "at 1366 by 860, all three panels and the buttons stay in view through a hint and a verdict" {
+  tab = open_wide()
+  tab.set_reduced_motion(true)
+  choose(tab, each(3, 12))
+  for keys in ["h", "g"] { tab.press(keys) }
+  boxes = tab.bounding_boxes(css(".gauge, .pulls, .queue, .verdict, .start, .tools"))
+  expect boxes.size == 7
+  for at, box in boxes {
+    expect box.height > 0.0 and box.y >= 0.0 and box.y + box.height <= 860.0
+    expect not boxes[..at].any(other => other.overlaps(box))
   }
 }
 

@@ -35,6 +35,14 @@ pub fn links(ride: Ride, turns: [F64], force: Force) -> List<Link> {
   chain
 }
 
+// Where each deck's part of the first chain would end, if it began at the origin.
+pub fn deck_tips(ride: Ride, turns: [F64]) -> List<Point> {
+  var tips = List.filled(Deck.all.size, vec2(0.0, 0.0))
+  for link in links(ride, turns, :pull) { tips[Int(link.deck)] += link.to - link.from }
+
+  tips
+}
+
 // What's left over when the arrows are added up exactly.
 pub fn gap(ride: Ride, force: Force) -> Pull {
   match force {

@@ -1,11 +1,11 @@
-.gauges { grid-area: gauges; display: grid; gap: 0.75rem; align-content: start }
+.gauges { grid-area: gauges; display: grid; gap: 0.5rem; align-content: start }
 
 .gauge {
   --tone: #ff9d85;
   display: grid;
   grid-template-columns: 1fr auto;
   align-items: center;
-  padding: 0.75rem 0.9rem 0.6rem;
+  padding: 0.5rem 0.9rem 0.35rem;
   transition: border-color 0.3s;
 }
 
@@ -23,7 +23,7 @@ h3 { font: 700 1.1rem var(--font-heading) }
 }
 
 .chain, .detail { grid-column: 1 / -1 }
-.chain { width: 100%; max-height: max(50dvh - 9.5rem, 8rem); margin-block: 0.3rem; overflow: visible }
+.chain { width: 100%; max-height: max(50dvh - 15rem, 7.5rem); margin-block: 0.1rem; overflow: visible }
 .detail { color: var(--soft); font-size: 0.8rem; text-align: center }
 
 .dial { fill: var(--soft); opacity: 0.55; font: 10px var(--font-heading); text-anchor: middle }
@@ -37,9 +37,22 @@ h3 { font: 700 1.1rem var(--font-heading) }
   stroke: var(--night);
   stroke-width: 3;
   paint-order: stroke;
-  font: 700 11px var(--font-sans);
+  font: 700 13px var(--font-sans);
   text-anchor: middle;
   dominant-baseline: central;
+}
+
+@media (45rem <= height < 50rem) {
+  .dial, .weight { font-size: 17px }
+}
+
+.pulls-switch { display: none; padding-inline: 0.5rem; line-height: 1; white-space: normal }
+.pulls-switch[aria-pressed="true"] { background: var(--gold); color: var(--ink) }
+
+@media (width < 62rem) or (height < 45rem) {
+  .pulls-switch { display: inline-flex }
+  .shows-pulls .gauge, .gauges:not(.shows-pulls) :global(.pulls) { display: none }
+  .chain { max-height: max(50dvh - 9.5rem, 8rem) }
 }
 
 @media (width < 62rem) {
@@ -57,4 +70,8 @@ h3 { font: 700 1.1rem var(--font-heading) }
   .gauges { align-content: stretch }
   .gauge { grid-template-rows: auto 1fr; padding-block: 0.25rem }
   .chain { height: 100%; max-height: none; min-height: 0; margin: 0; contain: size }
+}
+
+@media (width < 24rem) {
+  .pulls-switch { width: min-content; padding-block: 0; font-size: 0.75rem }
 }

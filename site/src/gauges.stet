@@ -1,4 +1,4 @@
-// The panels that show the two chains.
+// The panels that show the two chains, and the place that they share with the decks' pulls.
 import icons { Icon }
 import vectors { vec2 }
 import ./arrow { Arrow }
@@ -7,13 +7,24 @@ import ./game
 import ./hand
 import ./layout { Point, translation }
 import ./motion
+import ./pulls { Pulls }
 
 const room = vec2(206.0, 166.0)
 
+// A small window has room for either the chains or the pulls. A large one ignores this.
+var shows_pulls = false
+
 pub view Gauges() {
-  <div class="gauges">
+  <div class="gauges" class.shows-pulls={@shows_pulls}>
     for force in Force.all { <Gauge force={force}/> }
+    <Pulls/>
   </div>
+}
+
+pub view PullsSwitch() {
+  <button class="pulls-switch" aria-pressed={@shows_pulls} on.click={@shows_pulls = not @shows_pulls}>
+    "Deck pulls"
+  </button>
 }
 
 view Gauge(force: Force) {

@@ -53,7 +53,7 @@ test "holding an animal over a mount previews it, and changes nothing" {
 }
 
 // The tip of an arrow is where its head's path begins.
-fn tip_of(tab: BrowserTab, arrow: Str) -> Point {
+pub fn tip_of(tab: BrowserTab, arrow: Str) -> Point {
   path = tab.attribute(css("{arrow} .head"), "d") else panic("there's no such arrow")
   numbers = path[1..].split(' ').list()
   vec2(numbers[0].to_float() else panic("no x"), numbers[1].to_float() else panic("no y"))

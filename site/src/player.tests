@@ -1,5 +1,5 @@
 // Steps and readings that the page tests share.
-import test_tabs { BrowserTab, css }
+import test_tabs { BrowserTab, css, open_blank_tab }
 
 // Points of an <svg> are given in its own units.
 pub const picture = css("#picture")
@@ -35,4 +35,16 @@ pub fn tile(number: Int) -> Text { css(`.tile[aria-label^="Ride ` + "{number}:" 
 pub fn choose(tab: BrowserTab, number: Int) {
   tab.click("All rides")
   tab.click(tile(number))
+}
+
+// Each deck's reading from the top down, and then how the top and the bottom compare.
+pub fn pulls(tab: BrowserTab) -> List<Text> { tab.texts(css(".pulls dd, .likeness")) }
+
+// A window with room for all three panels.
+pub fn open_wide(browser: Str = "tab") -> BrowserTab {
+  tab = open_blank_tab(browser: browser)
+  tab.store(:device, "sea-carousel-sound", "false")
+  tab.resize(1366, 860)
+  tab.visit("/")
+  tab
 }

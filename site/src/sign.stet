@@ -1,6 +1,7 @@
 // The page's title with its buttons, and the words that introduce a ride.
 import icons { Icon }
 import ./game
+import ./gauges { PullsSwitch }
 import ./organ
 
 pub view Sign(on.choose, on.help) {
@@ -10,6 +11,7 @@ pub view Sign(on.choose, on.help) {
     <h1><small>"Balance the"</small> " Sea Carousel"</h1>
     <p class="goal">"Seat every animal, and close both chains of arrows."</p>
     <nav aria-label="Game">
+      <PullsSwitch/>
       <button aria-label="All rides" on.click={on.choose()}>
         <Icon name={icons.ferris_wheel}/>
         <span class="label">"All rides"</span>

@@ -1,0 +1,66 @@
+import test_tabs { css, wait }
+import ./gauges { tip_of }
+import ./player { choose, mount, open_wide, pulls, readings }
+
+with test_tabs
+
+test "the readings follow the decks as they turn" {
+  tab = open_wide()
+  choose(tab, 3)
+  expect pulls(tab) == [
+    "4.00 toward 8 o'clock",
+    "8.00 toward 9 o'clock",
+    "4.00 toward 11 o'clock",
+    "Top and bottom differ by 5.66",
+  ]
+
+  for _ in 0..3 { tab.press("q") }
+  expect pulls(tab)[3] == "Top and bottom match" and not readings(tab).has("Closed")
+  for _ in 0..4 { tab.press("s") }
+  expect pulls(tab)[1] == "8.00 toward 5 o'clock" and readings(tab) == ["Closed", "Closed"]
+}
+
+test "the readings follow an animal, and a near miss is still a pull" {
+  tab = open_wide()
+  choose(tab, 8)
+  expect pulls(tab) == ["No pull", "6.93 toward 12 o'clock", "No pull", "Top and bottom match"]
+  expect tab.count(css(".compass .still")) == 2 and tab.count(css(".compass .arrow")) == 1
+
+  for target in [css(".place:first-child"), mount("middle-6")] { tab.click(target) }
+  expect pulls(tab)[1] == "0.07 toward 6 o'clock"
+  for target in [mount("middle-6"), mount("middle-2")] { tab.click(target) }
+  expect pulls(tab)[1] == "12.06 between 1 and 2 o'clock"
+}
+
+test "the panel previews a move as the chains do, and says so" {
+  tab = open_wide()
+  tab.click("Pick up squid 3")
+  tab.hover(mount("top-4"))
+  expect pulls(tab)[0] == "No pull" and tab.is_visible("Would be")
+  tab.hover(css("h1"))
+  expect pulls(tab)[0] == "3.00 toward 10 o'clock" and not tab.is_visible("Would be")
+}
+
+// Ride 1 starts with a 3 on top at 10 o'clock, a 6 in the middle at 2, and a 1 on the bottom at 7.
+test "the arrows are to one scale, whatever their decks' heights, and turn with them" {
+  tab = open_wide()
+  tab.press("a")
+  wait(1s)
+  for (deck, tip) in [
+    ("top", vec2(-21.7, -12.5)), ("middle", vec2(50.0, 0.0)), ("bottom", vec2(-4.2, 7.2)),
+  ] {
+    expect (tip_of(tab, ".compass .{deck}") - tip).length() < 0.1
+  }
+
+  expect tab.count(css(`.compass .shaft[d^="M0.0 0.0 "]`)) == 3
+}
+
+test "where all three arrows point one way, each is narrower than those painted before it" {
+  tab = open_wide()
+  choose(tab, 3)
+  for key in ["q", "x", "x"] { tab.press(key) }
+  wait(1s)
+  expect pulls(tab)[..3].all(reading => reading.ends_with("toward 9 o'clock"))
+  heads = tab.bounding_boxes(css(".compass .head")).map(box => box.height)
+  expect heads[0] > heads[1] + 4.0 and heads[1] > heads[2] + 4.0
+}
