@@ -30,6 +30,7 @@ h3 { font: 700 1.1rem var(--font-heading) }
 .home { fill: none; stroke: white; stroke-width: 2 }
 .closed .home { fill: #8cf0a855; stroke: var(--tone) }
 .gap { stroke: white; stroke-width: 1.5; stroke-dasharray: 2 5; stroke-linecap: round }
+.leader { stroke: var(--deck); opacity: 0.6 }
 .held { filter: drop-shadow(0 0 4px white) }
 
 .weight {
@@ -61,7 +62,7 @@ h3 { font: 700 1.1rem var(--font-heading) }
   h3 { font-size: 0.85rem }
   .reading { font-size: 0.72rem; white-space: nowrap }
   .chain { max-height: 16dvh; min-height: 6.5rem; margin-block: 0.1rem }
-  .detail, .short .weight { display: none }
+  .detail, .short .weight, .short .leader { display: none }
   .dial, .weight { font-size: 17px }
   .chain :global(.shaft) { stroke-width: 4.5 }
 }

@@ -5,6 +5,7 @@ import ./arrow { Arrow }
 import ./chain { Force, Frame, Link, gap, gap_size, links }
 import ./game
 import ./hand
+import ./labels
 import ./layout { Point, translation }
 import ./motion
 import ./pulls { Pulls }
@@ -22,7 +23,11 @@ pub view Gauges() {
 }
 
 pub view PullsSwitch() {
-  <button class="pulls-switch" aria-pressed={@shows_pulls} on.click={@shows_pulls = not @shows_pulls}>
+  <button
+    class="pulls-switch"
+    aria-pressed={@shows_pulls}
+    on.click={@shows_pulls = not @shows_pulls}
+  >
     "Deck pulls"
   </button>
 }
@@ -55,6 +60,7 @@ view Gauge(force: Force) {
 view Chain(force: Force, is_closed: Bool) {
   live arrows = links(hand.preview, motion.turns, force)
   live frame = Frame.around(@arrows, room)
+  live label_places = labels.places(@arrows, @frame)
   live start = @frame.place(vec2(0.0, 0.0))
   live end = @frame.place(@arrows.last()?.to else vec2(0.0, 0.0))
 
@@ -74,13 +80,16 @@ view Chain(force: Force, is_closed: Bool) {
     if not is_closed {
       <line class="gap" x1={@end.x} y1={@end.y} x2={@start.x} y2={@start.y}/>
     }
-    for link in @arrows { <LinkArrow link={link} frame={@frame}/> }
+    for at, link in @arrows {
+      <LinkArrow link={link} frame={@frame} label_place={@label_places[at]}/>
+    }
   </svg>
 }
 
 // The arrows are bowed, or one that doubled back would hide the one before it.
-view LinkArrow(link: Link, frame: Frame) {
+view LinkArrow(link: Link, frame: Frame, label_place: Point) {
   (from, to) = (frame.place(link.from), frame.place(link.to))
+  middle = from.mix(to, 0.5)
 
   <g
     class="arrow-of {link.deck.name}"
@@ -88,11 +97,10 @@ view LinkArrow(link: Link, frame: Frame) {
     class.held={game.held == link.animal}
   >
     <Arrow from={from} to={to} bow={0.09}/>
-    <text class="weight" transform={translation(beside(from, to))}>{link.label}</text>
+    // A line ties a label to its arrow, if the others have crowded it out.
+    if (label_place - middle).length() > 28.0 {
+      <line class="leader" x1={middle.x} y1={middle.y} x2={label_place.x} y2={label_place.y}/>
+    }
+    <text class="weight" transform={translation(label_place)}>{link.label}</text>
   </g>
-}
-
-fn beside(from: Point, to: Point) -> Point {
-  aside = -(to - from).perpendicular()
-  from.mix(to, 0.5) + aside * 0.045 + aside.normalize_or_zero() * vec2(14.0, 10.0)
 }
