@@ -75,6 +75,14 @@ dialog h2 { margin-inline-end: auto; color: var(--gold); font: 700 1.6rem var(--
 
 .tools { grid-area: tools; display: flex; gap: 0.4rem; align-self: end }
 
+/* It has room for "Show me", so that no button moves between two presses. */
+.hint { min-width: 6.6rem }
+
+/* A short window needs this room for a clue. */
+@media (height < 45rem) {
+  .goal { display: none }
+}
+
 /* A narrow window has one column, with the queue just above the carousel and the chains below it. */
 @media (width < 62rem) {
   .fair {
@@ -119,5 +127,10 @@ dialog h2 { margin-inline-end: auto; color: var(--gold); font: 700 1.6rem var(--
   .stage { margin-block: -0.25rem }
   .tools { grid-area: launch / 2 / auto / 3; align-self: end; gap: 0.25rem }
   .tools button { min-height: 2.75rem; padding-inline: 0.5rem }
+  .hint { min-width: 5.4rem }
   .tools button:not(.icon) svg { display: none }
+}
+
+@media (width < 24rem) {
+  .tools .hint { width: 3.6rem; min-width: 0; padding-block: 0; line-height: 1; white-space: normal }
 }

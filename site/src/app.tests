@@ -74,7 +74,7 @@ test "on a phone, every kind of ride stays in view as it's seated and started" {
   for number in 1..=13 {
     if number > 1 { choose(tab, number) }
     start = tab.bounding_box(css(".start"))
-    for keys in ["h", "g"] {
+    for keys in ["h", "h", "h", "g"] {
       expect_in_view(tab)
       tab.press(keys)
     }
@@ -90,6 +90,7 @@ test "in a small window, one press puts the decks' pulls in the chains' place, a
   tab = open_tab("/")
   tab.resize(width, height)
   choose(tab, 12)
+  for keys in ["h", "g"] { tab.press(keys) }
   start = tab.bounding_box(css(".start"))
   expect not tab.is_visible(css(".pulls")) and start.y + start.height <= F64(height)
   tab.click(css(".pulls-switch"))
@@ -99,7 +100,7 @@ test "in a small window, one press puts the decks' pulls in the chains' place, a
   expect not tab.is_visible(css(".pulls")) and tab.is_visible(css(".force-rock"))
 }
 
-test "at 1366 by 860, all three panels and the buttons stay in view through a hint and a verdict" {
+test "at 1366 by 860, all three panels and the buttons stay in view through a clue and a verdict" {
   tab = open_wide()
   tab.set_reduced_motion(true)
   choose(tab, each(3, 12))

@@ -2,7 +2,7 @@
 import extra/undo { History }
 import ./attempt { Attempt }
 import ./balance { inspect }
-import ./hint
+import ./hint { Clue }
 import ./organ
 import ./progress { Progress }
 import ./ride { Move }
@@ -36,11 +36,16 @@ pub live next_number = RideNumber.of(@number + 1)
 // An animal that has been picked up, and hasn't moved yet.
 pub var held: Size? = none
 
+// The latest clue, whose aim stays on show. Its move is on offer only until the ride changes.
+pub var clue: Clue? = none
+pub var offered_move: Move? = none
+
 pub fn open(ride_number: RideNumber) {
   catch_up()
   @notice = none
   @held = none
   @history.clear()
+  forget_clue()
   show(@progress.resume(ride_number))
   save()
 }
@@ -70,6 +75,7 @@ fn save_start() {
 }
 
 fn show(next: Attempt) {
+  if next.ride != @ride { @offered_move = none }
   @attempt = next
   @is_inspected = false
   @is_spinning = false
@@ -118,31 +124,47 @@ fn step_to(next: Attempt) {
 pub fn take_hint() {
   catch_up()
   let_go()
-  move = hint.next_move(@puzzle, @ride) else return say("It’s balanced. Start the ride!")
+  move = @offered_move else return give_clue()
   report = words.report(@ride, move)
   if play(move) { say("Hint: {report}") }
+}
+
+fn give_clue() {
+  given = hint.clue(@puzzle, @ride) else return say("It’s balanced. Start the ride!")
+  @clue = given
+  @offered_move = given.move
+  save()
+  say(words.clue(given))
+}
+
+fn forget_clue() {
+  @clue = none
+  @offered_move = none
 }
 
 pub fn start_over() {
   catch_up()
   let_go()
+  forget_clue()
   step_to(Attempt(@number))
   say("The ride is back as it began.")
 }
 
 pub fn undo() {
   catch_up()
-  if @history.undo(edit @attempt) { land("Undone.") }
+  var earlier = copy @attempt
+  if @history.undo(edit earlier) { land(earlier, "Undone.") }
 }
 
 pub fn redo() {
   catch_up()
-  if @history.redo(edit @attempt) { land("Redone.") }
+  var later = copy @attempt
+  if @history.redo(edit later) { land(later, "Redone.") }
 }
 
-fn land(text: Str) {
+fn land(next: Attempt, text: Str) {
   @held = none
-  show(@attempt)
+  show(next)
   save()
   say(text)
 }

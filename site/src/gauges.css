@@ -23,7 +23,7 @@ h3 { font: 700 1.1rem var(--font-heading) }
 }
 
 .chain, .detail { grid-column: 1 / -1 }
-.chain { width: 100%; max-height: max(50dvh - 15rem, 7.5rem); margin-block: 0.1rem; overflow: visible }
+.chain { width: 100%; max-height: max(50dvh - 15.3rem, 7.5rem); margin-block: 0.1rem; overflow: visible }
 .detail { color: var(--soft); font-size: 0.8rem; text-align: center }
 
 .dial { fill: var(--soft); opacity: 0.55; font: 10px var(--font-heading); text-anchor: middle }

@@ -1,7 +1,8 @@
 // Finds a move that leads toward a balanced ride, and keeps what it can of the player's work.
-import ./balance { Balance, Load, balance_of, inspect }
+import ./balance { Balance, Load, balance_of, deck_pull, inspect }
+import ./exact { Pull }
 import ./puzzle { Puzzle }
-import ./ride { Deck, Move, Ride, Seat, Weight }
+import ./ride { Animal, Deck, Move, Ride, Seat, Weight }
 import ./steering
 
 // Each animal more multiplies the search by about thirty.
@@ -17,6 +18,35 @@ pub fn next_move(puzzle: Puzzle, ride: Ride) -> Move? {
   if winning_move(ride) is some(move) { return move }
   if finishing_move(ride) is some(move) { return move }
   steering.next_move(ride, puzzle.answer)
+}
+
+// The next hint, with the pull that its deck would end with if the player followed hints from here.
+// A turn has no `animal`.
+pub data Clue { move: Move, animal: Animal?, deck: Deck, aim: Pull }
+
+pub fn clue(puzzle: Puzzle, ride: Ride) -> Clue? {
+  claim (result is none) == (inspect(ride) == :passes)
+  claim result?.move == next_move(puzzle, ride)
+
+  move = try next_move(puzzle, ride)
+  animal = if move is :seat(id, _) { some(ride.animals[id]) } else { none }
+  deck = match move {
+    :seat(_, seat) => seat.deck
+    :turn(turned, _) => turned
+    :unseat(_) => panic("a hint never calls an animal back")
+  }
+
+  Clue { move, animal, deck, aim: deck_pull(after_hints(puzzle, ride, move), deck) }
+}
+
+fn after_hints(puzzle: Puzzle, take ride: Ride, first: Move) -> Ride {
+  claim inspect(result) == :passes
+
+  var move = first
+  loop {
+    ride.play(move) catch _ { panic("a hint is a legal move") }
+    move = next_move(puzzle, ride) else return ride
+  }
 }
 
 fn all_seats() -> List<Seat> {

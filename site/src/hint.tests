@@ -1,6 +1,8 @@
-import test_tabs { open_tab }
+import test_tabs { BrowserTab, css, open_tab, wait }
 import ./attempt { Step, played }
-import ./player { choose, notice, verdict }
+import ./gauges { tip_of }
+import ./labels { expect_drawn_apart }
+import ./player { choose, mount, notice, open_wide, pulls, readings, seat, verdict }
 import ./puzzle { Plan, solved }
 import ./tour { RideNumber }
 
@@ -32,6 +34,18 @@ test "hints solve a ride from whatever mess it's in" (
   expect hints_solve(tour.puzzle(other), played(other, mess).ride)
 }
 
+test "a clue's aim is the pull that its deck has once hints have been followed" (
+  number: Early,
+  mess: List<Step>,
+) {
+  set_time_limit(120s)
+  puzzle = tour.puzzle(number)
+  var ride = played(number, mess).ride
+  given = clue(puzzle, ride) else return
+  while next_move(puzzle, ride) is some(move) { ride.play(move) }
+  expect deck_pull(ride, given.deck) == given.aim
+}
+
 test "a hint keeps to an answer that the player has turned" {
   puzzle = tour.puzzle(12)
   var ride = solved(puzzle)
@@ -59,12 +73,90 @@ test "the Hint button plays a ride to its end, and then says to start it" with t
   set_time_limit(120s)
   tab = open_tab("/")
   choose(tab, 4)
-  tab.click("Hint")
+  for label in ["Hint", "Show me"] { tab.click(label) }
   expect notice(tab).starts_with("Hint: Turned the ")
-  tab.press("h")
+  for _ in 0..2 { tab.press("h") }
   expect notice(tab).starts_with("Hint: ")
-  for _ in 0..4 { tab.click("Hint") }
+  for _ in 0..8 { tab.click(css(".hint")) }
   expect notice(tab) == "It’s balanced. Start the ride!"
   tab.click("Start the ride")
   expect verdict(tab) == "Passed: no sideways pull, and no rocking."
+}
+
+fn button(tab: BrowserTab) -> Text { tab.texts(css(".hint")).join("") }
+fn shown_aim(tab: BrowserTab) -> Text { tab.texts(css(".aim")).join("") }
+
+test "twenty presses solve the fullest ride, with a clue before each move" with test_tabs {
+  set_time_limit(120s)
+  tab = open_wide()
+  tab.set_frame_rate(4)
+  choose(tab, 12)
+  before = pulls(tab)
+  tab.click("Hint")
+  expect notice(tab) == "Clue: try turning the top deck. Aim for 5.82 between 5 and 6 o'clock."
+  expect pulls(tab) == before and tab.is_disabled("Undo")
+  tab.click("Show me")
+  expect notice(tab) == "Hint: Turned the top deck 5 steps clockwise."
+  for _ in 0..2 { tab.press("h") }
+  expect notice(tab).starts_with("Hint: Turned the bottom deck")
+  tab.press("h")
+  expect notice(tab) == "Clue: try whale 7 on the top deck. Aim for 5.82 between 5 and 6 o'clock."
+
+  for _ in 5..20 { tab.press("h") }
+  expect notice(tab).starts_with("Hint: Seated") and readings(tab) == ["Closed", "Closed"]
+  expect pulls(tab)[0] == "5.82 between 5 and 6 o'clock"
+  wait(2s)
+  expect_drawn_apart(tab)
+}
+
+test "the aim is drawn to the decks' scale, or as a ring if it's no pull" with test_tabs {
+  tab = open_wide()
+  seat(tab, "squid 3", "top-4")
+  tab.press("h")
+  expect notice(tab) == "Clue: try whale 6 on the middle deck. Aim for no pull."
+  expect shown_aim(tab) == "Middle: Aim for no pull." and tab.count(css(".aim-arrow .still")) == 1
+
+  choose(tab, 3)
+  tab.press("h")
+  tip = tip_of(tab, ".aim-arrow")
+  expect shown_aim(tab) == "Top: Aim for 4.00 toward 3 o'clock." and (tip.x, tip.y) == (25.0, 0.0)
+}
+
+type Change = turn | there_and_back | seat | undo | redo | other_tab
+
+test "any change to the ride makes it Hint again, and leaves the aim" with test_tabs {
+  set_time_limit(120s)
+  (tab, other) = (open_wide(), open_tab("/"))
+  for keys in ["q", "q", "ctrl+z", "h"] { tab.press(keys) }
+  aim = shown_aim(tab)
+  expect button(tab) == "Show me" and aim != ""
+  match each(Change.all) {
+    :turn => tab.press("a")
+    :there_and_back => for keys in ["a", "ctrl+z"] { tab.press(keys) }
+    :seat => seat(tab, "crab 1", "top-3")
+    :undo => tab.press("ctrl+z")
+    :redo => tab.press("ctrl+shift+z")
+    :other_tab => other.press("a")
+  }
+
+  expect button(tab) == "Hint" and shown_aim(tab) == aim
+}
+
+test "Show me outlasts a verdict, a refused move and an animal in hand" with test_tabs {
+  tab = open_wide()
+  for keys in ["h", "g"] { tab.press(keys) }
+  for target in ["Pick up crab 1", mount("middle-2"), "Show me"] { tab.click(target) }
+  expect notice(tab) == "Hint: Seated whale 6 on the middle deck at 6 o’clock."
+}
+
+test "Reset, another ride and a reload each take the clue away" with test_tabs {
+  tab = open_wide()
+  for keys in ["q", "h"] { tab.press(keys) }
+  match each(0..3) {
+    0 => tab.click("Reset")
+    1 => choose(tab, 2)
+    else => tab.reload()
+  }
+
+  expect button(tab) == "Hint" and tab.count(css(".aim, .aim-arrow")) == 0
 }

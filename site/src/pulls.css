@@ -18,6 +18,8 @@ dt, dd { display: inline; margin: 0; font-size: inherit }
 dt { margin-inline-end: 0.4em; color: var(--deck); font-weight: 700 }
 
 .likeness { grid-column: 1 / -1; color: var(--soft); font-weight: 700; text-align: center }
+.aim { grid-column: 1 / -1; font-size: 0.72rem; text-align: center }
+.aim b { color: var(--deck) }
 .alike { color: #8cf0a8 }
 
 .compass { grid-column: 1; width: 100%; overflow: visible }
@@ -29,11 +31,16 @@ dt { margin-inline-end: 0.4em; color: var(--deck); font-weight: 700 }
 .deck-pull.bottom :global(.shaft) { stroke-width: 10.5; stroke-linecap: butt }
 .deck-pull { filter: drop-shadow(0 0 0.5px var(--night)) drop-shadow(0 0 0.5px var(--night)) }
 
+/* It's thin and hollow, so that a deck's arrow still shows once it has reached its aim. */
+.aim-arrow { --deck: white }
+.aim-arrow .still, .aim-arrow :global(.shaft) { stroke-width: 1.5; stroke-dasharray: 3 2.5; stroke-linecap: butt }
+.aim-arrow :global(.head) { fill: none; stroke: white }
+
 /* It takes the room of both chains here, with the arrows beside all the words. */
 @media (width < 62rem) {
   .pulls { grid-column: 1 / -1; grid-template-columns: min(28%, 9rem) 1fr auto; gap: 0 0.5rem; padding: 0.25rem 0.55rem; font-size: 0.72rem }
   h3 { font-size: 0.85rem }
   .compass { grid-row: 1 / 5; height: 100%; min-height: 6rem; contain: size }
   dl { grid-auto-rows: auto; gap: 0 }
-  dl, .likeness { grid-column: 2 / -1; text-align: start }
+  dl, .likeness, .aim { grid-column: 2 / -1; text-align: start }
 }

@@ -3,6 +3,7 @@ import vectors { vec2 }
 import ./arrow { Arrow }
 import ./balance { deck_pull }
 import ./chain { deck_tips }
+import ./game
 import ./hand
 import ./layout { Point }
 import ./motion
@@ -29,14 +30,19 @@ pub view Pulls() {
       }
     </dl>
     <p class="likeness" class.alike={@top == @bottom}>{words.likeness(@top, @bottom)}</p>
+    if game.clue is some(clue) {
+      <p class="aim {clue.deck.name}"><b>"{clue.deck.title}: "</b> {words.aim(clue.aim)}</p>
+    }
   </section>
 }
 
 view Compass() {
   live tips = deck_tips(hand.preview, motion.turns)
+  live aim = game.clue.map(clue => vec2(clue.aim.east.approximate(), -clue.aim.north.approximate()))
+  live longest = max(@tips.map(tip => tip.length()).max() else 0.0, @aim?.length() else 0.0)
 
   // Weak pulls don't fill the dial, so that a near miss still looks small.
-  live scale = reach / max(@tips.map(tip => tip.length()).max() else 0.0, 4.0)
+  live scale = reach / max(@longest, 4.0)
 
   <svg
     class="compass"
@@ -52,6 +58,15 @@ view Compass() {
       <text x="-58" y="3">"IX"</text>
     </g>
     for deck in Deck.all.reversed() { <DeckArrow deck={deck} tip={@tips[Int(deck)] * @scale}/> }
+    if game.clue is some(clue) and @aim is some(aim) {
+      <g class="aim-arrow">
+        if clue.aim.is_zero() {
+          <circle class="still" r="14"/>
+        } else {
+          <Arrow from={vec2(0.0, 0.0)} to={aim * @scale} head={8.0}/>
+        }
+      </g>
+    }
   </svg>
 }
 

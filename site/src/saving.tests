@@ -143,7 +143,7 @@ test "calling back an animal that another tab has just called back leaves nothin
 test "a pass that's earned while storage is full is saved by the next step that has room" {
   tab = open_with("\{}")
   tab.set_storage_full(true)
-  for keys in ["h", "h", "h", "g"] { tab.press(keys) }
+  for keys in ["h", "h", "h", "h", "h", "h", "g"] { tab.press(keys) }
   take_step(tab, :open)
   expect tab.has_text(css("body"), "couldn't be saved") and tab.stored(:local, key) == "\{}"
 

@@ -3,6 +3,8 @@ import icons { Icon }
 import ./game
 
 pub view Tools() {
+  live has_clue = game.offered_move is not none
+
   <div class="tools" role="group" aria-label="Tools">
     <button
       class="icon"
@@ -23,9 +25,9 @@ pub view Tools() {
       <Icon name={icons.redo_2}/>
     </button>
     <button disabled={game.ride == game.puzzle.start} on.click={game.start_over()}>"Reset"</button>
-    <button data-tip="Makes one move toward an answer" on.click={game.take_hint()}>
+    <button class="hint" data-tip={if @has_clue { "Makes the clue’s move" } else { "Gives a clue, and moves nothing" }} on.click={game.take_hint()}>
       <Icon name={icons.lightbulb}/>
-      "Hint"
+      if @has_clue { "Show me" } else { "Hint" }
     </button>
   </div>
 }

@@ -2,6 +2,7 @@
 import ./balance { Verdict }
 import ./chain { gap_size }
 import ./exact { Hour, Pull }
+import ./hint { Clue }
 import ./ride { Animal, Move, Refusal, Ride, Seat, Weight }
 
 pub type Species = crab | squid | whale
@@ -64,6 +65,13 @@ pub fn report(ride: Ride, move: Move) -> Text {
     }
   }
 }
+
+pub fn clue(given: Clue) -> Text {
+  what = if given.animal is some(animal) { "{animal_name(animal)} on" } else { "turning" }
+  "Clue: try {what} the {given.deck.name} deck. {aim(given.aim)}"
+}
+
+pub fn aim(pull: Pull) -> Text { "Aim for {pull_reading(pull).lower_ascii()}." }
 
 pub table next_step(verdict: Verdict) -> Str {
   :waiting(_) => "Drag an animal to a mount, or press one and then the other."
