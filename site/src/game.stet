@@ -19,6 +19,7 @@ pub live progress = saves.progress
 var attempt = @progress.resume(@progress.last_ride)
 pub live number = @attempt.number
 pub live ride = @attempt.ride
+pub live is_helped = @attempt.is_helped
 pub live puzzle = tour.puzzle(@number)
 pub var history = History<Attempt>.new()
 
@@ -56,6 +57,14 @@ fn catch_up() {
   saves.refresh()
   latest = @progress.resume(@number)
   if latest == @attempt { return }
+
+  // Another tab's clue has moved nothing, so it doesn't interrupt this one.
+  if latest == @attempt.helped_if(true) {
+    @attempt = latest
+    return
+  }
+
+  if not latest.is_helped { forget_clue() }
   @held = none
   @history.clear()
   show(latest)
@@ -131,6 +140,7 @@ pub fn take_hint() {
 
 fn give_clue() {
   given = hint.clue(@puzzle, @ride) else return say("It’s balanced. Start the ride!")
+  @attempt = @attempt.helped_if(true)
   @clue = given
   @offered_move = given.move
   save()
@@ -162,9 +172,10 @@ pub fn redo() {
   if @history.redo(edit later) { land(later, "Redone.") }
 }
 
+// Help isn't taken back, even by going to a time before the clue, or to another try.
 fn land(next: Attempt, text: Str) {
   @held = none
-  show(next)
+  show(next.helped_if(@is_helped))
   save()
   say(text)
 }

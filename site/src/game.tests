@@ -3,7 +3,7 @@
 import math { tau }
 import random { Rng }
 import test_tabs { BrowserTab, css, open_blank_tab, open_tab }
-import ./player { contents, mount, tile, verdict }
+import ./player { contents, mount, says_helped, tile, verdict }
 
 with test_tabs
 
@@ -42,6 +42,7 @@ type Step =
   | undo
   | redo
   | reset
+  | clue
   | start
   | change_ride
   | reload
@@ -60,15 +61,19 @@ fn answer(sample: Sample) -> List<Step> {
   steps + [:seat(:heavy, 8), :seat(:medium, 20), :seat(:light, 26), :start]
 }
 
+data Try { board: Board, is_helped: Bool = false }
+
 data Window {
   sample: Sample = :first,
-  undos: List<Board> = [],
-  redos: List<Board> = [],
+  undos: List<Try> = [],
+  redos: List<Try> = [],
   is_inspected: Bool = false,
+  has_aim: Bool = false,
+  offers_move: Bool = false,
 }
 
 data Model {
-  boards: List<Board> = Sample.all.map(starting_board),
+  tries: List<Try> = Sample.all.map(sample => Try { board: starting_board(sample) }),
   passes: Set<Sample> = Set(),
   last_saved: Sample = :first,
   windows: [Window; 2] = [Window {}, Window {}],
@@ -76,7 +81,8 @@ data Model {
 }
 
 fn Model.sample(self) -> Sample { @windows[@active].sample }
-fn Model.board(self) -> Board { @boards[Int(@sample())] }
+fn Model.current(self) -> Try { @tries[Int(@sample())] }
+fn Model.board(self) -> Board { @current().board }
 
 fn Model.take_step(edit self, step: Step) {
   var board = @board()
@@ -97,14 +103,21 @@ fn Model.take_step(edit self, step: Step) {
       for hour in 0..12 { board[first + (hour + shift) % 12] = @board()[first + hour] }
       @move_to(board)
     }
-    :reset => @move_to(starting_board(sample))
+    :reset => @step_to(Try { board: starting_board(sample) })
+    :clue => if not @windows[@active].offers_move
+        and not finding(board, sample).starts_with("Passed") {
+      @tries[Int(sample)].is_helped = true
+      @windows[@active].has_aim = true
+      @windows[@active].offers_move = true
+      @last_saved = sample
+    }
     :undo => if @windows[@active].undos.pop() is some(earlier) {
-      @windows[@active].redos.push(board)
-      @show(earlier)
+      @windows[@active].redos.push(@current())
+      @bring_back(earlier)
     }
     :redo => if @windows[@active].redos.pop() is some(later) {
-      @windows[@active].undos.push(board)
-      @show(later)
+      @windows[@active].undos.push(@current())
+      @bring_back(later)
     }
     :start => {
       @windows[@active].is_inspected = true
@@ -121,20 +134,34 @@ fn Model.take_step(edit self, step: Step) {
   }
 }
 
-fn Model.move_to(edit self, board: Board) {
-  if board == @board() { return }
-  @windows[@active].undos.push(@board())
+fn Model.move_to(edit self, board: Board) { @step_to(Try { ..@current(), board }) }
+
+fn Model.step_to(edit self, next: Try) {
+  if next == @current() { return }
+  @windows[@active].undos.push(@current())
   @windows[@active].redos.clear()
-  @show(board)
+  @show(next)
 }
 
-// A change withdraws the verdict, and the other tab starts afresh if it's on the same ride.
-fn Model.show(edit self, board: Board) {
+fn Model.bring_back(edit self, other: Try) {
+  @show(Try { ..other, is_helped: other.is_helped or @current().is_helped })
+}
+
+// A change withdraws the verdict, and the other tab starts afresh if it's on the same ride. An aim
+// stays for as long as the try is helped.
+fn Model.show(edit self, next: Try) {
   sample = @sample()
-  @boards[Int(sample)] = board
+  if next.board != @board() or not next.is_helped { @windows[@active].offers_move = false }
+  if not next.is_helped { @windows[@active].has_aim = false }
+  @tries[Int(sample)] = next
   @last_saved = sample
   @windows[@active].is_inspected = false
-  if @windows[1 - @active].sample == sample { @windows[1 - @active] = Window { sample } }
+  if @windows[1 - @active].sample == sample {
+    @windows[1 - @active] = Window {
+      sample,
+      has_aim: @windows[1 - @active].has_aim and next.is_helped,
+    }
+  }
 }
 
 fn finding(board: Board, sample: Sample) -> Text {
@@ -185,7 +212,11 @@ fn press_keys(tab: BrowserTab, step: Step, model: Model) {
       tab.press((if is_clockwise { ["q", "a", "z"] } else { ["w", "s", "x"] })[Int(level)])
     :undo => tab.press("ctrl+z")
     :redo => tab.press("ctrl+shift+z")
-    :reset => if board != starting_board(sample) { tab.press_in("Reset", "enter") }
+    :reset => if board != starting_board(sample) or model.current().is_helped {
+      tab.press_in("Reset", "enter")
+    }
+    // The model can't tell which move a second press would make.
+    :clue => if not model.windows[model.active].offers_move { tab.press("h") }
     :start => tab.press("g")
     :change_ride => {
       tab.press_in("All rides", "enter")
@@ -198,7 +229,8 @@ fn press_keys(tab: BrowserTab, step: Step, model: Model) {
 
 fn expect_same(tab: BrowserTab, window: Window, model: Model) {
   sample = window.sample
-  board = model.boards[Int(sample)]
+  current = model.tries[Int(sample)]
+  board = current.board
   star = if model.passes.has(sample) { " · Passed" } else { "" }
   expect tab.texts(css(".brief .eyebrow")) == ["Ride {sample.number}{star}"]
   expect tab.count(css(`.mount[aria-label$="empty"]`)) == board.count(label => label == "empty")
@@ -211,7 +243,10 @@ fn expect_same(tab: BrowserTab, window: Window, model: Model) {
   expect tab.is_visible("Smooth sailing!") == said.starts_with("Passed")
   expect tab.is_disabled("Undo") == window.undos.is_empty()
   expect tab.is_disabled("Redo") == window.redos.is_empty()
-  expect tab.is_disabled("Reset") == (board == starting_board(sample))
+  expect tab.is_disabled("Reset") == (board == starting_board(sample) and not current.is_helped)
+  expect says_helped(tab) == current.is_helped
+  expect tab.is_visible("Show me") == window.offers_move
+  expect tab.is_visible(css(".aim")) == window.has_aim
 }
 
 fn compare(plays: [Step]) {
@@ -242,6 +277,7 @@ fn random_step(edit rng: Rng) -> Step {
     :undo,
     :redo,
     :reset,
+    :clue,
     :start,
     :change_ride,
     :reload,
@@ -284,4 +320,20 @@ test "a ride that only pulls, or only rocks, earns no ticket and no pass" {
     :seat(:heavy, 6), :seat(:medium, 0), :seat(:light, 20), :turn(:bottom, true), :start,
   ]
   compare(rocks + pulls)
+}
+
+test "only Reset begins an unhelped try, whatever is undone, redone or reloaded" {
+  set_time_limit(120s)
+  compare([
+    :turn(:top, true), :reset, :clue, :undo, :undo, :redo, :redo, :reset, :undo, :redo, :reload,
+    :change_ride, :change_ride, :reset, :reload,
+  ])
+}
+
+test "another tab's clue leaves this one's Undo, and its Reset takes this one's aim" {
+  set_time_limit(120s)
+  compare([
+    :turn(:top, true), :start, :change_tab, :clue, :change_tab, :undo, :clue, :reset, :clue,
+    :change_tab, :reset,
+  ])
 }

@@ -48,3 +48,5 @@ pub fn open_wide(browser: Str = "tab") -> BrowserTab {
   tab.visit("/")
   tab
 }
+
+pub fn says_helped(tab: BrowserTab) -> Bool { tab.is_visible("Helped. Reset to try for gold.") }

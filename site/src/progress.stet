@@ -5,12 +5,14 @@ import ./balance { inspect }
 import ./ride { Deck, Ride, Seat, is_rearrangement }
 import ./tour { RideNumber }
 
-// `seats` has each animal's seat, and `turns` has each deck's turn.
+// `seats` has each animal's seat, and `turns` has each deck's turn. `is_helped` is none in a record
+// that an earlier version saved.
 pub data Record {
   ride: RideNumber,
   seats: List<Seat?> = [],
   turns: List<Int> = [],
   has_passed: Bool = false,
+  is_helped: Bool? = none,
 }
 
 Record is Json
@@ -50,12 +52,13 @@ pub fn Progress.read(text: Str) -> Progress? {
   }
 }
 
-// A record whose seats or turns can't be read still has its pass.
+// A record whose seats or turns can't be read still has its pass and its help.
 fn read_record(saved: json.Node) -> Record? {
   saved.decode<Record>() catch _ {
     Record {
       ride: try ride_number(saved.at("ride")),
       has_passed: saved.at("has_passed").as_bool() == true,
+      is_helped: saved.at("is_helped").as_bool(),
     }
   }
 }
@@ -97,6 +100,7 @@ fn Progress.put(edit self, attempt: Attempt, is_pass: Bool) {
     seats: attempt.ride.animals.map(animal => animal.seat),
     turns: Deck.all.map(deck => Int(attempt.ride.turn_of(deck))),
     has_passed: is_pass or @has_passed(attempt.number),
+    is_helped: attempt.is_helped,
   }
 
   @records.retain(other => other.ride != attempt.number)
@@ -137,13 +141,22 @@ pub fn Progress.resume(self, number: RideNumber) -> Attempt {
     none => result.ride == tour.puzzle(number).start
   }
 
-  start = Attempt(number)
-  record = @records.first_where(record => record.ride == number) else return start
-  if record.seats.size != start.ride.animals.size or record.turns.size != Deck.all.size {
-    return start
+  // A ride that an earlier version saved is helped, unless it's just as it starts.
+  claim result.is_helped == match @records.first_where(record => record.ride == number) {
+    some(record) => record.is_helped else (result.ride != tour.puzzle(number).start)
+    none => false
   }
 
-  replay(record, start) catch _ { start }
+  start = Attempt(number)
+  record = @records.first_where(record => record.ride == number) else return start
+  is_whole = record.seats.size == start.ride.animals.size and record.turns.size == Deck.all.size
+  attempt = if is_whole {
+    replay(record, start) catch _ { start }
+  } else {
+    start
+  }
+
+  attempt.helped_if(record.is_helped else (attempt.ride != start.ride))
 }
 
 // Saved text can be edited, so it's played as moves, which can't break the rules.
@@ -153,12 +166,16 @@ fn replay(record: Record, start: Attempt) -> Attempt {
     animal.is_bolted == (animal.seat is not none)
   }
 
-  claim if succeeds { result.number == start.number }
+  claim if succeeds {
+    result.number == start.number and result.is_helped == start.is_helped
+  }
+
   claim if fits(record, start.ride) { succeeds and describes(record, result.ride) }
 
   var attempt = start
   for done, deck in Deck.all {
     invariant attempt.number == start.number and attempt.ride.animals == start.ride.animals
+    invariant attempt.is_helped == start.is_helped
     invariant every each: Deck {
       if Int(each) < done { has_turn(record, attempt.ride, each) }
     }
@@ -169,6 +186,7 @@ fn replay(record: Record, start: Attempt) -> Attempt {
 
   for animal, saved in record.seats {
     invariant attempt.number == start.number and is_rearrangement(start.ride, attempt.ride)
+    invariant attempt.is_helped == start.is_helped
     invariant every deck: Deck { has_turn(record, attempt.ride, deck) }
     invariant if fits(record, start.ride) {
       every id, now in attempt.ride.animals {

@@ -82,3 +82,15 @@ test "a game that's laid over an older one has the newer arrangements, and the p
   expect [1, 2, 3].map(number => both.resume(number)) == [finished(1), Attempt(2), finished(3)]
   expect both.over(older) == both and both.over(both) == both
 }
+
+test "a ride that an earlier version saved is helped, unless it's just as it starts" {
+  var progress = Progress {}
+  for attempt in [finished(1), Attempt(2).after(:turn(:top, 1)), Attempt(3)] {
+    progress.remember(attempt)
+  }
+
+  expect [1, 2, 3].all(number => not progress.resume(number).is_helped)
+  for edit record in progress.records { record.is_helped = none }
+
+  expect [1, 2, 3, 4].map(number => progress.resume(number).is_helped) == [true, true, false, false]
+}

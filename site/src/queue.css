@@ -23,6 +23,8 @@
 .aboard :global(svg:not(.portrait)) { position: absolute; right: 3px; top: 3px; color: var(--soft) }
 
 .messages { min-height: 2.8em; font-size: 0.9rem; line-height: 1.4 }
+.helped { margin-top: -0.3rem; color: var(--soft); font-size: 0.8rem }
+.helped:empty { position: absolute }
 .refusal { color: #ffb199; font-weight: 600 }
 
 @media (width < 62rem) {
@@ -31,6 +33,10 @@
   .place { width: 100%; max-width: 3.6rem; padding: 0 }
   .aboard :global(svg:not(.portrait)) { right: 1px; top: 1px; width: 0.7rem; height: 0.7rem }
   .messages { font-size: 0.8rem }
+
+  /* This shares the heading's line, so that it takes no height from the chains. */
+  .helped { grid-area: 1 / 2; margin: 0; font-size: 0.75rem; line-height: 1.1; text-align: end }
+  .places, .messages { grid-column: 1 / 3 }
 }
 
 @media (width < 36rem) {

@@ -33,6 +33,9 @@ pub view Queue() {
         {game.notice?.text else words.next_step(inspect(game.ride))}
       </p>
     </div>
+    <p class="helped" aria-live="polite">
+      if game.is_helped { "Helped. Reset to try for gold." }
+    </p>
   </section>
 }
 
