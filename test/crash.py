@@ -123,6 +123,27 @@ def an_earlier_game_undoes_no_later_play(profile):
             tab.expect_tally("3 rides passed")
 
 
+def gold_and_help_outlast_a_crash(profile):
+    with killed_afterward(profile) as tab:
+        tab.open_game()
+        tab.click("[aria-label='All rides']")
+        tab.click("[aria-label^='Ride 3:']")
+        time.sleep(FIRST_FLUSH)
+        for turn in ["top deck clockwise"] * 3 + ["middle deck counterclockwise"] * 4:
+            tab.click(f"[aria-label='Turn the {turn}']")
+        tab.click(".start")
+        tab.expect(".ticket .award", ["gold star"])
+        tab.click(".tools > :nth-child(3)")  # Reset
+        tab.pass_ride()
+        tab.expect(".ticket .award", ["silver star"])
+        tab.expect_tally("1 ride passed, 1 gold")
+
+    with killed_afterward(profile) as tab:
+        tab.open_game()
+        tab.expect(".helped", ["Helped. Reset to try for gold."])
+        tab.expect_tally("1 ride passed, 1 gold")
+
+
 if not CHROMIUM:
     sys.exit("Chromium wasn't found on PATH, or by CHROME_PATH")
 
@@ -131,6 +152,7 @@ server = http.server.ThreadingHTTPServer(
 threading.Thread(target=server.serve_forever, daemon=True).start()
 address = f"http://127.0.0.1:{server.server_port}/"
 
-for case in [three_passes_outlast_a_crash, an_earlier_game_undoes_no_later_play]:
+for case in [three_passes_outlast_a_crash, an_earlier_game_undoes_no_later_play,
+             gold_and_help_outlast_a_crash]:
     with tempfile.TemporaryDirectory(ignore_cleanup_errors=True) as folder:
         case(folder)

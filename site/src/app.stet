@@ -16,13 +16,14 @@ import ./saves
 import ./sign { Brief, Sign }
 import ./tools { Tools }
 
-// Saving never takes a pass away. Each copy that's written has all that the same step has read.
+// Saving never takes a pass away, or turns a gold star silver. Each copy that's written has all that
+// the same step has read.
 claim before saves.write_game(game) {
-  any saves.read returned stored { saves.keeps_passes(stored, game) }
+  any saves.read returned stored { saves.keeps_passes(stored, game) and saves.keeps_golds(stored, game) }
 }
 
 claim before saves.write_spare(spare) {
-  any saves.read returned stored { saves.keeps_passes(stored, spare.game) }
+  any saves.read returned stored { saves.keeps_passes(stored, spare.game) and saves.keeps_golds(stored, spare.game) }
 }
 
 claim never uses Storage.set except [

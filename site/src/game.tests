@@ -3,7 +3,7 @@
 import math { tau }
 import random { Rng }
 import test_tabs { BrowserTab, css, open_blank_tab, open_tab }
-import ./player { contents, mount, says_helped, tile, verdict }
+import ./player { contents, mount, says_helped, ticket, tile, verdict }
 
 with test_tabs
 
@@ -75,6 +75,7 @@ data Window {
 data Model {
   tries: List<Try> = Sample.all.map(sample => Try { board: starting_board(sample) }),
   passes: Set<Sample> = Set(),
+  golds: Set<Sample> = Set(),
   last_saved: Sample = :first,
   windows: [Window; 2] = [Window {}, Window {}],
   active: Int = 0,
@@ -122,7 +123,10 @@ fn Model.take_step(edit self, step: Step) {
     :start => {
       @windows[@active].is_inspected = true
       @last_saved = sample
-      if finding(board, sample).starts_with("Passed") { @passes.add(sample) }
+      if finding(board, sample).starts_with("Passed") {
+        @passes.add(sample)
+        if not @current().is_helped { @golds.add(sample) }
+      }
     }
     :change_ride => {
       @last_saved = if sample == :first { :fifth } else { :first }
@@ -241,6 +245,10 @@ fn expect_same(tab: BrowserTab, window: Window, model: Model) {
   said = if window.is_inspected { finding(board, sample) } else { "" }
   expect verdict(tab) == said
   expect tab.is_visible("Smooth sailing!") == said.starts_with("Passed")
+  if said.starts_with("Passed") {
+    expect ticket(tab) == if current.is_helped { "silver star" } else { "gold star" }
+  }
+
   expect tab.is_disabled("Undo") == window.undos.is_empty()
   expect tab.is_disabled("Redo") == window.redos.is_empty()
   expect tab.is_disabled("Reset") == (board == starting_board(sample) and not current.is_helped)
@@ -263,6 +271,11 @@ fn compare(plays: [Step]) {
     }
 
     for index, tab in tabs { expect_same(tab, model.windows[index], model) }
+  }
+
+  first.press_in("All rides", "enter")
+  for sample in Sample.all {
+    expect first.name_of(tile(sample.number)).ends_with("gold star") == model.golds.has(sample)
   }
 }
 

@@ -37,6 +37,7 @@
 }
 
 .ticket small { display: block; color: #9c3563; font-size: 0.65rem; font-weight: 700; letter-spacing: 0.1em; text-transform: uppercase }
+.ticket small :global(.award) { color: inherit }
 .ticket strong { font: 700 clamp(1.1rem, min(1.8vw, 3dvh), 1.6rem) / 1.1 var(--font-heading) }
 .ticket button { border: 0; background: #15717f; color: white; font-weight: 700 }
 .ticket button:focus-visible { outline-color: var(--ink) }

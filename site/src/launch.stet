@@ -3,6 +3,7 @@ import icons { Icon }
 import ./balance { inspect }
 import ./commands
 import ./game
+import ./star { Star }
 import ./tour { RideNumber }
 import ./words
 
@@ -31,7 +32,7 @@ fn go_on(next: RideNumber) {
 pub view Ticket() {
   <div class="ticket">
     <p>
-      <small>"Inspected and passed"</small>
+      <small>"Passed: " <Star is_gold={not game.is_helped}/></small>
       <strong>"Smooth sailing!"</strong>
     </p>
     if game.next_number is some(next) {

@@ -19,5 +19,5 @@
 .tile:hover { background: #ffffff24 }
 .tile[aria-current] { border-color: var(--gold) }
 .tile b { font: 700 1.6rem / 1.1 var(--font-heading) }
-.tile :global(svg) { position: absolute; top: 0.7rem; right: 0.7rem; fill: var(--gold); color: var(--gold) }
+.tile :global(.award) { position: absolute; top: 0.9rem; right: 0.6rem; font-size: 0.75rem }
 .passed { background: #15717f77 }

@@ -27,7 +27,7 @@ test "only a pass earns a star, and it's kept when the ride is taken apart" {
   tab.click("Call back crab 1")
   tab.reload()
   tab.click("All rides")
-  expect tab.texts(css(".tally")) == ["1 ride passed"]
+  expect tab.texts(css(".tally")) == ["1 ride passed, 1 gold"]
   expect tab.texts(css(".tile.passed span")) == ["Opposite Numbers"]
 }
 

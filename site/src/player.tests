@@ -50,3 +50,5 @@ pub fn open_wide(browser: Str = "tab") -> BrowserTab {
 }
 
 pub fn says_helped(tab: BrowserTab) -> Bool { tab.is_visible("Helped. Reset to try for gold.") }
+
+pub fn ticket(tab: BrowserTab) -> Text { tab.texts(css(".ticket .award")).join("") }

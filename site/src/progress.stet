@@ -12,10 +12,13 @@ pub data Record {
   seats: List<Seat?> = [],
   turns: List<Int> = [],
   has_passed: Bool = false,
+  is_gold: Bool = false,
   is_helped: Bool? = none,
 }
 
 Record is Json
+
+fn Record.has_gold(self) -> Bool { @has_passed and @is_gold }
 
 // Other files can't write the fields, so only the methods here change what's saved.
 pub type Progress {
@@ -28,9 +31,18 @@ pub type Progress {
       if (old self).has_passed(number) { @has_passed(number) }
     }
   }
-  // Starting a ride is the only way to earn one.
+  // A gold star never turns silver.
+  claim every method {
+    every number: RideNumber {
+      if (old self).has_gold(number) { @has_gold(number) }
+    }
+  }
+  // Starting a ride is the only way to earn either.
   claim every pub method except [remember_start] {
-    every number: RideNumber { @has_passed(number) == (old self).has_passed(number) }
+    every number: RideNumber {
+      @has_passed(number) == (old self).has_passed(number)
+        and @has_gold(number) == (old self).has_gold(number)
+    }
   }
 
 pub Progress is Json
@@ -52,12 +64,13 @@ pub fn Progress.read(text: Str) -> Progress? {
   }
 }
 
-// A record whose seats or turns can't be read still has its pass and its help.
+// A record whose seats or turns can't be read still has its star and its help.
 fn read_record(saved: json.Node) -> Record? {
   saved.decode<Record>() catch _ {
     Record {
       ride: try ride_number(saved.at("ride")),
       has_passed: saved.at("has_passed").as_bool() == true,
+      is_gold: saved.at("is_gold").as_bool() == true,
       is_helped: saved.at("is_helped").as_bool(),
     }
   }
@@ -69,9 +82,21 @@ pub fn Progress.has_passed(self, number: RideNumber) -> Bool {
   @records.any(record => record.ride == number and record.has_passed)
 }
 
+// Any other pass is silver.
+pub fn Progress.has_gold(self, number: RideNumber) -> Bool {
+  @records.any(record => record.ride == number and record.has_gold())
+}
+
+pub fn Progress.pass_count(self) -> Int { @passes().size }
+pub fn Progress.gold_count(self) -> Int { @golds().size }
+
 // Text that was edited may have two records for one ride.
-pub fn Progress.pass_count(self) -> Int {
-  Set.of(@records.filter(record => record.has_passed).map(record => record.ride)).size
+fn Progress.passes(self) -> Set<RideNumber> {
+  Set.of(@records.filter(record => record.has_passed).map(record => record.ride))
+}
+
+fn Progress.golds(self) -> Set<RideNumber> {
+  Set.of(@records.filter(record => record.has_gold()).map(record => record.ride))
 }
 
 pub fn Progress.remember(edit self, attempt: Attempt) {
@@ -89,6 +114,15 @@ pub fn Progress.remember_start(edit self, attempt: Attempt) {
         or (number == attempt.number and inspect(attempt.ride) == :passes))
   }
 
+  // A helped try never earns gold, and any other that passes does.
+  claim every number: RideNumber {
+    @has_gold(number)
+      == ((old self).has_gold(number)
+        or (number == attempt.number
+          and inspect(attempt.ride) == :passes
+          and not attempt.is_helped))
+  }
+
   @put(attempt, is_pass: inspect(attempt.ride) == :passes)
 }
 
@@ -100,6 +134,7 @@ fn Progress.put(edit self, attempt: Attempt, is_pass: Bool) {
     seats: attempt.ride.animals.map(animal => animal.seat),
     turns: Deck.all.map(deck => Int(attempt.ride.turn_of(deck))),
     has_passed: is_pass or @has_passed(attempt.number),
+    is_gold: (is_pass and not attempt.is_helped) or @has_gold(attempt.number),
     is_helped: attempt.is_helped,
   }
 
@@ -109,12 +144,13 @@ fn Progress.put(edit self, attempt: Attempt, is_pass: Bool) {
   proof resumes_as_described(self, attempt)
 }
 
-// Lays this game over an older one. It has the passes of both, and the older one's arrangement only
+// Lays this game over an older one. It has the stars of both, and the older one's arrangement only
 // for a ride that this has no record of.
 pub fn Progress.over(self, older: Progress) -> Progress {
   claim result.last_ride == @last_ride
   claim every number: RideNumber {
     result.has_passed(number) == (@has_passed(number) or older.has_passed(number))
+      and result.has_gold(number) == (@has_gold(number) or older.has_gold(number))
   }
 
   claim every number: RideNumber {
@@ -122,13 +158,14 @@ pub fn Progress.over(self, older: Progress) -> Progress {
   }
 
   rides = Set.of(@records.map(record => record.ride))
-  passes = Set.of(older.records.filter(record => record.has_passed).map(record => record.ride))
+  (passes, golds) = (older.passes(), older.golds())
   Progress {
     last_ride: @last_ride,
     records: older.records.filter(record => not rides.has(record.ride))
       + @records.map(record => Record {
         ..record,
         has_passed: record.has_passed or passes.has(record.ride),
+        is_gold: record.has_gold() or golds.has(record.ride),
       }),
   }
 }

@@ -73,10 +73,10 @@ pub live is_recovering = @stored.is_spare_newer() and not @has_played
 pub live is_lost = @game_slot.is_unreadable and @stored.spare is none and not @has_played
 
 // A browser has no lock on its texts, so a tab that saved just as this one did may have replaced a
-// pass. That's saved again at once, since this tab may be closed without another step.
+// star. That's saved again at once, since this tab may be closed without another step.
 pub fn refresh() {
   read_again()
-  restore_passes(@stored.over(Progress()))
+  restore(@stored.over(Progress()))
   check_each_copy()
 }
 
@@ -86,12 +86,13 @@ action check_each_copy() {
 
   await sleep(500ms)
   read_again()
-  restore_passes(@stored.game else Progress())
-  restore_passes(@stored.spare?.game else Progress())
+  restore(@stored.game else Progress())
+  restore(@stored.spare?.game else Progress())
 }
 
-fn restore_passes(found: Progress) {
-  if not @has_failed and found.pass_count() < @progress.pass_count() { save() }
+fn restore(found: Progress) {
+  is_behind = found.pass_count() < @progress.pass_count() or found.gold_count() < @progress.gold_count()
+  if is_behind and not @has_failed { save() }
 }
 
 fn read_again() {
@@ -149,6 +150,15 @@ pub spec fn keeps_passes(stored: Stored, written: Progress) -> Bool {
     if (stored.game is some(game) and game.has_passed(number))
         or (stored.spare is some(spare) and spare.game.has_passed(number)) {
       written.has_passed(number)
+    }
+  }
+}
+
+pub spec fn keeps_golds(stored: Stored, written: Progress) -> Bool {
+  every number: RideNumber {
+    if (stored.game is some(game) and game.has_gold(number))
+        or (stored.spare is some(spare) and spare.game.has_gold(number)) {
+      written.has_gold(number)
     }
   }
 }

@@ -10,7 +10,7 @@ with test_tabs
 const key = "sea-carousel"
 
 // The sound is off, so that these can run in the simulated browser.
-fn open_with(saved: Str, browser: Str = "tab") -> BrowserTab {
+pub fn open_with(saved: Str, browser: Str = "tab") -> BrowserTab {
   tab = open_blank_tab(browser: browser)
   tab.store(:device, "sea-carousel-sound", "false")
   tab.store(:local, key, saved)
@@ -156,18 +156,18 @@ test "a pass that's earned while storage is full is saved by the next step that 
 
 fn is_warned(tab: BrowserTab) -> Bool { tab.has_text(css("body"), "couldn't be saved") }
 
-fn choose(tab: BrowserTab, number: Int) {
+pub fn choose(tab: BrowserTab, number: Int) {
   for target in ["All rides", tile(number)] { tab.press_in(target, "enter") }
 }
 
 // Takes hints until the ride is balanced, and starts it.
-fn pass(tab: BrowserTab) {
+pub fn pass(tab: BrowserTab) {
   while tab.count(css(".start.ready")) == 0 { tab.press("h") }
   tab.press("g")
 }
 
 // The list's count of passes, and the rides that have a star there.
-fn stars(tab: BrowserTab) -> Text {
+pub fn stars(tab: BrowserTab) -> Text {
   tab.press_in("All rides", "enter")
   (tally, rides) = (tab.texts(css(".tally")), tab.texts(css(".tile.passed b")))
   tab.press("escape")
@@ -262,17 +262,17 @@ test "work that had no room is marked as unsaved until it's saved, though the wa
 }
 
 // One area's keys and texts.
-type Texts = List<(Text, Text?)>
+pub type Texts = List<(Text, Text?)>
 
-fn texts_in(tab: BrowserTab, area: TabStorageArea) -> Texts {
+pub fn texts_in(tab: BrowserTab, area: TabStorageArea) -> Texts {
   tab.stored_keys(area).map(name => (name, tab.stored(area, name)))
 }
 
 // What a killed browser would have if it last wrote its texts to disk now.
-fn flush(tab: BrowserTab) -> (Texts, Texts) { (texts_in(tab, :local), texts_in(tab, :unsent)) }
+pub fn flush(tab: BrowserTab) -> (Texts, Texts) { (texts_in(tab, :local), texts_in(tab, :unsent)) }
 
 // The page opens on what was flushed, as it does after a crash.
-fn open_flushed(flushed: (Texts, Texts)) -> BrowserTab {
+pub fn open_flushed(flushed: (Texts, Texts)) -> BrowserTab {
   tab = open_tab("/", browser: "restarted")
   tab.store(:device, "sea-carousel-sound", "false")
   for (name, text) in flushed.0 { tab.store(:local, name, text, is_heard: false) }
@@ -283,7 +283,7 @@ fn open_flushed(flushed: (Texts, Texts)) -> BrowserTab {
 }
 
 // A moment later, Stet puts back `:unsent`, and nothing else.
-fn put_back(tab: BrowserTab, killed: BrowserTab) {
+pub fn put_back(tab: BrowserTab, killed: BrowserTab) {
   for (name, text) in texts_in(killed, :unsent) { tab.store(:unsent, name, text) }
 }
 
@@ -367,7 +367,7 @@ test "the spare doesn't undo what's played later in a tab that keeps none" {
 }
 
 // The other tab is in a browser of its own, so that it has seen none of this one's saves.
-fn overwrite(tab: BrowserTab, other: BrowserTab, is_heard: Bool = true) {
+pub fn overwrite(tab: BrowserTab, other: BrowserTab, is_heard: Bool = true) {
   for area in [TabStorageArea.local, :unsent] {
     for (name, text) in texts_in(other, area) { tab.store(area, name, text, is_heard: is_heard) }
   }

@@ -1,0 +1,137 @@
+// Which star a ride earns, and that it keeps it.
+import test_tabs { BrowserTab, TabStorageArea, css, open_tab, wait }
+import ./player { notice, says_helped, ticket, tile }
+import ./saving {
+  choose, flush, open_flushed, open_with, overwrite, pass, put_back, stars, texts_in,
+}
+
+with test_tabs
+
+fn open_third(browser: Str = "tab") -> BrowserTab {
+  tab = open_with(`{"last_ride":3}`, browser: browser)
+  tab.set_frame_rate(4)
+  tab
+}
+
+fn solve_third(tab: BrowserTab) {
+  for keys in ["q", "q", "q", "s", "s", "s", "s"] { tab.press(keys) }
+}
+
+// Starts the ride, and gives the star on its ticket.
+fn start(tab: BrowserTab) -> Text {
+  tab.press_in("Start the ride", "enter")
+  ticket(tab)
+}
+
+fn reset(tab: BrowserTab) { tab.press_in("Reset", "enter") }
+
+test "a ride that's solved alone earns gold, though Hint has said that it's balanced" {
+  tab = open_third()
+  solve_third(tab)
+  tab.press("h")
+  expect notice(tab) == "It’s balanced. Start the ride!" and not says_helped(tab)
+  expect start(tab) == "gold star" and stars(tab) == "1 ride passed, 1 gold: 3"
+}
+
+test "one clue makes it silver, after a reload too, and Reset gives another try for gold" {
+  tab = open_third()
+  tab.press("h")
+  expect notice(tab) == "Clue: try turning the top deck. Aim for 4.00 toward 3 o'clock."
+  tab.press("a")
+  expect tab.is_visible(css(".aim")) and tab.is_visible("Hint")
+  tab.reload()
+  expect not tab.is_visible(css(".aim")) and says_helped(tab)
+
+  tab.press("s")
+  solve_third(tab)
+  expect start(tab) == "silver star" and stars(tab) == "1 ride passed: 3"
+  reset(tab)
+  solve_third(tab)
+  expect start(tab) == "gold star" and stars(tab) == "1 ride passed, 1 gold: 3"
+}
+
+test "hinted moves can't be carried past a Reset by Undo or Redo" {
+  tab = open_with("\{}")
+  for _ in 0..6 { tab.press("h") }
+  reset(tab)
+  tab.press_in("Undo", "enter")
+  expect start(tab) == "silver star"
+
+  while tab.is_enabled("Undo") { tab.press("ctrl+z") }
+  expect says_helped(tab)
+  reset(tab)
+  expect not says_helped(tab) and tab.is_disabled("Redo")
+}
+
+test "a gold star outlasts a silver pass and a crash, and so does the help" {
+  killed = open_third()
+  var flushes = [flush(killed), flush(killed)]
+  solve_third(killed)
+  expect start(killed) == "gold star"
+  flushes[1] = flush(killed)
+  reset(killed)
+  pass(killed)
+  expect ticket(killed) == "silver star" and stars(killed) == "1 ride passed, 1 gold: 3"
+
+  tab = open_flushed(flushes[each(0, 1)])
+  put_back(tab, killed)
+  expect stars(tab) == "1 ride passed, 1 gold: 3" and says_helped(tab)
+}
+
+// As the page saved before there was gold. Players have such text, so leave it as it is.
+const save_without_gold = `{"last_ride":3,"records":[{"ride":1,"seats":[`
+  + `{"deck":"middle","mount":2},{"deck":"middle","mount":6},{"deck":"bottom","mount":10},`
+  + `{"deck":"top","mount":10},{"deck":"bottom","mount":1},{"deck":"bottom","mount":7}],`
+  + `"turns":[0,0,0],"has_passed":true},{"ride":3,"seats":[{"deck":"middle","mount":9},`
+  + `{"deck":"top","mount":3},{"deck":"bottom","mount":3}],"turns":[5,0,8],"has_passed":false}]}`
+
+test "an earlier version's pass is silver, and only a ride that it left untouched can earn gold" {
+  tab = open_with(save_without_gold)
+  expect stars(tab) == "1 ride passed: 1"
+  choose(tab, 1)
+  expect says_helped(tab) and start(tab) == "silver star"
+  choose(tab, 3)
+  solve_third(tab)
+  expect start(tab) == "gold star" and stars(tab) == "2 rides passed, 1 gold: 1 3"
+
+  tab.press_in("All rides", "enter")
+  expect tab.texts(css(".tile .award")) == ["silver star", "gold star"]
+  expect [1, 2, 3].map(number => tab.name_of(tile(number))) == [
+    "Ride 1: Opposite Numbers, passed, silver star",
+    "Ride 2: Three’s Company",
+    "Ride 3: Whale Sandwich, passed, gold star",
+  ]
+}
+
+test "a clue counts in a tab that has missed its save" {
+  (first, second) = (open_third(browser: "other"), open_third())
+  first.press("h")
+  overwrite(second, first, is_heard: false)
+  solve_third(second)
+  expect start(second) == "silver star"
+  overwrite(first, second)
+  for tab in [first, second] { expect stars(tab) == "1 ride passed: 3" }
+}
+
+test "a gold star that a race has turned silver in either copy, or in both, is soon gold in each" {
+  set_time_limit(120s)
+  (tab, other) = (open_third(), open_third(browser: "other"))
+  solve_third(tab)
+  expect start(tab) == "gold star"
+  pass(other)
+  area = each(TabStorageArea.local, :unsent)
+  if each(false, true) { overwrite(tab, other, is_heard: false) }
+  for (name, text) in texts_in(other, area) { tab.store(area, name, text) }
+  tab.press("ctrl+shift+z")
+  wait(1s)
+  alone = open_flushed(if area == :local { (flush(tab).0, []) } else { ([], flush(tab).1) })
+  expect stars(alone) == "1 ride passed, 1 gold: 3"
+}
+
+test "bad seats cost a ride neither its gold nor its help, and there's no gold without a pass" {
+  tab = open_with(
+    `{"records":[{"ride":1,"seats":7,"has_passed":true,"is_gold":true,"is_helped":true},`
+      + `{"ride":2,"is_gold":true}]}`
+  )
+  expect stars(tab) == "1 ride passed, 1 gold: 1" and says_helped(tab)
+}
