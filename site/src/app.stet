@@ -16,14 +16,18 @@ import ./saves
 import ./sign { Brief, Sign }
 import ./tools { Tools }
 
-// Saving never takes a pass away, or turns a gold star silver. Each copy that's written has all that
-// the same step has read.
+// Saving never takes a pass away, or turns a gold star silver. Each copy that's written has all
+// that the same step has read.
 claim before saves.write_game(game) {
-  any saves.read returned stored { saves.keeps_passes(stored, game) and saves.keeps_golds(stored, game) }
+  any saves.read returned stored {
+    saves.keeps_passes(stored, game) and saves.keeps_golds(stored, game)
+  }
 }
 
 claim before saves.write_spare(spare) {
-  any saves.read returned stored { saves.keeps_passes(stored, spare.game) and saves.keeps_golds(stored, spare.game) }
+  any saves.read returned stored {
+    saves.keeps_passes(stored, spare.game) and saves.keeps_golds(stored, spare.game)
+  }
 }
 
 claim never uses Storage.set except [
@@ -40,6 +44,9 @@ claim never uses Attempt.after except [game.play, Progress.resume]
 
 // Only starting the ride can earn a pass. To have balanced it isn't enough.
 claim never uses Progress.remember_start except [game.start]
+
+// Only Reset begins an unhelped try. Any other comes from the saved game.
+claim never uses Attempt.new except [game.start_over, Progress.resume]
 
 // A drag has hold of a part of this ride, so another opens only by a command, which ends the drag.
 claim never uses game.open except [commands.run]

@@ -59,12 +59,12 @@ fn catch_up() {
   if latest == @attempt { return }
 
   // Another tab's clue has moved nothing, so it doesn't interrupt this one.
-  if latest == @attempt.helped_if(true) {
+  if latest == @attempt.helped() {
     @attempt = latest
     return
   }
 
-  if not latest.is_helped { forget_clue() }
+  if latest.try_number != @attempt.try_number { forget_clue() }
   @held = none
   @history.clear()
   show(latest)
@@ -140,7 +140,7 @@ pub fn take_hint() {
 
 fn give_clue() {
   given = hint.clue(@puzzle, @ride) else return say("It’s balanced. Start the ride!")
-  @attempt = @attempt.helped_if(true)
+  @attempt = @attempt.helped()
   @clue = given
   @offered_move = given.move
   save()
@@ -156,7 +156,7 @@ pub fn start_over() {
   catch_up()
   let_go()
   forget_clue()
-  step_to(Attempt(@number))
+  step_to(@attempt.reset())
   say("The ride is back as it began.")
 }
 
@@ -175,7 +175,7 @@ pub fn redo() {
 // Help isn't taken back, even by going to a time before the clue, or to another try.
 fn land(next: Attempt, text: Str) {
   @held = none
-  show(next.helped_if(@is_helped))
+  show(next.in_try(@attempt.try_number, @is_helped))
   save()
   say(text)
 }

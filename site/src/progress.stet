@@ -14,6 +14,7 @@ pub data Record {
   has_passed: Bool = false,
   is_gold: Bool = false,
   is_helped: Bool? = none,
+  try_number: Int = 0,
 }
 
 Record is Json
@@ -72,6 +73,7 @@ fn read_record(saved: json.Node) -> Record? {
       has_passed: saved.at("has_passed").as_bool() == true,
       is_gold: saved.at("is_gold").as_bool() == true,
       is_helped: saved.at("is_helped").as_bool(),
+      try_number: saved.at("try_number").as_int() else 0,
     }
   }
 }
@@ -136,6 +138,7 @@ fn Progress.put(edit self, attempt: Attempt, is_pass: Bool) {
     has_passed: is_pass or @has_passed(attempt.number),
     is_gold: (is_pass and not attempt.is_helped) or @has_gold(attempt.number),
     is_helped: attempt.is_helped,
+    try_number: attempt.try_number,
   }
 
   @records.retain(other => other.ride != attempt.number)
@@ -157,17 +160,77 @@ pub fn Progress.over(self, older: Progress) -> Progress {
     arrangement(result, number) == (arrangement(self, number) else arrangement(older, number))
   }
 
+  // Help is kept, unless the older game has it and this one has gone on to a later try.
+  claim every number: RideNumber {
+    if record_of(self, number) is some(upper) {
+      record_of(result, number) is some(both)
+        and both.is_helped
+          == if is_helped_since(older.records, number, upper.try_number) {
+            some(true)
+          } else {
+            upper.is_helped
+          }
+    } else {
+      record_of(result, number) == record_of(older, number)
+    }
+  }
+
   rides = Set.of(@records.map(record => record.ride))
-  (passes, golds) = (older.passes(), older.golds())
+  (passes, golds, helped) = (older.passes(), older.golds(), older.helped_tries())
   Progress {
     last_ride: @last_ride,
-    records: older.records.filter(record => not rides.has(record.ride))
-      + @records.map(record => Record {
+    records: older.records.filter(record => not rides.has(record.ride)) + @records.map(
+      record => Record {
         ..record,
         has_passed: record.has_passed or passes.has(record.ride),
         is_gold: record.has_gold() or golds.has(record.ride),
-      }),
+      }.with_help(helped.get(record.ride))
+    ),
   }
+}
+
+// The number of the latest helped try, for each ride that has one.
+fn Progress.helped_tries(self) -> Map<RideNumber, Int> {
+  claim every number: RideNumber {
+    every least: Int {
+      (result.get(number) is some(latest) and latest >= least)
+        == is_helped_since(@records, number, least)
+    }
+  }
+
+  var tries = Map<RideNumber, Int>()
+  for at, record in @records {
+    invariant every number: RideNumber {
+      every least: Int {
+        (tries.get(number) is some(latest) and latest >= least)
+          == is_helped_since(@records[..at], number, least)
+      }
+    }
+
+    if record.is_helped == true {
+      tries[record.ride] = max(record.try_number, tries.get(record.ride) else record.try_number)
+    }
+  }
+
+  tries
+}
+
+fn Record.with_help(take self, helped_try: Int?) -> Record {
+  if helped_try is some(try_number) and try_number >= @try_number {
+    return Record { ..self, is_helped: true, try_number }
+  }
+
+  self
+}
+
+// Whether the other game has a pass, a gold star or a helped ride that this one doesn't.
+pub fn Progress.lacks(self, other: Progress) -> Bool {
+  (passes, golds, helped) = (@passes(), @golds(), @helped_tries())
+  other.records.any(record => {
+    (record.has_passed and not passes.has(record.ride))
+      or (record.has_gold() and not golds.has(record.ride))
+      or (record.is_helped == true and not helped.has(record.ride))
+  })
 }
 
 // The ride as it was left, or as it starts if there's no record that fits it.
@@ -193,7 +256,7 @@ pub fn Progress.resume(self, number: RideNumber) -> Attempt {
     start
   }
 
-  attempt.helped_if(record.is_helped else (attempt.ride != start.ride))
+  attempt.in_try(record.try_number, record.is_helped else (attempt.ride != start.ride))
 }
 
 // Saved text can be edited, so it's played as moves, which can't break the rules.
@@ -273,6 +336,16 @@ spec fn arrangement(progress: Progress, number: Int) -> (List<Seat?>, List<Int>)
   progress.records
     .first_where(record => record.ride == number)
     .map(record => (record.seats, record.turns))
+}
+
+spec fn record_of(progress: Progress, number: Int) -> Record? {
+  progress.records.first_where(record => record.ride == number)
+}
+
+spec fn is_helped_since(records: [Record], number: Int, try_number: Int) -> Bool {
+  any record in records {
+    record.ride == number and record.is_helped == true and record.try_number >= try_number
+  }
 }
 
 // The record has an arrangement that the rules allow.

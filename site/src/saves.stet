@@ -73,7 +73,7 @@ pub live is_recovering = @stored.is_spare_newer() and not @has_played
 pub live is_lost = @game_slot.is_unreadable and @stored.spare is none and not @has_played
 
 // A browser has no lock on its texts, so a tab that saved just as this one did may have replaced a
-// star. That's saved again at once, since this tab may be closed without another step.
+// star or a clue. That's saved again at once, since this tab may be closed without another step.
 pub fn refresh() {
   read_again()
   restore(@stored.over(Progress()))
@@ -91,8 +91,7 @@ action check_each_copy() {
 }
 
 fn restore(found: Progress) {
-  is_behind = found.pass_count() < @progress.pass_count() or found.gold_count() < @progress.gold_count()
-  if is_behind and not @has_failed { save() }
+  if not @has_failed and found.lacks(@progress) { save() }
 }
 
 fn read_again() {

@@ -218,7 +218,8 @@ test "once there's room, any step saves all of a tab's work, and keeps the other
   shown = board(tab)
   tab.reload()
   expect board(tab) == shown
-  expect stars(tab) == if other == 3 { "1 ride passed: 3" } else { "2 rides passed: {other} 3" }
+  expect stars(tab)
+    == if other == 3 { "1 ride passed, 1 gold: 3" } else { "2 rides passed, 1 gold: {other} 3" }
   for number in [3, max(other, 2)] {
     choose(tab, number)
     expect tab.count(css(".start.ready")) == if number is 3 or number == other { 1 } else { 0 }

@@ -135,3 +135,67 @@ test "bad seats cost a ride neither its gold nor its help, and there's no gold w
   )
   expect stars(tab) == "1 ride passed, 1 gold: 1" and says_helped(tab)
 }
+
+test "a clue isn't lost to a tab that saves at the same moment, without having seen it" {
+  (tab, other) = (open_third(), open_third(browser: "other"))
+  for _ in 0..each(0, 2) {
+    tab.press("h")
+    reset(tab)
+  }
+
+  tab.press("h")
+  solve_third(other)
+  overwrite(tab, other)
+  overwrite(other, tab)
+  tab.reload()
+  expect start(tab) == "silver star" and start(other) == "silver star"
+}
+
+test "a tab whose moves had no room keeps them, and takes another tab's clue too" {
+  (tab, other) = (open_third(), open_tab("/"))
+  tab.set_storage_full(true)
+  solve_third(tab)
+  tab.set_storage_full(false)
+  other.press("h")
+  expect start(tab) == "silver star" and says_helped(other)
+}
+
+test "a Reset that had no room still begins an unhelped try" {
+  tab = open_third()
+  tab.press("h")
+  tab.set_storage_full(true)
+  reset(tab)
+  solve_third(tab)
+  tab.set_storage_full(false)
+  expect start(tab) == "gold star"
+}
+
+test "hinted moves that had no room stay helped, though another tab has pressed Reset" {
+  (tab, other) = (open_third(), open_tab("/"))
+  tab.press("h")
+  tab.set_storage_full(true)
+  pass(tab)
+  tab.set_storage_full(false)
+  reset(other)
+  expect start(tab) == "silver star" and start(other) == "silver star"
+}
+
+test "a tab that has missed a Reset and a new clue drops its own" {
+  (tab, other) = (open_third(), open_third(browser: "other"))
+  tab.press("h")
+  overwrite(other, tab)
+  reset(other)
+  other.press("h")
+  overwrite(tab, other)
+  expect says_helped(tab) and not tab.is_visible(css(".aim")) and tab.is_visible("Hint")
+}
+
+test "moves that are made before a crash's losses are put back don't take a clue back" {
+  killed = open_third()
+  flushed = flush(killed)
+  killed.press("h")
+  tab = open_flushed(flushed)
+  solve_third(tab)
+  put_back(tab, killed)
+  expect start(tab) == "silver star"
+}

@@ -24,8 +24,17 @@ pub view Tools() {
     >
       <Icon name={icons.redo_2}/>
     </button>
-    <button disabled={game.ride == game.puzzle.start and not game.is_helped} on.click={game.start_over()}>"Reset"</button>
-    <button class="hint" data-tip={if @has_clue { "Makes the clue’s move" } else { "Gives a clue, and moves nothing" }} on.click={game.take_hint()}>
+    <button
+      disabled={game.ride == game.puzzle.start and not game.is_helped}
+      on.click={game.start_over()}
+    >
+      "Reset"
+    </button>
+    <button
+      class="hint"
+      data-tip={if @has_clue { "Makes the clue’s move" } else { "Gives a clue, and moves nothing" }}
+      on.click={game.take_hint()}
+    >
       <Icon name={icons.lightbulb}/>
       if @has_clue { "Show me" } else { "Hint" }
     </button>
