@@ -30,10 +30,15 @@ claim before saves.write_spare(spare) {
   }
 }
 
+claim before saves.write_marks(marks) {
+  any saves.read returned stored { saves.keeps_golds(stored, marks) }
+}
+
 claim never uses Storage.set except [
   saves.write_game,
   saves.write_count,
   saves.write_spare,
+  saves.write_marks,
   organ.toggle,
 ]
 

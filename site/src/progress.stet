@@ -223,6 +223,14 @@ fn Record.with_help(take self, helped_try: Int?) -> Record {
   self
 }
 
+// Just the rides that have gold or are helped, without their arrangements.
+pub fn Progress.marks(self) -> Progress {
+  claim every number: RideNumber { result.has_gold(number) == @has_gold(number) }
+
+  marked = @records.filter(record => record.has_gold() or record.is_helped == true)
+  Progress { records: marked.map(record => Record { ..record, seats: [], turns: [] }) }
+}
+
 // Whether the other game has a pass, a gold star or a helped ride that this one doesn't.
 pub fn Progress.lacks(self, other: Progress) -> Bool {
   (passes, golds, helped) = (@passes(), @golds(), @helped_tries())

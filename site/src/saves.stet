@@ -3,6 +3,9 @@
 // A killed browser can lose a minute of `:local`, so each save also goes to a spare copy in
 // `:unsent`, which Stet puts back a moment after the page opens. Saves are counted in both places,
 // and the spare has the higher count only if a crash has taken some from the other.
+//
+// A tab that still runs an earlier version drops gold and help from both copies. So those marks
+// are also kept under a key that it doesn't know.
 import json { Json }
 import page { StorageArea }
 import storage
@@ -12,6 +15,7 @@ import ./tour { RideNumber }
 const game_key = "sea-carousel"
 const count_key = "sea-carousel-count"
 const spare_key = "sea-carousel-spare"
+const marks_key = "sea-carousel-marks"
 
 pub data Spare { count: Int = 0, game: Progress = Progress() }
 pub Spare is Json
@@ -19,12 +23,13 @@ pub Spare is Json
 live game_slot = storage.slot(game_key, Progress(), from_text: Progress.read)
 live count_slot = storage.slot(count_key, 0)
 live spare_slot = storage.slot(spare_key, Spare {}, area: :unsent)
+live marks_slot = storage.slot(marks_key, Progress(), area: :unsent)
 
 pub helper watch(on.change) {
   live texts = storage.watch(game_key, on.outside_change: on.change())
 }
 
-pub data Stored { game: Progress?, count: Int, spare: Spare? }
+pub data Stored { game: Progress?, count: Int, spare: Spare?, marks: Progress? }
 
 // A slot that has failed to save no longer takes what other tabs save, so then this reads its text.
 fn read() -> Stored {
@@ -40,6 +45,11 @@ fn read() -> Stored {
     } else {
       @spare_slot.found
     },
+    marks: if @marks_slot.has_failed {
+      json.try_decode<Progress>(text(:unsent, marks_key))
+    } else {
+      @marks_slot.found
+    },
   }
 }
 
@@ -49,8 +59,13 @@ fn Stored.is_spare_newer(self) -> Bool {
   @spare is some(spare) and (@game is none or spare.count > @count)
 }
 
-// Lays both copies over what a tab knew before, with the newer on top.
 fn Stored.over(self, known: Progress) -> Progress {
+  game = @copies_over(known)
+  game.over(@marks else return game)
+}
+
+// Lays both copies over what a tab knew before, with the newer on top.
+fn Stored.copies_over(self, known: Progress) -> Progress {
   game = @game else known
   spare = @spare else return game.over(known)
   (if @is_spare_newer() { spare.game.over(game) } else { game.over(spare.game) }).over(known)
@@ -76,7 +91,7 @@ pub live is_lost = @game_slot.is_unreadable and @stored.spare is none and not @h
 // star or a clue. That's saved again at once, since this tab may be closed without another step.
 pub fn refresh() {
   read_again()
-  restore(@stored.over(Progress()))
+  restore(@stored.over(Progress()), @progress)
   check_each_copy()
 }
 
@@ -86,17 +101,19 @@ action check_each_copy() {
 
   await sleep(500ms)
   read_again()
-  restore(@stored.game else Progress())
-  restore(@stored.spare?.game else Progress())
+  restore(@stored.game else Progress(), @progress)
+  restore(@stored.spare?.game else Progress(), @progress)
+  restore(@stored.marks else Progress(), @progress.marks())
 }
 
-fn restore(found: Progress) {
-  if not @has_failed and found.lacks(@progress) { save() }
+fn restore(found: Progress, wanted: Progress) {
+  if not @has_failed and found.lacks(wanted) { save() }
 }
 
 fn read_again() {
   @game_slot.read_again()
   @spare_slot.read_again()
+  @marks_slot.read_again()
   @stored = read()
   @progress = @stored.over(@progress)
   if @unsaved is some(work) { @progress = work.over(@progress) }
@@ -115,7 +132,10 @@ fn save() {
 
   // The sum wraps, so that a count that was edited by hand can't stop the game from saving.
   (game, count) = (@progress, max(@stored.count, @stored.spare?.count else 0) +% 1)
-  @has_failed = not (write_game(game) and write_count(count) and write_spare(Spare { count, game }))
+  @has_failed = not (write_game(game)
+    and write_count(count)
+    and write_spare(Spare { count, game })
+    and write_marks(game.marks()))
   if not @has_failed { @unsaved = none }
 }
 
@@ -128,7 +148,7 @@ task make_spare {
   }
 }
 
-// The claims in app.stet are about what these three are given, so they must do nothing else.
+// The claims in app.stet are about what these four are given, so they must do nothing else.
 fn write_game(game: Progress) -> Bool {
   @game_slot.set(game)
   not @game_slot.has_failed
@@ -144,6 +164,11 @@ fn write_spare(spare: Spare) -> Bool {
   not @spare_slot.has_failed
 }
 
+fn write_marks(marks: Progress) -> Bool {
+  @marks_slot.set(marks)
+  not @marks_slot.has_failed
+}
+
 pub spec fn keeps_passes(stored: Stored, written: Progress) -> Bool {
   every number: RideNumber {
     if (stored.game is some(game) and game.has_passed(number))
@@ -156,7 +181,8 @@ pub spec fn keeps_passes(stored: Stored, written: Progress) -> Bool {
 pub spec fn keeps_golds(stored: Stored, written: Progress) -> Bool {
   every number: RideNumber {
     if (stored.game is some(game) and game.has_gold(number))
-        or (stored.spare is some(spare) and spare.game.has_gold(number)) {
+        or (stored.spare is some(spare) and spare.game.has_gold(number))
+        or (stored.marks is some(marks) and marks.has_gold(number)) {
       written.has_gold(number)
     }
   }

@@ -199,3 +199,24 @@ test "moves that are made before a crash's losses are put back don't take a clue
   put_back(tab, killed)
   expect start(tab) == "silver star"
 }
+
+// A tab that still runs the earlier version writes both copies without the fields that it doesn't
+// know. This tab doesn't hear of it, as if it had been closed.
+test "an earlier version's save neither turns a gold star silver nor takes a clue back" {
+  tab = open_third()
+  solve_third(tab)
+  expect start(tab) == "gold star"
+  reset(tab)
+  tab.press("h")
+
+  stripped = save_without_gold.replace("false", "true")
+  tab.store(:local, "sea-carousel", stripped, is_heard: false)
+  tab.store(:local, "sea-carousel-count", "99", is_heard: false)
+  tab.store(:unsent, "sea-carousel-spare", `{"count":99,"game":` + stripped + "}", is_heard: false)
+  reopened = open_flushed(flush(tab))
+  expect stars(reopened) == "2 rides passed, 1 gold: 1 3" and says_helped(reopened)
+
+  reset(reopened)
+  reopened.reload()
+  expect not says_helped(reopened)
+}
