@@ -17,7 +17,7 @@ pub const commands: List<Command<Action>> = [
   Command { id: :turn(:bottom, -1), label: "Bottom deck back", keys: "x" },
   Command { id: :undo, label: "Undo", keys: "mod+z" },
   Command { id: :redo, label: "Redo", keys: "mod+shift+z" },
-  Command { id: :hint, label: "Hint", keys: "h" },
+  Command { id: :hint, label: "Hint, then Show me", keys: "h" },
   Command { id: :start, label: "Start the ride", keys: "g" },
   Command { id: :let_go, label: "Let go", keys: "escape" },
   Command { id: :help, label: "How to play", keys: "?" },

@@ -41,7 +41,18 @@ pub view Help(on.close) {
     </ol>
     <p class="aside">
       "Both chains close only when the top and bottom decks pull alike, and the middle deck pulls twice"
-      " as hard the other way. It has to be exact."
+      " as hard the other way. It has to be exact. Deck pulls adds up each deck for you, and"
+      " it’s free to use."
+    </p>
+    <p class="aside">
+      <b>"Stuck? "</b>
+      "Hint gives a clue, and a pull to aim for, which Deck pulls draws as a dashed arrow. Then Show"
+      " me makes that move."
+    </p>
+    <p class="aside">
+      <b>"Go for gold. "</b>
+      "A ride that you solve alone earns a gold star. After a clue it’s silver, even if you Undo,"
+      " until you Reset and try afresh. A ride keeps its best star."
     </p>
     <details>
       <summary>"Playing by keyboard"</summary>
