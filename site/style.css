@@ -127,10 +127,10 @@ dialog h2 { margin-inline-end: auto; color: var(--gold); font: 700 1.6rem var(--
   .stage { margin-block: -0.25rem }
   .tools { grid-area: launch / 2 / auto / 3; align-self: end; gap: 0.25rem }
   .tools button { min-height: 2.75rem; padding-inline: 0.5rem }
-  .hint { min-width: 5.4rem }
+  .tools .hint { width: 3.6rem; min-width: 0; padding-block: 0; line-height: 1; white-space: normal }
   .tools button:not(.icon) svg { display: none }
 }
 
-@media (width < 24rem) {
-  .tools .hint { width: 3.6rem; min-width: 0; padding-block: 0; line-height: 1; white-space: normal }
+@media (width < 22rem) {
+  .sign h1 { font-size: 1rem }
 }

@@ -1,5 +1,7 @@
 .picker { width: min(44rem, 100% - 1.5rem); max-width: none }
-.tally { color: var(--soft) }
+header { flex-wrap: nowrap }
+header button { flex: none }
+.tally { color: var(--soft); line-height: 1.2; text-align: end }
 .tiles { display: grid; grid-template-columns: repeat(auto-fill, minmax(8.5rem, 1fr)); gap: 0.5rem }
 
 .tile {

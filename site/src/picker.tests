@@ -31,6 +31,18 @@ test "only a pass earns a star, and it's kept when the ride is taken apart" {
   expect tab.texts(css(".tile.passed span")) == ["Opposite Numbers"]
 }
 
+test "on a phone, a tally with gold leaves Close beside the title" {
+  records = List.filled_by(12, i => `{"has_passed":true,"is_gold":true,"ride":` + "{i + 1}}")
+  tab = open_blank_tab()
+  tab.store(:local, "sea-carousel", `{"records":[` + records.join(",") + "]}")
+  tab.add_touch_screen()
+  tab.resize(each(320, 390), 800)
+  tab.visit("/")
+  tab.click("All rides")
+  (title, close) = (tab.bounding_box(css(".picker h2")), tab.bounding_box("Close"))
+  expect close.x > title.x + title.width and not tab.overflows_horizontally(css(".picker header"))
+}
+
 test "a new player is offered rides 1 to 13, and can open any of them without a pass" {
   tab = open_tab("/")
   tab.click("All rides")
