@@ -160,7 +160,7 @@ pub fn Progress.over(self, older: Progress) -> Progress {
     arrangement(result, number) == (arrangement(self, number) else arrangement(older, number))
   }
 
-  // Help is kept, unless the older game has it and this one has gone on to a later try.
+  // It keeps this game's help, and takes the older one's unless this has gone on to a later try.
   claim every number: RideNumber {
     if record_of(self, number) is some(upper) {
       record_of(result, number) is some(both)
@@ -177,16 +177,14 @@ pub fn Progress.over(self, older: Progress) -> Progress {
 
   rides = Set.of(@records.map(record => record.ride))
   (passes, golds, helped) = (older.passes(), older.golds(), older.helped_tries())
-  Progress {
-    last_ride: @last_ride,
-    records: older.records.filter(record => not rides.has(record.ride)) + @records.map(
-      record => Record {
-        ..record,
-        has_passed: record.has_passed or passes.has(record.ride),
-        is_gold: record.has_gold() or golds.has(record.ride),
-      }.with_help(helped.get(record.ride))
-    ),
-  }
+  others = older.records.filter(record => not rides.has(record.ride))
+  merged = @records.map(record => Record {
+    ..record.with_help(helped.get(record.ride)),
+    has_passed: record.has_passed or passes.has(record.ride),
+    is_gold: record.has_gold() or golds.has(record.ride),
+  })
+
+  Progress { last_ride: @last_ride, records: others + merged }
 }
 
 // The number of the latest helped try, for each ride that has one.
@@ -341,9 +339,7 @@ spec fn saves_just(attempt: Attempt, before: Progress, after: Progress) -> Bool 
 
 // The seats and turns that `resume` goes by.
 spec fn arrangement(progress: Progress, number: Int) -> (List<Seat?>, List<Int>)? {
-  progress.records
-    .first_where(record => record.ride == number)
-    .map(record => (record.seats, record.turns))
+  record_of(progress, number).map(record => (record.seats, record.turns))
 }
 
 spec fn record_of(progress: Progress, number: Int) -> Record? {
@@ -381,6 +377,8 @@ spec fn has_turn(record: Record, ride: Ride, deck: Deck) -> Bool {
 proof fn resumes_as_described(progress: Progress, attempt: Attempt) {
   require progress.records.first_where(record => record.ride == attempt.number) is some(record)
     and describes(record, attempt.ride)
+    and record.is_helped == attempt.is_helped
+    and record.try_number == attempt.try_number
   claim if progress.resume(attempt.number) returns resumed { resumed == attempt }
 
   if progress.records.first_where(record => record.ride == attempt.number) is some(found)
