@@ -18,12 +18,16 @@ The script that kills a browser needs Python 3.
 - Drag an animal to a mount, or press one and then the other. Two animals that want one mount trade
   places. Drag one off the carousel, or press its place in the queue, to call it back.
 - Turn a deck by dragging it round, or with the arrows beside it.
-- The two panels lay the animals' pulls head to tail. When everyone is aboard and both chains are
+- Two panels lay the animals' pulls head to tail. When everyone is aboard and both chains are
   closed, start the ride. You can start an unbalanced one too, and watch it lurch.
-- Hint makes one move toward an answer. Undo takes back a move, a hint or a reset.
+- A third, Deck pulls, adds up each deck. In a narrow or short window, a button at the top puts it in
+  the chains' place.
+- Hint gives a clue and a pull to aim for, and then Show me makes that move. Undo takes back a move,
+  hinted or not, or a reset.
+- A ride that's solved with no clue earns a gold star, and any other a silver one.
 - It can all be played by keyboard, and `?` lists the keys.
 
-The browser remembers how each ride was left, and which have passed. No ride has to be passed to
+The browser remembers how each ride was left, and the star it has. No ride has to be passed to
 open another. A new player is offered rides 1 to 13, and one more as each mystery ride is opened.
 
 ## The rules
@@ -45,7 +49,8 @@ open another. A new player is offered rides 1 to 13, and one more as each myster
   page is reloaded. A clue's aim is the pull that its deck would end with if hints were followed. It
   stays until the next clue, Reset, another ride or a reload.
 - While storage is full, the page says so. The tab's first step that has room saves all its work. If
-  another tab has changed the same ride meanwhile, this tab's arrangement stands.
+  another tab has changed the same ride meanwhile, this tab's arrangement stands. A clue in either
+  tab counts.
 - A star, a clue or a move that's two seconds old outlasts a crash, and the page comes back on the
   last ride played. Games that earlier versions saved open as they were, and never undo later play.
 - If the saved game can't be read at all, the page says so until the player's first step. A step is
@@ -63,6 +68,9 @@ The brief left these open, so they were decided here:
   on top.
 - Some animals start bolted on, and move only with their deck. They give a puzzle somewhere to begin.
 - Any arrangement that meets the rules passes, and not only the one that a ride was made from.
+- Deck pulls previews a move as the chains do, and says "Would be" while it does.
+- Undo or Redo from a helped try always leads to a helped one, even across a Reset.
+- A clue in another tab leaves this tab's Undo. A Reset there takes this tab's clue and aim.
 
 ## What's proved
 
@@ -79,6 +87,9 @@ Moves, as the page makes them (`Attempt.after`, `Ride.after` and `Ride.play`):
 - Calling an animal back sends it to the queue. Nobody else moves, and no deck turns.
 - A turn moves all twelve mounts of the chosen deck by the given amount, and no others. Everyone
   keeps their mount.
+- No move changes whether a try is helped, and Reset gives the ride's start, unhelped. An arrangement
+  that's brought into another try is helped if either was. That Undo and Redo go that way, and that a
+  clue marks the try, are only tested.
 - The compiler checks that a ride is opened only by `commands.run`. That this ends any drag first is
   only tested.
 
@@ -86,27 +97,38 @@ The inspection:
 
 - It passes a ride if and only if everyone is aboard and both sums are zero. When it fails a ride, it
   names the right fault, or the right number of waiting animals. Once everyone is aboard, the gaps
-  that the two panels are given agree with it.
+  that the two chains are given agree with it.
 - Those sums are exact. They're kept as whole numbers a and b in (a + b√3) / 2, the twelve
   directions are truly 30° apart, and such a number is zero only if a and b both are.
 - A ride that passes doesn't rock about any other whole-numbered height either. Its top and bottom
   decks pull alike, and its middle deck pulls twice as hard the other way, as the help says.
 - A hint has no move to offer if and only if the ride passes. That its search finds one for any
   other ride is checked on every call.
+- There's a clue just when there's a hint, and it holds that hint's move. Its words and its aim are
+  only tested.
+- A deck's pull is the exact sum of its own animals' pulls, with no height. It points nowhere if and
+  only if it's zero, and two pulls differ by zero if and only if they're equal. One that's found to
+  point at an hour is exactly in line with it, and one between two hours is in line with neither.
+  That they're the right hours, and not the opposite ones or others, is only tested.
 
 What's saved (`Progress`, and the claims in app.stet):
 
-- Saving never takes a pass away. Whatever game the page writes to storage has every pass that the
-  same step read from either stored copy.
+- Saving never takes a pass away, or turns gold to silver. Each copy of the game that the page writes
+  has every pass that the same step read from either copy. Those and the marks have every gold star
+  that it read from any of the three.
+- Recording a ride adds a gold star exactly when it's started, passes and isn't marked as helped.
 - Recording a ride adds a pass exactly when it's started and passes its inspection, and only for that
-  ride's number. Laying one game over another gives just the passes of both, and the upper one's
-  arrangement of each ride that it has. Which goes on top is only tested.
+  ride's number. Laying one game over another gives just the stars of both, and the upper one's
+  arrangement of each ride that it has. It keeps the upper one's mark of help, and takes the lower
+  one's unless the upper is on a later try. Which goes on top, and how tries are numbered, are only
+  tested.
 - No step is saved unless it has first caught up with the saved game, and only `game.play` makes a
   move. That it catches up before it looks at the ride, and what catching up does, are only tested.
 - Recording one ride leaves the others' records as they were, and makes it the last ride played.
-- A saved ride is resumed with the same seats and turns, and one with no record is as it starts.
+- A saved ride is resumed with the same seats, turns and help, and one with no record is as it
+  starts. One that an earlier version saved is helped unless it's as it starts.
 - The mystery rides on offer are those that have a record, and the first that hasn't.
-- The compiler checks that the page writes to the browser's storage only through the three `write_`
+- The compiler checks that the page writes to the browser's storage only through the four `write_`
   functions in saves.stet and the sound's switch, and that only `game.start` can record a new pass.
 
 ## Where the proofs stop
@@ -125,16 +147,20 @@ What's saved (`Progress`, and the claims in app.stet):
 
 The game is kept under "sea-carousel", as it always has been. Each save also goes to a spare in
 Stet's `:unsent` area, which outlasts a crash. A count of saves tells which copy is the newer, and a
-pass in either one counts. So a game takes twice its size, which is about 0.5 MB for all 999 rides.
+star in either one counts. So does a clue, until there's a try with a higher number, which only Reset
+makes. Gold and help are also kept under "sea-carousel-marks", since an earlier version would drop
+them from both copies after a rollback. It all comes to about 0.75 MB for all 999 rides.
 
-- Work that had no room lasts only as long as its tab.
-- If two tabs save within a few milliseconds, one's move may be lost. Its pass is saved again, unless
-  that tab closes within half a second.
+- Work that had no room lasts only as long as its tab, and other tabs can't see it. That goes for a
+  clue too, so a reload then loses the help along with the hinted moves.
+- If two tabs save within a few milliseconds, one's move may be lost. Its star or its clue is saved
+  again, unless that tab closes within half a second.
+- Once an earlier version has saved, every ride that isn't as it starts counts as helped again.
 - Stet doesn't say if the browser refuses it IndexedDB, where the spare goes. Saves then outlast a
   reload, but a crash can take the last minute of them, and the page gives no warning.
 - A tab that still runs an earlier version keeps no spare, so a crash can take its last minute too.
 - After a crash, the page shows an older game for a moment. A move that's made in that moment may be
-  undone, or stand in place of the lost ones. No pass is lost.
+  undone, or stand in place of the lost ones. No star or clue is lost.
 - If the text isn't JSON, or has no list of records, the game comes from the spare. With no spare,
   it starts afresh. Either way, the next save copies that text to the key "sea-carousel.unread".
 - An open tab saves its passes again if they're erased, so close the game before clearing its data.
@@ -149,7 +175,7 @@ pass in either one counts. So a game takes twice its size, which is about 0.5 MB
 - A saved game comes back the same from its text. A bad value in a ride's seats or turns costs only
   that ride's arrangement, and no bad value in one record spoils another.
 - That a press, a drag, a touch or a key reaches the move that it should, and that Undo, Reset, a
-  reload and a second tab keep the right arrangement, verdict and passes. Besides examples,
+  reload and a second tab keep the right arrangement, verdict, help and stars. Besides examples,
   game.tests plays two rides in two tabs by keyboard, and compares both with a plain model.
 - A press reaches the animal that's drawn in front. It isn't a drag until it has gone ten pixels.
 - A tab that has missed another's save, as a frozen one does, catches up before its next step.
@@ -157,9 +183,9 @@ pass in either one counts. So a game takes twice its size, which is about 0.5 MB
 - A full storage, two tabs that save at once, an earlier version's game and one that can't be read.
 - That the game fits a phone, with rides 1 to 13, and that the ticket is clear of it in windows of 48
   sizes. Both are measured in Chromium alone. A shorter phone still has to scroll.
-- All that's drawn or worded: the chains, the size of a gap, the carousel, the list of rides and the
-  reason for a refusal. The drawings use floats, but "Closed" and the verdict come from the exact
-  sums.
+- All that's drawn or worded: the chains and their labels, Deck pulls, the size of a gap, the
+  carousel, the ticket, the list of rides and the reason for a refusal. The drawings use floats, but
+  "Closed", a deck's hours and the verdict come from the exact sums.
 
 Nothing checks how the organ sounds.
 
@@ -171,11 +197,11 @@ It's in site/src, where a file's tests and styles are beside it.
 |-|-|
 | exact, ride, balance | The rules, and their claims |
 | puzzle, tour, mystery | The rides, each made backward from its answer |
-| attempt | A ride in play, tied to its number |
-| hint, steering | The search for a hint |
+| attempt | A ride in play, tied to its number, and whether it's helped |
+| hint, steering | The search for a hint, and its clue |
 | progress | What's saved, and its claims |
-| layout, chain, spin, words | Geometry and wording, as plain functions |
-| saves | The two copies in the browser's storage |
+| layout, chain, labels, spin, words | Geometry and wording, as plain functions |
+| saves | The two copies and the marks in the browser's storage |
 | game, hand, drags, motion, commands, organ | The page's state |
 | app, and the rest | The views |
 
@@ -183,4 +209,5 @@ The page uses Stet's look, icons, dialogs, tooltips, shortcuts, extra/undo and t
 extra/sortable. It leaves out sortable's lists, since mounts are fixed places on a ring and not an
 order, and toasts, since nearly every move has a message and one steady line is easier to follow.
 It leaves out widgets/list_keys too, since the arrow keys move in two directions here, round a deck
-and between decks.
+and between decks. Deck pulls has a plain switch in place of widgets/tabs, since a phone has no height
+for a row of tabs, and a large window shows every panel at once.

@@ -4,8 +4,8 @@
 // `:unsent`, which Stet puts back a moment after the page opens. Saves are counted in both places,
 // and the spare has the higher count only if a crash has taken some from the other.
 //
-// A tab that still runs an earlier version drops gold and help from both copies. So those marks
-// are also kept under a key that it doesn't know.
+// An earlier version that's opened again, as after a rollback, drops gold and help from both
+// copies. So those marks are also kept under a key that it doesn't know.
 import json { Json }
 import page { StorageArea }
 import storage

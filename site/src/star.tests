@@ -200,7 +200,7 @@ test "moves that are made before a crash's losses are put back don't take a clue
   expect start(tab) == "silver star"
 }
 
-// A tab that still runs the earlier version writes both copies without the fields that it doesn't
+// After a rollback, the earlier version writes both copies without the fields that it doesn't
 // know. This tab doesn't hear of it, as if it had been closed.
 test "an earlier version's save neither turns a gold star silver nor takes a clue back" {
   tab = open_third()
