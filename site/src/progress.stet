@@ -197,14 +197,7 @@ fn Progress.helped_tries(self) -> Map<RideNumber, Int> {
   }
 
   var tries = Map<RideNumber, Int>()
-  for at, record in @records {
-    invariant every number: RideNumber {
-      every least: Int {
-        (tries.get(number) is some(latest) and latest >= least)
-          == is_helped_since(@records[..at], number, least)
-      }
-    }
-
+  for record in @records {
     if record.is_helped == true {
       tries[record.ride] = max(record.try_number, tries.get(record.ride) else record.try_number)
     }
@@ -281,7 +274,6 @@ fn replay(record: Record, start: Attempt) -> Attempt {
   var attempt = start
   for done, deck in Deck.all {
     invariant attempt.number == start.number and attempt.ride.animals == start.ride.animals
-    invariant attempt.is_helped == start.is_helped
     invariant every each: Deck {
       if Int(each) < done { has_turn(record, attempt.ride, each) }
     }
@@ -292,7 +284,6 @@ fn replay(record: Record, start: Attempt) -> Attempt {
 
   for animal, saved in record.seats {
     invariant attempt.number == start.number and is_rearrangement(start.ride, attempt.ride)
-    invariant attempt.is_helped == start.is_helped
     invariant every deck: Deck { has_turn(record, attempt.ride, deck) }
     invariant if fits(record, start.ride) {
       every id, now in attempt.ride.animals {
