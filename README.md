@@ -38,8 +38,8 @@ open another. A new player is offered rides 1 to 13, and one more as each myster
 - A pass is earned by starting a ride that passes, and is kept whatever is done to the ride later.
 - Its star is gold if the try was unhelped, and otherwise silver. A ride keeps its best star.
 - A try is helped from its first clue on, and that's saved with the ride, like a move. Only Reset
-  begins an unhelped try, even if nothing has moved. Undo and Redo never take help back, and what
-  they bring back from a helped try is helped. A helped try never earns gold.
+  begins an unhelped try, even if nothing has moved. Undo, Redo and Go back never take help back,
+  and what they bring back from a helped try is helped. A helped try never earns gold.
 - Passes from before there was gold are silver, and a ride that was saved then is helped unless it's
   just as it starts.
 - A pass or a gold star that has been saved isn't lost to another tab.
@@ -48,6 +48,12 @@ open another. A new player is offered rides 1 to 13, and one more as each myster
 - A clue moves nothing. Show me makes its move, and is Hint again once the ride has changed or the
   page is reloaded. A clue's aim is the pull that its deck would end with if hints were followed. It
   stays until the next clue, Reset, another ride or a reload.
+- Bookmark notes the ride as it stands, in place of any earlier bookmark. It changes nothing else,
+  and isn't a step for Undo.
+- Go back puts every animal and every deck where it was bookmarked. Like a move, it's one step for
+  Undo, is saved, withdraws the verdict and lets go of an animal in hand. It's disabled, and its key
+  does nothing, while there's no bookmark or everything is already in its place.
+- The bookmark belongs to its tab, and isn't saved. Only opening another ride, or a reload, drops it.
 - While storage is full, the page says so. The tab's first step that has room saves all its work. If
   another tab has changed the same ride meanwhile, this tab's arrangement stands. A clue in either
   tab counts.
@@ -58,8 +64,8 @@ open another. A new player is offered rides 1 to 13, and one more as each myster
 - A number always gives the same ride, since saved games rely on that.
 - No deck hides an animal, and from 320 pixels wide the ticket covers no mount, animal or control.
 - At 390 by 800, the queue, the decks, both chains and the buttons are in view together, and Deck
-  pulls is one press away. At 1366 by 860, all three panels are in view.
-- No two labels of a chain overlap.
+  pulls, Bookmark and Go back are one press away. At 1366 by 860, all three panels are in view.
+- No two labels of a chain overlap, and Deck pulls keeps each direction on one line.
 
 The brief left these open, so they were decided here:
 
@@ -71,6 +77,11 @@ The brief left these open, so they were decided here:
 - Deck pulls previews a move as the chains do, and says "Would be" while it does.
 - Undo or Redo from a helped try always leads to a helped one, even across a Reset.
 - A clue in another tab leaves this tab's Undo. A Reset there takes this tab's clue and aim.
+- Go back restores the seats and turns, but can't take back a clue that came after the bookmark.
+  After a Reset, it leads to a helped try if the bookmark was made after a clue, and not otherwise.
+- Choosing the ride that's already open keeps the bookmark.
+- Bookmark notes what the tab shows, even if that tab has missed another's save.
+- Two animals of one weight that have traded places aren't as bookmarked, just as that's a move.
 
 ## What's proved
 
