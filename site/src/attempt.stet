@@ -45,6 +45,18 @@ pub fn Attempt.in_try(self, try_number: Int, is_helped: Bool) -> Attempt {
   Attempt { ..self, is_helped: @is_helped or is_helped, try_number }
 }
 
+// This try, with an arrangement that Undo, Redo or the bookmark has kept.
+pub fn Attempt.back_to(self, kept: Attempt) -> Attempt {
+  require kept.number == @number
+  claim result.number == @number and result.ride == kept.ride and result.try_number == @try_number
+
+  // Help isn't shed by going to a time before the clue, or by carrying hinted moves past a Reset.
+  // Nor is a player who has had none marked as helped.
+  claim result.is_helped == (@is_helped or kept.is_helped)
+
+  kept.in_try(@try_number, @is_helped)
+}
+
 // The sum wraps, so that a number that was edited by hand can't make Reset panic.
 pub fn Attempt.reset(self) -> Attempt {
   claim result.number == @number and result.ride == tour.puzzle(@number).start

@@ -6,7 +6,7 @@ import ./ride { Deck }
 import ./saves
 import ./tour { RideNumber }
 
-pub type Action = turn(Deck, Int) | start | hint | undo | redo | let_go | help | open(RideNumber)
+pub type Action = turn(Deck, Int) | start | hint | undo | redo | bookmark | go_back | let_go | help | open(RideNumber)
 
 pub const commands: List<Command<Action>> = [
   Command { id: :turn(:top, 1), label: "Top deck clockwise", keys: "q" },
@@ -17,6 +17,8 @@ pub const commands: List<Command<Action>> = [
   Command { id: :turn(:bottom, -1), label: "Bottom deck back", keys: "x" },
   Command { id: :undo, label: "Undo", keys: "mod+z" },
   Command { id: :redo, label: "Redo", keys: "mod+shift+z" },
+  Command { id: :bookmark, label: "Bookmark", keys: "b" },
+  Command { id: :go_back, label: "Go back", keys: "r" },
   Command { id: :hint, label: "Hint, then Show me", keys: "h" },
   Command { id: :start, label: "Start the ride", keys: "g" },
   Command { id: :let_go, label: "Let go", keys: "escape" },
@@ -36,8 +38,9 @@ fn action_for(key: KeyEvent) -> Action? { @listener.press(key, commands) }
 pub fn close_help() { @shows_help = false }
 
 pub fn run(action: Action) {
-  // A deck can be turned under an animal that's being carried, but anything else ends the drag.
-  if action is not :turn(_, _) { drags.cancel() }
+  // A deck can be turned, or the ride bookmarked, under an animal that's being carried. Go back
+  // ends the drag only if it goes anywhere, and anything else always does.
+  if not (action is :turn(_, _) | :bookmark | :go_back) { drags.cancel() }
 
   match action {
     :turn(deck, steps) => game.play(:turn(deck, steps))
@@ -45,6 +48,8 @@ pub fn run(action: Action) {
     :hint => game.take_hint()
     :undo => game.undo()
     :redo => game.redo()
+    :bookmark => game.set_bookmark()
+    :go_back => if game.go_back() { drags.cancel() }
     :let_go => game.stop()
     :help => @shows_help = true
     :open(number) => game.open(number)

@@ -23,6 +23,10 @@ pub live is_helped = @attempt.is_helped
 pub live puzzle = tour.puzzle(@number)
 pub var history = History<Attempt>.new()
 
+// It's a whole attempt, so that hinted moves are still marked as helped after a Reset.
+var bookmark: Attempt? = none
+pub live can_go_back = @bookmark is some(kept) and kept.ride != @ride
+
 // What the last step did, or why it couldn't be taken.
 pub var notice: Notice? = none
 
@@ -47,6 +51,7 @@ pub fn open(ride_number: RideNumber) {
   @held = none
   @history.clear()
   forget_clue()
+  if ride_number != @number { @bookmark = none }
   show(@progress.resume(ride_number))
   save()
 }
@@ -172,12 +177,28 @@ pub fn redo() {
   if @history.redo(edit later) { land(later, "Redone.") }
 }
 
-// Help isn't taken back, even by going to a time before the clue, or to another try.
 fn land(next: Attempt, text: Str) {
   @held = none
-  show(next.in_try(@attempt.try_number, @is_helped))
+  show(@attempt.back_to(next))
   save()
   say(text)
+}
+
+// This doesn't catch up, since the ride that the player wants to keep is the one that they can see.
+pub fn set_bookmark() {
+  @bookmark = @attempt
+  say("Bookmarked.")
+}
+
+// Returns false if there's nowhere to go back to.
+pub fn go_back() -> Bool {
+  kept = @bookmark else return false
+  catch_up()
+  if not @can_go_back { return false }
+  @held = none
+  step_to(@attempt.back_to(kept))
+  say("Back at your bookmark.")
+  true
 }
 
 pub fn pick_up(animal: Size) {

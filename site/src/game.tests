@@ -42,6 +42,8 @@ type Step =
   | undo
   | redo
   | reset
+  | bookmark
+  | go_back
   | clue
   | start
   | change_ride
@@ -70,6 +72,7 @@ data Window {
   is_inspected: Bool = false,
   has_aim: Bool = false,
   offers_move: Bool = false,
+  bookmark: Try? = none,
 }
 
 data Model {
@@ -105,6 +108,10 @@ fn Model.take_step(edit self, step: Step) {
       @move_to(board)
     }
     :reset => @step_to(Try { board: starting_board(sample) })
+    :bookmark => @windows[@active].bookmark = @current()
+    :go_back => if @windows[@active].bookmark is some(noted) and noted.board != board {
+      @step_to(Try { board: noted.board, is_helped: noted.is_helped or @current().is_helped })
+    }
     :clue => if not @windows[@active].offers_move
         and not finding(board, sample).starts_with("Passed") {
       @tries[Int(sample)].is_helped = true
@@ -152,7 +159,7 @@ fn Model.bring_back(edit self, other: Try) {
 }
 
 // A change withdraws the verdict, and the other tab starts afresh if it's on the same ride. An aim
-// stays for as long as the try is helped.
+// stays for as long as the try is helped, and a bookmark stays regardless.
 fn Model.show(edit self, next: Try) {
   sample = @sample()
   if next.board != @board() or not next.is_helped { @windows[@active].offers_move = false }
@@ -164,6 +171,7 @@ fn Model.show(edit self, next: Try) {
     @windows[1 - @active] = Window {
       sample,
       has_aim: @windows[1 - @active].has_aim and next.is_helped,
+      bookmark: @windows[1 - @active].bookmark,
     }
   }
 }
@@ -219,6 +227,8 @@ fn press_keys(tab: BrowserTab, step: Step, model: Model) {
     :reset => if board != starting_board(sample) or model.current().is_helped {
       tab.press_in("Reset", "enter")
     }
+    :bookmark => tab.press("b")
+    :go_back => tab.press("r")
     // The model can't tell which move a second press would make.
     :clue => if not model.windows[model.active].offers_move { tab.press("h") }
     :start => tab.press("g")
@@ -309,6 +319,27 @@ test "two tabs agree with the model through a long game" {
   }
 
   compare(steps)
+}
+
+test "two tabs agree with the model through a long game with bookmarks" {
+  set_time_limit(120s)
+  var rng = random.new(each(4, 5, 6)), steps = List<Step>()
+  for _ in 0..45 {
+    steps.push(if rng.chance(0.05) { :solve } else { random_step(edit rng) })
+    if rng.chance(0.3) { steps.push(:go_back) }
+    if rng.chance(0.25) { steps.push(:bookmark) }
+  }
+
+  compare(steps)
+}
+
+test "a bookmark leaves Redo, and outlasts Undo, Redo, Reset, Go back and another tab's move" {
+  set_time_limit(120s)
+  compare([
+    :seat(:heavy, 20), :turn(:middle, true), :turn(:top, true), :undo, :bookmark, :go_back, :redo,
+    :go_back, :undo, :undo, :undo, :go_back, :reset, :go_back, :change_tab, :call_back(:heavy),
+    :bookmark, :change_tab, :go_back, :change_tab, :go_back, :reload,
+  ])
 }
 
 test "an undo, a redo and a reset each withdraw the verdict, and are saved" {
