@@ -73,7 +73,10 @@ dialog > * { margin: 0 }
 dialog header { display: flex; align-items: center; gap: 0.8rem }
 dialog h2 { margin-inline-end: auto; color: var(--gold); font: 700 1.6rem var(--font-heading) }
 
-.tools { grid-area: tools; display: flex; gap: 0.4rem; align-self: end }
+.tools { grid-area: tools; display: grid; grid-template-columns: repeat(4, max-content); gap: 0.4rem; align-self: end }
+.bookmark-buttons { grid-column: 1 / -1; display: flex; gap: 0.4rem }
+.bookmark-opener { display: none }
+.floating-panel.bookmark-popover { width: max-content; min-width: 0; padding: 0.4rem; border-color: var(--line); background: #111944 }
 
 /* It has room for "Show me", so that no button moves between two presses. */
 .hint { min-width: 6.6rem }
@@ -100,7 +103,7 @@ dialog h2 { margin-inline-end: auto; color: var(--gold); font: 700 1.6rem var(--
   .brief h2 { margin-block: 0 0.15rem; font-size: 1.2rem }
   .tip { font-size: 0.85rem; line-height: 1.35 }
   .stage { align-self: stretch; margin: -0.4rem -0.5rem }
-  .tools { align-self: center }
+  .tools { display: flex; align-self: center }
 }
 
 /* On a phone it all has to be in view at once. The chains take whatever height is left. */
@@ -128,7 +131,14 @@ dialog h2 { margin-inline-end: auto; color: var(--gold); font: 700 1.6rem var(--
   .tools { grid-area: launch / 2 / auto / 3; align-self: end; gap: 0.25rem }
   .tools button { min-height: 2.75rem; padding-inline: 0.5rem }
   .tools .hint { width: 3.6rem; min-width: 0; padding-block: 0; line-height: 1; white-space: normal }
-  .tools button:not(.icon) svg { display: none }
+  .tools button:not(.icon) svg, .tools > .bookmark-buttons { display: none }
+  .bookmark-opener { display: inline-flex }
+}
+
+/* The tools give up some width here, so that Start has room for its words. */
+@media (width < 24rem) {
+  .tools button { padding-inline: 0.25rem; font-size: 0.875rem }
+  .tools button.icon { width: 2rem; min-width: 0 }
 }
 
 @media (width < 22rem) {

@@ -1,5 +1,5 @@
 import test_tabs { BrowserTab, css, open_blank_tab, open_tab, wait }
-import ./player { choose, contents, open_wide }
+import ./player { choose, contents, notice, open_wide }
 
 with test_tabs
 
@@ -82,6 +82,26 @@ test "on a phone, every kind of ride stays in view as it's seated and started" {
     expect_in_view(tab)
     expect_uncrowded(tab)
     expect tab.bounding_box(css(".start")) == start
+  }
+}
+
+test "on a phone, Bookmark and Go back are one press away, and leave Start room for its words" {
+  set_time_limit(120s)
+  (tab, width) = (open_blank_tab(), each(320, 390))
+  if each(false, true) { tab.add_touch_screen() }
+  tab.resize(width, 800)
+  tab.visit("/")
+  start = tab.bounding_box(css(".start"))
+  expect start.height == 44.0 and not tab.overflows_horizontally(css(".start"))
+  for (label, said) in [("Bookmark", "Bookmarked."), ("Go back", "Back at your bookmark.")] {
+    tab.click("Bookmark or go back")
+    box = tab.bounding_box(label)
+    expect box.x >= 0.0 and box.x + box.width <= F64(width) and box.y + box.height <= start.y
+    expect tab.bounding_box(css(".start")) == start
+    tab.click(label)
+    expect notice(tab) == said and not tab.is_visible(label)
+    expect contents(tab, "top-10") == "squid 3, bolted on"
+    tab.click("Turn the top deck clockwise")
   }
 }
 

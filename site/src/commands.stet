@@ -6,7 +6,17 @@ import ./ride { Deck }
 import ./saves
 import ./tour { RideNumber }
 
-pub type Action = turn(Deck, Int) | start | hint | undo | redo | bookmark | go_back | let_go | help | open(RideNumber)
+pub type Action =
+  | turn(Deck, Int)
+  | start
+  | hint
+  | undo
+  | redo
+  | bookmark
+  | go_back
+  | let_go
+  | help
+  | open(RideNumber)
 
 pub const commands: List<Command<Action>> = [
   Command { id: :turn(:top, 1), label: "Top deck clockwise", keys: "q" },

@@ -262,6 +262,7 @@ fn expect_same(tab: BrowserTab, window: Window, model: Model) {
   expect tab.is_disabled("Undo") == window.undos.is_empty()
   expect tab.is_disabled("Redo") == window.redos.is_empty()
   expect tab.is_disabled("Reset") == (board == starting_board(sample) and not current.is_helped)
+  expect tab.is_enabled("Go back") == (window.bookmark is some(noted) and noted.board != board)
   expect says_helped(tab) == current.is_helped
   expect tab.is_visible("Show me") == window.offers_move
   expect tab.is_visible(css(".aim")) == window.has_aim

@@ -1,11 +1,26 @@
 // The buttons for second thoughts.
 import icons { Icon }
+import widgets/floating { Placement }
+import widgets/menus
+import ./commands { Action }
 import ./game
 
 pub view Tools() {
   live has_clue = game.offered_move is not none
 
   <div class="tools" role="group" aria-label="Tools">
+    // A phone has no room for the two buttons, so the styles show this popover in their place.
+    <BookmarkButtons/>
+    <menus.Popover
+      class="icon bookmark-opener"
+      aria-label="Bookmark or go back"
+      popup_label="Your bookmark"
+      popup_class="bookmark-popover"
+      placement={Placement { side: :top, align: :center }}
+    >
+      view label() { <Icon name={icons.bookmark}/> }
+      <BookmarkButtons/>
+    </menus.Popover>
     <button
       class="icon"
       aria-label="Undo"
@@ -37,6 +52,27 @@ pub view Tools() {
     >
       <Icon name={icons.lightbulb}/>
       if @has_clue { "Show me" } else { "Hint" }
+    </button>
+  </div>
+}
+
+view BookmarkButtons() {
+  fn press(action: Action) {
+    menus.close_popover()
+    commands.run(action)
+  }
+
+  <div class="bookmark-buttons">
+    <button data-tip="Notes the ride as it stands" on.click={press(:bookmark)}>
+      <Icon name={icons.bookmark}/>
+      "Bookmark"
+    </button>
+    <button
+      data-tip="Returns to your bookmark"
+      disabled={not game.can_go_back}
+      on.click={press(:go_back)}
+    >
+      "Go back"
     </button>
   </div>
 }

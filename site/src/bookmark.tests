@@ -1,0 +1,100 @@
+// Bookmark and Go back, as a player meets them. game.tests has them in its model too.
+import test_tabs { BrowserTab, css, open_tab }
+import ./player { contents, mount, notice, open_wide, pulls, readings, verdict }
+import ./saving { choose, stars }
+
+with test_tabs
+
+// Ride 3's chains, once its top deck has gone three steps clockwise.
+const top_turned: List<Text> = ["Off by 13.86", "Off by 27.71"]
+
+fn open_ride(number: Int) -> BrowserTab {
+  tab = open_wide()
+  tab.set_frame_rate(4)
+  choose(tab, number)
+  tab
+}
+
+fn press_keys(tab: BrowserTab, keys: Str) {
+  for key in keys.split(' ') { tab.press(key) }
+}
+
+fn press_buttons(tab: BrowserTab, targets: [Text]) {
+  for target in targets { tab.press_in(target, "enter") }
+}
+
+test "Go back is disabled until there's a bookmark and a change, and Bookmark isn't a step" {
+  tab = open_ride(3)
+  before = tab.screen()
+  tab.press("r")
+  expect tab.is_disabled("Go back") and tab.screen() == before
+  tab.click("Bookmark")
+  expect notice(tab) == "Bookmarked." and tab.is_disabled("Go back") and tab.is_disabled("Undo")
+  tab.press("q")
+  expect tab.is_enabled("Go back") and tab.is_enabled("Undo")
+}
+
+test "Go back turns every deck back, in one step for Undo" {
+  tab = open_ride(3)
+  press_keys(tab, "q q q b a a x")
+  expect readings(tab) == ["Off by 15.59", "Off by 31.53"]
+  tab.click("Go back")
+  expect notice(tab) == "Back at your bookmark." and readings(tab) == top_turned
+  expect pulls(tab)[3] == "Top and bottom match" and tab.is_disabled("Go back")
+  tab.press("ctrl+z")
+  expect readings(tab) == ["Off by 15.59", "Off by 31.53"]
+  tab.press("r")
+  expect readings(tab) == top_turned
+}
+
+test "Go back reaches past a Reset and is saved, but a reload drops the bookmark" {
+  tab = open_ride(1)
+  press_buttons(tab, ["Pick up whale 6", mount("middle-8")])
+  tab.press("b")
+  press_buttons(tab, ["Reset", "Go back"])
+  expect contents(tab, "middle-8") == "whale 6" and tab.is_visible("2 waiting to board")
+  expect readings(tab) == ["Off by 3.16", "Off by 9.06"]
+  tab.reload()
+  expect contents(tab, "middle-8") == "whale 6"
+  press_buttons(tab, ["Call back whale 6"])
+  expect tab.is_disabled("Go back")
+}
+
+test "Go back withdraws the verdict and can earn gold, and Bookmark leaves the ticket" {
+  tab = open_ride(1)
+  press_buttons(tab, ["Pick up whale 6", mount("middle-8"), "Pick up squid 3", mount("top-4")])
+  press_buttons(tab, ["Pick up crab 1", mount("bottom-1"), "Bookmark"])
+  press_buttons(tab, [mount("top-4"), mount("bottom-1"), "Start the ride"])
+  expect readings(tab) == ["Off by 2.83", "Off by 6.32"] and verdict(tab).starts_with("Failed")
+  press_buttons(tab, ["Go back"])
+  expect verdict(tab) == "" and readings(tab) == ["Closed", "Closed"]
+  press_buttons(tab, ["Start the ride"])
+  expect stars(tab) == "1 ride passed, 1 gold: 1"
+  press_buttons(tab, ["Bookmark"])
+  expect notice(tab) == "Bookmarked." and tab.is_visible("Smooth sailing!")
+}
+
+test "a new bookmark replaces the old, and opening a ride drops it only if that's another" {
+  tab = open_ride(3)
+  press_keys(tab, "b q q q b")
+  press_buttons(tab, ["Reset", "Go back"])
+  expect readings(tab) == top_turned
+  tab.press("a")
+  choose(tab, 3)
+  press_buttons(tab, ["Go back"])
+  expect readings(tab) == top_turned
+
+  for number in [1, 3] { choose(tab, number) }
+  tab.press("a")
+  expect tab.is_disabled("Go back")
+}
+
+test "a bookmark belongs to its tab, and outlasts another's Reset" {
+  (first, second) = (open_ride(3), open_tab("/"))
+  press_keys(first, "q q q b")
+  press_buttons(second, ["Reset"])
+  expect [first, second].all(tab => readings(tab) == ["Off by 13.54", "Off by 28.51"])
+  expect second.is_disabled("Go back")
+  press_buttons(first, ["Go back"])
+  expect [first, second].all(tab => readings(tab) == top_turned)
+}
