@@ -98,3 +98,26 @@ test "a bookmark belongs to its tab, and outlasts another's Reset" {
   press_buttons(first, ["Go back"])
   expect [first, second].all(tab => readings(tab) == top_turned)
 }
+
+test "Bookmark leaves an animal in hand and a clue's move on offer, and Go back takes both" {
+  tab = open_ride(1)
+  tab.press("h")
+  press_buttons(tab, ["Pick up crab 1", "Bookmark"])
+  press_keys(tab, "b r")
+  held = css(`.place[aria-pressed="true"]`)
+  expect notice(tab) == "Bookmarked." and tab.count(held) == 1 and tab.is_visible("Show me")
+
+  press_keys(tab, "q h")
+  press_buttons(tab, ["Pick up crab 1"])
+  expect tab.count(held) == 1 and tab.is_visible("Show me")
+  tab.press("r")
+  expect notice(tab) == "Back at your bookmark." and tab.count(held) == 0 and tab.is_visible("Hint")
+}
+
+test "Bookmark leaves the ride spinning, and the browser's key for a reload isn't Go back" {
+  tab = open_ride(3)
+  press_keys(tab, "g b")
+  expect tab.count(css(".spinning")) == 1
+  press_keys(tab, "q ctrl+r")
+  expect tab.is_enabled("Go back")
+}

@@ -34,6 +34,35 @@ test "a drag is previewed, and Escape calls it off" {
   expect tab.count(css(".carried")) == 0
 }
 
+test "a drag goes on through B, and through an R that has nowhere to go" {
+  tab = open_tab("/")
+  tab.hover("Pick up whale 6")
+  tab.pointer_down()
+  tab.point_at(picture, -222.0, 522.0)
+  for key in ["r", "b", "r"] { tab.press(key) }
+  tab.pointer_up()
+  expect contents(tab, "middle-8") == "whale 6"
+
+  // What was bookmarked is the ride, and not its preview.
+  tab.click("Go back")
+  expect contents(tab, "middle-8") == "empty"
+  tab.press("ctrl+z")
+  expect contents(tab, "middle-8") == "whale 6"
+}
+
+test "Go back calls off a drag, of an animal or of a deck" {
+  tab = open_tab("/")
+  for key in ["b", "q"] { tab.press(key) }
+  if each(true, false) { tab.hover("Pick up whale 6") } else { tab.point_at(picture, 65.0, 568.0) }
+  tab.pointer_down()
+  tab.point_at(picture, -222.0, 522.0)
+  expect readings(tab)[0].starts_with("Would be")
+  tab.press("r")
+  tab.pointer_up()
+  expect readings(tab) == ["Off by 4.20", "Off by 9.86"] and tab.count(css(".carried")) == 0
+  expect notice(tab) == "Back at your bookmark." and tab.is_disabled("Go back")
+}
+
 test "a deck is dragged round by its rim, and settles on the nearest hour" {
   tab = open_tab("/")
   tab.point_at(picture, 65.0, 568.0)

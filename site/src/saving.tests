@@ -96,7 +96,7 @@ test "opening a ride doesn't erase the work that this tab has missed on it" {
 }
 
 // All that a player can do that ends in a save.
-type Step = turn | arrow | seat | call_back | undo | redo | reset | hint | start | open
+type Step = turn | arrow | seat | call_back | undo | redo | reset | go_back | hint | start | open
 
 fn take_step(tab: BrowserTab, step: Step) {
   match step {
@@ -107,6 +107,7 @@ fn take_step(tab: BrowserTab, step: Step) {
     :undo => tab.press("ctrl+z")
     :redo => tab.press("ctrl+shift+z")
     :reset => tab.press_in("Reset", "enter")
+    :go_back => tab.press("r")
     :hint => tab.press("h")
     :start => tab.press("g")
     :open => for target in ["All rides", tile(2)] { tab.press_in(target, "enter") }
@@ -118,7 +119,7 @@ fn outcome(step: Step, elsewhere: Attempt, is_heard: Bool) -> (Text, Text?) {
   tab = open_with("\{}", browser: "{is_heard}")
   tab.set_frame_rate(4)
   for target in ["Pick up crab 1", mount("bottom-1")] { tab.press_in(target, "enter") }
-  for keys in ["q", "q", "ctrl+z"] { tab.press(keys) }
+  for keys in ["b", "q", "q", "ctrl+z"] { tab.press(keys) }
   save_elsewhere(tab, elsewhere, is_heard)
   take_step(tab, step)
   tab.press("escape")
@@ -138,6 +139,19 @@ test "calling back an animal that another tab has just called back leaves nothin
   save_elsewhere(tab, Attempt(1), is_heard: false)
   take_step(tab, :call_back)
   expect contents(tab, "bottom-1") == "empty" and tab.is_disabled("Undo")
+}
+
+test "a tab that has missed a save bookmarks what it shows, and saves nothing" {
+  tab = open_with("\{}")
+  tab.press("q")
+  save_elsewhere(tab, finished(1), is_heard: false)
+  saved = flush(tab)
+  tab.press("b")
+  expect flush(tab) == saved and tab.is_enabled("Undo")
+  tab.press("a")
+  expect tab.is_visible("All aboard")
+  tab.press("r")
+  expect contents(tab, "top-11") == "squid 3, bolted on" and tab.is_visible("3 waiting to board")
 }
 
 test "a pass that's earned while storage is full is saved by the next step that has room" {
@@ -205,7 +219,7 @@ test "once there's room, any step saves all of a tab's work, and keeps the other
   pass(tab)
   choose(tab, 1)
   for target in ["Pick up crab 1", mount("bottom-1")] { tab.press_in(target, "enter") }
-  for keys in ["q", "q", "ctrl+z"] { tab.press(keys) }
+  for keys in ["b", "q", "q", "ctrl+z"] { tab.press(keys) }
 
   tab.set_storage_full(false)
   var elsewhere = Progress()
@@ -298,7 +312,7 @@ test "every step outlasts a crash, however long ago the browser last wrote to di
   flushes.push(flush(killed))
   choose(killed, 1)
   for target in ["Pick up crab 1", mount("bottom-1")] { killed.press_in(target, "enter") }
-  for keys in ["q", "q", "ctrl+z"] { killed.press(keys) }
+  for keys in ["b", "q", "q", "ctrl+z"] { killed.press(keys) }
   flushes.push(flush(killed))
   take_step(killed, step)
 

@@ -50,6 +50,32 @@ test "one clue makes it silver, after a reload too, and Reset gives another try 
   expect start(tab) == "gold star" and stars(tab) == "1 ride passed, 1 gold: 3"
 }
 
+test "hinted moves can't be carried past a Reset by a bookmark, whichever tab resets" {
+  (tab, other) = (open_with("\{}"), open_tab("/"))
+  for _ in 0..6 { tab.press("h") }
+  tab.press("b")
+  reset([tab, other][each(0, 1)])
+  expect not says_helped(tab)
+  tab.press("r")
+  expect start(tab) == "silver star" and start(other) == "silver star"
+  tab.reload()
+  expect start(tab) == "silver star" and stars(tab) == "1 ride passed: 1"
+}
+
+test "Go back doesn't take back a clue, but after a Reset an earlier bookmark can earn gold" {
+  tab = open_third()
+  for keys in ["q", "q", "q", "b", "h", "h", "r"] { tab.press(keys) }
+  expect notice(tab) == "Back at your bookmark." and tab.is_visible(css(".aim"))
+  for _ in 0..4 { tab.press("s") }
+  expect start(tab) == "silver star"
+
+  reset(tab)
+  for keys in ["r", "s", "s", "s", "s"] { tab.press(keys) }
+  wait(2s)
+  tab.reload()
+  expect start(tab) == "gold star"
+}
+
 test "hinted moves can't be carried past a Reset by Undo or Redo" {
   tab = open_with("\{}")
   for _ in 0..6 { tab.press("h") }
