@@ -1,6 +1,7 @@
 .pulls {
   display: grid;
-  grid-template-columns: 7rem 1fr;
+  /* The dial gives way if a wide font needs its room for a direction. */
+  grid-template-columns: minmax(0, 7rem) 1fr;
   align-items: center;
   gap: 0.1rem 0.6rem;
   padding: 0.5rem 0.9rem;
@@ -16,6 +17,7 @@ h3 { font: 700 1.1rem var(--font-heading); white-space: nowrap }
 dl { display: grid; grid-auto-rows: minmax(2.4em, auto); align-items: center; gap: 0.4rem; margin: 0 }
 dt, dd { display: inline; margin: 0; font-size: inherit }
 dt { margin-inline-end: 0.4em; color: var(--deck); font-weight: 700 }
+.direction { white-space: nowrap }
 
 .likeness { grid-column: 1 / -1; color: var(--soft); font-weight: 700; text-align: center }
 .aim { grid-column: 1 / -1; font-size: 0.72rem; text-align: center }

@@ -3,6 +3,7 @@ import vectors { vec2 }
 import ./arrow { Arrow }
 import ./balance { deck_pull }
 import ./chain { deck_tips }
+import ./exact { Pull }
 import ./game
 import ./hand
 import ./layout { Point }
@@ -23,17 +24,30 @@ pub view Pulls() {
     <Compass/>
     <dl>
       for deck in Deck.all {
+        pull = deck_pull(hand.preview, deck)
         <div class={deck.name}>
           <dt>"{deck.title} deck"</dt>
-          <dd>{words.pull_reading(deck_pull(hand.preview, deck))}</dd>
+          <dd><Phrase text={words.pull_reading(pull)} pull={pull}/></dd>
         </div>
       }
     </dl>
     <p class="likeness" class.alike={@top == @bottom}>{words.likeness(@top, @bottom)}</p>
     if game.clue is some(clue) {
-      <p class="aim {clue.deck.name}"><b>"{clue.deck.title}: "</b> {words.aim(clue.aim)}</p>
+      <p class="aim {clue.deck.name}">
+        <b>"{clue.deck.title}: "</b>
+        <Phrase text={words.aim(clue.aim)} pull={clue.aim}/>
+      </p>
     }
   </section>
+}
+
+// Some words about a pull, with its direction kept on one line.
+view Phrase(text: Str, pull: Pull) {
+  if words.direction(pull) is some(way) and text.cut_text(way) is (before, some(after)) {
+    {before} <span class="direction">{way}</span> {after}
+  } else {
+    {text}
+  }
 }
 
 view Compass() {

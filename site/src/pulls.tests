@@ -64,3 +64,30 @@ test "where all three arrows point one way, each is narrower than those painted 
   heads = tab.bounding_boxes(css(".compass .head")).map(box => box.height)
   expect heads[0] > heads[1] + 4.0 and heads[1] > heads[2] + 4.0
 }
+
+// Three hints leave ride 12's top deck pulling between two hours, so a full turn shows every pair.
+test "each direction is on one line inside the panel, which keeps its size as a deck turns" {
+  set_time_limit(120s)
+  (tab, (width, height)) = (open_wide(), each((1366, 860), (390, 800)))
+  tab.set_reduced_motion(true)
+  tab.resize(width, height)
+  choose(tab, 12)
+  if width == 390 { tab.click(css(".pulls-switch")) }
+  for _ in 0..7 { tab.press("h") }
+  expect pulls(tab)[0] == "6.56 between 5 and 6 o'clock"
+  expect tab.texts(css(".direction")) == [
+    "between 5 and 6 o'clock",
+    "toward 11 o'clock",
+    "toward 3 o'clock",
+    "between 5 and 6 o'clock",
+  ]
+
+  panel = tab.bounding_box(css(".pulls"))
+  for _ in 0..12 {
+    for key in ["q", "a", "z"] { tab.press(key) }
+    expect tab.bounding_box(css(".pulls")) == panel
+    for box in tab.bounding_boxes(css(".direction")) {
+      expect 0.0 < box.height < 20.0 and box.x + box.width < panel.x + panel.width
+    }
+  }
+}

@@ -22,10 +22,14 @@ fn on_clock(hour: Hour) -> Int {
 fn clock_time(ride: Ride, seat: Seat) -> Text { "{on_clock(ride.hour_of(seat))} o’clock" }
 
 pub fn pull_reading(pull: Pull) -> Text {
+  if direction(pull) is some(way) { "{gap_size(pull)} {way}" } else { "No pull" }
+}
+
+pub fn direction(pull: Pull) -> Text? {
   match pull.bearing() {
-    :nowhere => "No pull"
-    :at(hour) => "{gap_size(pull)} toward {on_clock(hour)} o'clock"
-    :past(hour) => "{gap_size(pull)} between {on_clock(hour)} and {hour + 1} o'clock"
+    :nowhere => none
+    :at(hour) => "toward {on_clock(hour)} o'clock"
+    :past(hour) => "between {on_clock(hour)} and {hour + 1} o'clock"
   }
 }
 
