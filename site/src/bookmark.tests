@@ -121,3 +121,9 @@ test "Bookmark leaves the ride spinning, and the browser's key for a reload isn'
   press_keys(tab, "q ctrl+r")
   expect tab.is_enabled("Go back")
 }
+
+test "the help tells of the bookmark and its keys" {
+  tab = open_wide()
+  tab.press("?")
+  for phrase in ["Bookmark (B)", "Go back (R)"] { expect tab.has_text(css(".help"), phrase) }
+}

@@ -50,9 +50,15 @@ pub view Help(on.close) {
       " me makes that move."
     </p>
     <p class="aside">
+      <b>"Another idea? "</b>
+      "Bookmark (B) notes the ride as it stands, and Go back (R) returns to it, in one step that"
+      " you can Undo. There’s one bookmark, which lasts until you open another ride or reload."
+    </p>
+    <p class="aside">
       <b>"Go for gold. "</b>
-      "A ride that you solve alone earns a gold star. After a clue it’s silver, even if you Undo,"
-      " until you Reset and try afresh. A ride keeps its best star."
+      "A ride that you solve alone earns a gold star. After a clue it’s silver, even if you Undo"
+      " or Go back, until you Reset and try afresh. A bookmark made after a clue still leads to"
+      " silver. A ride keeps its best star."
     </p>
     <details>
       <summary>"Playing by keyboard"</summary>
