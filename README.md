@@ -24,6 +24,8 @@ The script that kills a browser needs Python 3.
   the chains' place.
 - Hint gives a clue and a pull to aim for, and then Show me makes that move. Undo takes back a move,
   hinted or not, or a reset.
+- Bookmark (B) notes an arrangement, and Go back (R) returns to it after you've tried another idea.
+  On a phone, they're behind the bookmark icon beside Start.
 - A ride that's solved with no clue earns a gold star, and any other a silver one.
 - It can all be played by keyboard, and `?` lists the keys.
 
@@ -89,8 +91,8 @@ Moves, as the page makes them (`Attempt.after`, `Ride.after` and `Ride.play`):
 
 - No ride ever has an animal on a broken mount, or two on one mount. The ride on the page always has
   the animals, weights and broken mounts that its number starts with, and its bolted animals are on
-  their own mounts. Both hold however it was reached, which includes Undo, Reset, a hint and a saved
-  game that was edited by hand.
+  their own mounts. Both hold however it was reached, which includes Undo, Go back, Reset, a hint
+  and a saved game that was edited by hand.
 - A move is refused only for a broken mount, a bolted animal or an animal that doesn't exist, and
   then it changes nothing.
 - A seated animal lands on the chosen mount. Whoever was there takes its old place, on a mount or in
@@ -98,9 +100,11 @@ Moves, as the page makes them (`Attempt.after`, `Ride.after` and `Ride.play`):
 - Calling an animal back sends it to the queue. Nobody else moves, and no deck turns.
 - A turn moves all twelve mounts of the chosen deck by the given amount, and no others. Everyone
   keeps their mount.
-- No move changes whether a try is helped, and Reset gives the ride's start, unhelped. An arrangement
-  that's brought into another try is helped if either was. That Undo and Redo go that way, and that a
-  clue marks the try, are only tested.
+- No move changes whether a try is helped, and Reset gives the ride's start, unhelped. That a clue
+  marks the try is only tested.
+- Going back to a kept arrangement (`Attempt.back_to`) gives just its seats and turns, within the
+  present try. The result is helped if either was, and not otherwise. That Undo, Redo and Go back go
+  that way, and which arrangement each has kept, are only tested.
 - The compiler checks that a ride is opened only by `commands.run`. That this ends any drag first is
   only tested.
 
@@ -152,7 +156,8 @@ What's saved (`Progress`, and the claims in app.stet):
 - They take each ride's start as given, and assume that making it doesn't panic. The tests make all
   999.
 - They say nothing of a call that panics. Indexes and sums that aren't proved safe are checked at run
-  time, and so is the rule that a puzzle bolts its animals to free, sound mounts.
+  time, and so is the rule that a puzzle bolts its animals to free, sound mounts. That Undo, Redo
+  and Go back stay on the same ride is checked on every call.
 
 ## How it saves, and what can still be lost
 
@@ -188,6 +193,8 @@ them from both copies after a rollback. It all comes to about 0.75 MB for all 99
 - That a press, a drag, a touch or a key reaches the move that it should, and that Undo, Reset, a
   reload and a second tab keep the right arrangement, verdict, help and stars. Besides examples,
   game.tests plays two rides in two tabs by keyboard, and compares both with a plain model.
+- That Bookmark changes nothing else, how long a bookmark lasts, when Go back is disabled, and that
+  one Undo takes it back. The model has bookmarks too.
 - A press reaches the animal that's drawn in front. It isn't a drag until it has gone ten pixels.
 - A tab that has missed another's save, as a frozen one does, catches up before its next step.
 - Crashes. test/crash.py kills a real Chromium, and saving.tests plays one after each kind of step.
@@ -216,9 +223,10 @@ It's in site/src, where a file's tests and styles are beside it.
 | game, hand, drags, motion, commands, organ | The page's state |
 | app, and the rest | The views |
 
-The page uses Stet's look, icons, dialogs, tooltips, shortcuts, extra/undo and the drag tracker of
-extra/sortable. It leaves out sortable's lists, since mounts are fixed places on a ring and not an
-order, and toasts, since nearly every move has a message and one steady line is easier to follow.
+The page uses Stet's look, icons, dialogs, tooltips, shortcuts, the popover of widgets/menus,
+extra/undo and the drag tracker of extra/sortable. It leaves out sortable's lists, since mounts are
+fixed places on a ring and not an order, and toasts, since nearly every move has a message and one
+steady line is easier to follow.
 It leaves out widgets/list_keys too, since the arrow keys move in two directions here, round a deck
 and between decks. Deck pulls has a plain switch in place of widgets/tabs, since a phone has no height
 for a row of tabs, and a large window shows every panel at once.
