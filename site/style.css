@@ -76,7 +76,7 @@ dialog h2 { margin-inline-end: auto; color: var(--gold); font: 700 1.6rem var(--
 .tools { grid-area: tools; display: grid; grid-template-columns: repeat(4, max-content); gap: 0.4rem; align-self: end }
 .bookmark-buttons { grid-column: 1 / -1; display: flex; gap: 0.4rem }
 .bookmark-opener { display: none }
-.floating-panel.bookmark-popover { width: max-content; min-width: 0; padding: 0.4rem; border-color: var(--line); background: #111944 }
+.bookmark-popover > * { width: max-content; min-width: 0; padding: 0.4rem; border-color: var(--line); background: #111944 }
 
 /* It has room for "Show me", so that no button moves between two presses. */
 .hint { min-width: 6.6rem }
