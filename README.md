@@ -102,17 +102,17 @@ Moves, as the page makes them (`Attempt.after`, `Ride.after` and `Ride.play`):
   keeps their mount.
 - No move changes whether a try is helped, and Reset gives the ride's start, unhelped. That a clue
   marks the try is only tested.
-- Going back to a kept arrangement (`Attempt.back_to`) gives just its seats and turns, within the
-  present try. The result is helped if either was, and not otherwise. That Undo, Redo and Go back go
-  that way, and which arrangement each has kept, are only tested.
+- Returning to a kept arrangement (`Attempt.back_to`) puts every animal and deck just where it was.
+  The try is then helped if it already was, or if the arrangement came from a helped try, and not
+  otherwise. That Undo, Redo and Go back use this, each with the right arrangement, is only tested.
 - The compiler checks that a ride is opened only by `commands.run`. That this ends any drag first is
   only tested.
 
 The inspection:
 
 - It passes a ride if and only if everyone is aboard and both sums are zero. When it fails a ride, it
-  names the right fault, or the right number of waiting animals. Once everyone is aboard, the gaps
-  that the two chains are given agree with it.
+  names the right fault, or the right number of waiting animals. Once everyone is aboard, a chain
+  has no gap just when the inspection finds that its sum cancels.
 - Those sums are exact. They're kept as whole numbers a and b in (a + b√3) / 2, the twelve
   directions are truly 30° apart, and such a number is zero only if a and b both are.
 - A ride that passes doesn't rock about any other whole-numbered height either. Its top and bottom
@@ -121,30 +121,29 @@ The inspection:
   other ride is checked on every call.
 - There's a clue just when there's a hint, and it holds that hint's move. Its words and its aim are
   only tested.
-- A deck's pull is the exact sum of its own animals' pulls, with no height. It points nowhere if and
-  only if it's zero, and two pulls differ by zero if and only if they're equal. One that's found to
-  point at an hour is exactly in line with it, and one between two hours is in line with neither.
-  That they're the right hours, and not the opposite ones or others, is only tested.
+- A deck's pull is the exact sum of its own animals' pulls, with no height. It's found to have no
+  pull, or to match another deck, just when that's exact. A pull "toward" an hour is exactly in line
+  with it, and one "between" two hours is in line with neither. That these are the right hours, and
+  not the opposite ones or others, is only tested.
 
 What's saved (`Progress`, and the claims in app.stet):
 
-- Saving never takes a pass away, or turns gold to silver. Each copy of the game that the page writes
-  has every pass that the same step read from either copy. Those and the marks have every gold star
-  that it read from any of the three.
-- Recording a ride adds a gold star exactly when it's started, passes and isn't marked as helped.
-- Recording a ride adds a pass exactly when it's started and passes its inspection, and only for that
-  ride's number. Laying one game over another gives just the stars of both, and the upper one's
-  arrangement of each ride that it has. It keeps the upper one's mark of help, and takes the lower
-  one's unless the upper is on a later try. Which goes on top, and how tries are numbered, are only
-  tested.
-- No step is saved unless it has first caught up with the saved game, and only `game.play` makes a
-  move. That it catches up before it looks at the ride, and what catching up does, are only tested.
+- A save keeps every pass and gold star that it has just read from storage. That doesn't cover one
+  that can't be read, or that another tab saves at the same moment.
+- Recording a ride adds a pass exactly when the player starts it and it passes, and only for that
+  ride. It adds gold exactly when that try also isn't marked as helped.
 - Recording one ride leaves the others' records as they were, and makes it the last ride played.
-- A saved ride is resumed with the same seats, turns and help, and one with no record is as it
+- A recorded ride reopens with the same seats, turns and help, and one with no record is as it
   starts. One that an earlier version saved is helped unless it's as it starts.
+- Merging two copies of the game gives the stars of both, and no others. Where both have a ride, the
+  newer copy's arrangement stands. Help in either counts, unless the newer has gone on to a later
+  try. Telling which copy is newer, and which try is later, is only tested.
 - The mystery rides on offer are those that have a record, and the first that hasn't.
-- The compiler checks that the page writes to the browser's storage only through the four `write_`
-  functions in saves.stet and the sound's switch, and that only `game.start` can record a new pass.
+- No step is saved unless it has first called for the latest saved game. That the step then uses
+  that game, and not a stale one, is only tested.
+- The compiler checks that only `game.play` makes a move, that only `game.start` records a start,
+  and that the page writes to storage only through the four `write_` functions in saves.stet and the
+  sound's switch.
 
 ## Where the proofs stop
 
@@ -152,6 +151,9 @@ What's saved (`Progress`, and the claims in app.stet):
   that a step is saved at all, or what the page draws. That `saves.read` gives what's stored, and that
   the `write_` functions store what they're given, are only tested. The claims in app.stet rest on
   Stet's experimental model of a page.
+- Of what the page finally writes to storage, they say only that no star is dropped. That it has the
+  right arrangements, keeps the marks of help and has no unearned star is only tested. So "a helped
+  try never earns gold" is proved for a try that's marked, and tested across reloads and tabs.
 - They're about the saved value, and not its text. A pass that's written in by hand is believed.
 - They take each ride's start as given, and assume that making it doesn't panic. The tests make all
   999.
