@@ -35,3 +35,50 @@ README.md allows each of these, and I saw each happen. The likeliest to hurt a p
    in the version at 298daa4, and came back. Ride 4 said "Helped". Ride 3's gold star was kept.
 5. **Two tabs that save in the same millisecond lose a move,** even on different rides. That happened
    12 times in 12 by script. A person is unlikely to manage it.
+
+## 2027-01-09, at a17644f (a second look, where the first didn't)
+
+**One small bug found,** and none in the rules, the sums or saving. I tried the released site in a
+real Chromium, with touch emulated. I tried no other browser, real phone or screen reader.
+
+- All 999 rides, played by Hint and Show me at 390 by 800, with a failed start after each clue. In
+  20,802 states, the chains and Deck pulls matched my own sums, Start and Hint stayed in view, and no
+  labels overlapped. All 6,268 aims were met, and no two rides start alike.
+- 4,500 random touches and keys with up to three fingers down. Nothing stuck or panicked, the riders
+  were drawn on their mounts, and a reload gave the same seats.
+- Keys after the focused button is disabled, in the list of rides, held down and with modifiers.
+  Double clicks, long presses, wide fingertips, the wheel and the right button in a drag, turning the
+  phone with the popover open, and the browser's Back after another tab has played.
+- Tooltips, the sound's switch in two tabs, 24 window sizes at three sizes of text, and high contrast.
+
+### Bug
+
+1. **A tooltip covers the other row of tools, and takes the click that was meant for a button there.**
+   Use a mouse at 1366 by 860, and begin each case on ride 3 as it starts. The right answer is that
+   the button acts on the first click. The tooltip can be seen, but it stays for as long as the
+   pointer is on it (I waited six seconds), and only a second click works.
+   - Turn a deck. On the way down to Undo, pause over Bookmark for half a second, and then click
+     Undo. Nothing is undone. At 7796bcc the same movement undoes the turn, and the ticket says that
+     a player who never uses the bookmark plays the same game.
+   - Press Q Q Q B A A X. Rest on Hint for half a second, move to Go back and click. It should give
+     13.86 and 27.71, but the chains stay at 15.59 and 31.53.
+   - Bookmark, and turn the top deck three steps clockwise. Rest on Redo, move to the middle of
+     Bookmark and click. No bookmark is made. So A A R then gives 13.54 and 28.51, from the old one,
+     and not 13.86 and 27.71.
+
+   Bookmark's tooltip covers 85% of Undo, Redo and Reset. Go back's covers most of Reset and Hint,
+   and Hint's most of Go back. It's the same at 1920 by 950. No click was lost without a pause.
+
+### For the owner to decide
+
+README.md rules out none of these, and I saw each happen. The five points above still stand.
+
+1. **On a phone that has to scroll, a swipe that starts on a deck turns it.** At 375 by 553, on ride
+   3, a swipe up from the middle deck's 5 o'clock turned it five steps, and didn't scroll.
+2. **Large text squeezes Start out on a phone.** With the browser's font at 24 pixels, Start is 30
+   pixels wide at 390 by 800. At 360 it's 18, and a tap on its middle opens the bookmark's popover.
+   It was as narrow before the ticket. The turn buttons also lie over the mounts at 3 and 9 o'clock.
+3. **A light high-contrast theme hides the chains' ring, their dotted gap and a clue's dashed arrow,**
+   which are then white on white. The readings in words still show.
+4. **The letter keys do nothing on a Russian layout,** though Ctrl+Z works.
+5. **With reduced motion, the organ plays only the waltz's first beat.**
