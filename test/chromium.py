@@ -1,0 +1,96 @@
+"""Drives a real Chromium on the built site, for what a page test can't do. The scripts import it."""
+import contextlib, functools, http.server, json, os, shutil, signal, subprocess, sys, tempfile
+import threading, time
+
+CHROMIUM = os.environ.get("CHROME_PATH") or os.environ.get("CHROME") or next(
+    filter(None, map(shutil.which, ["chromium", "chromium-browser", "google-chrome"])), None)
+
+
+class Site(http.server.SimpleHTTPRequestHandler):
+    def log_message(self, *_):
+        pass
+
+
+@functools.cache
+def site_address():
+    server = http.server.ThreadingHTTPServer(
+        ("127.0.0.1", 0), functools.partial(Site, directory=os.environ["SITE"]))
+    threading.Thread(target=server.serve_forever, daemon=True).start()
+    return f"http://127.0.0.1:{server.server_port}/"
+
+
+class Tab:
+    """Speaks the DevTools protocol to a browser's one tab."""
+
+    def __init__(self, requests, replies):
+        self.requests, self.replies = requests, replies
+        self.unread, self.count, self.session = b"", 0, {}
+        target = self.call("Target.createTarget", url="about:blank")
+        self.session = self.call("Target.attachToTarget", flatten=True, **target)
+
+    def call(self, method, **params):
+        self.count += 1
+        request = {"id": self.count, "method": method, "params": params, **self.session}
+        os.write(self.requests, json.dumps(request).encode() + b"\0")
+        while True:
+            while b"\0" not in self.unread:
+                self.unread += os.read(self.replies, 1 << 16) or sys.exit("Chromium has gone")
+            message, self.unread = self.unread.split(b"\0", 1)
+            if (reply := json.loads(message)).get("id") == self.count:
+                return reply["result"]
+
+    def run(self, script):
+        result = self.call("Runtime.evaluate", expression=script, returnByValue=True)
+        assert "exceptionDetails" not in result, result
+        return result["result"].get("value")
+
+    def texts(self, selector):
+        return self.run(f"[...document.querySelectorAll({selector!r})].map(it => it.textContent)")
+
+    def expect(self, selector, texts):
+        deadline = time.monotonic() + 15
+        while (shown := self.texts(selector)) != texts:
+            assert time.monotonic() < deadline, f"{selector} shows {shown}, and not {texts}"
+            time.sleep(0.05)
+
+    def click(self, selector):
+        self.run(f"document.querySelector({selector!r}).click()")
+
+    def open_game(self):
+        self.run("document.body?.replaceChildren()")
+        self.call("Page.navigate", url=site_address())
+        self.expect(".start", ["Start the ride"])
+
+    def pass_ride(self):
+        while not self.texts(".start.ready"):
+            self.click(".tools > :last-child")
+        self.click(".start")
+
+    def expect_tally(self, tally):
+        self.click("[aria-label='All rides']")
+        self.expect(".tally", [tally])
+        self.click("[aria-label='Close']")
+
+
+def new_profile():
+    return tempfile.TemporaryDirectory(ignore_cleanup_errors=True)
+
+
+@contextlib.contextmanager
+def opened(profile):
+    """Gives a tab in a browser that's killed when the block ends."""
+    if not CHROMIUM:
+        sys.exit("Chromium wasn't found on PATH, or by CHROME_PATH")
+
+    (its_in, requests), (replies, its_out) = os.pipe(), os.pipe()
+    browser = subprocess.Popen(
+        ["bash", "-c", f'exec "$@" 3<&{its_in} 4>&{its_out}', "-", CHROMIUM, "--headless",
+         "--no-sandbox", "--remote-debugging-pipe", f"--user-data-dir={profile}"],
+        pass_fds=(its_in, its_out), start_new_session=True, stderr=subprocess.DEVNULL)
+    os.close(its_in)
+    os.close(its_out)
+    try:
+        yield Tab(requests, replies)
+    finally:
+        os.killpg(browser.pid, signal.SIGKILL)
+        browser.wait()
