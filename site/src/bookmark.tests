@@ -1,6 +1,6 @@
 // Bookmark and Go back, as a player meets them. game.tests has them in its model too.
 import test_tabs { BrowserTab, css, open_tab }
-import ./player { contents, mount, notice, open_wide, pulls, readings, verdict }
+import ./player { contents, mount, notice, open_wide, press_keys, pulls, readings, verdict }
 import ./saving { choose, stars }
 
 with test_tabs
@@ -13,10 +13,6 @@ fn open_ride(number: Int) -> BrowserTab {
   tab.set_frame_rate(4)
   choose(tab, number)
   tab
-}
-
-fn press_keys(tab: BrowserTab, keys: Str) {
-  for key in keys.split(' ') { tab.press(key) }
 }
 
 fn press_buttons(tab: BrowserTab, targets: [Text]) {

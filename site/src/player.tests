@@ -52,3 +52,10 @@ pub fn open_wide(browser: Str = "tab") -> BrowserTab {
 pub fn says_helped(tab: BrowserTab) -> Bool { tab.is_visible("Helped. Reset to try for gold.") }
 
 pub fn ticket(tab: BrowserTab) -> Text { tab.texts(css(".ticket .award")).join("") }
+
+// Ride 3 as it starts, where every animal is bolted on.
+pub const third_start: List<Text> = ["Off by 13.54", "Off by 28.51"]
+
+pub fn press_keys(tab: BrowserTab, keys: Str) {
+  for key in keys.words() { tab.press(key) }
+}
