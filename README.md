@@ -67,6 +67,7 @@ open another. A new player is offered rides 1 to 13, and one more as each myster
 - No deck hides an animal, and from 320 pixels wide the ticket covers no mount, animal or control.
 - At 390 by 800, the queue, the decks, both chains and the buttons are in view together, and Deck
   pulls, Bookmark and Go back are one press away. At 1366 by 860, all three panels are in view.
+- A tooltip may lie over a button, but never takes a press that's meant for it.
 - No two labels of a chain overlap, and Deck pulls keeps each direction on one line.
 
 The brief left these open, so they were decided here:

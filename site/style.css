@@ -67,6 +67,9 @@ h1, h2, h3, p { margin: 0 }
 button:where(:not(.plain, .ghost)) { border-color: var(--line); background: #1a2350; color: var(--cream) }
 button:where(:not(.plain, .ghost, :disabled):hover) { background: #2a356e }
 
+/* A tooltip may lie over a button, so presses go through it. */
+.tooltip { pointer-events: none }
+
 dialog { border: 1px solid var(--line); background: #111944; color: var(--cream) }
 dialog[open] { display: grid; gap: 0.8rem }
 dialog > * { margin: 0 }

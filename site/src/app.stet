@@ -73,7 +73,7 @@ view Page() {
     <Launch/>
     <Tools/>
     <drags.Carried/>
-    <tooltips.Tooltips/>
+    <tooltips.Tooltips popup_class="tooltip"/>
     if commands.shows_help { <Help on.close={commands.close_help()}/> }
     if @is_choosing { <Picker on.close={@is_choosing = false}/> }
   </main>
