@@ -1,5 +1,6 @@
 import test_tabs { BrowserTab, css, open_blank_tab, open_tab, wait }
-import ./player { choose, contents, mount, notice, picture, readings, seat, tile }
+import ./layout { mount_point }
+import ./player { choose, contents, mount, notice, picture, readings, seat, third_start, tile }
 
 with test_tabs
 
@@ -198,4 +199,62 @@ test "an animal that's pressed on one ride isn't dragged on the next" {
   tab.point_at(picture, 0.0, 350.0)
   tab.pointer_up()
   expect contents(tab, "top-6") == "empty" and tab.is_visible("3 waiting to board")
+}
+
+fn open_phone(across: Int, down: Int, ride: Int) -> BrowserTab {
+  tab = open_blank_tab()
+  tab.store(:local, "sea-carousel", "\{\"last_ride\":{ride}}")
+  tab.store(:device, "sea-carousel-sound", "false")
+  tab.add_touch_screen()
+  tab.set_reduced_motion(true)
+  tab.resize(across, down)
+  tab.visit("/")
+  tab
+}
+
+fn scrolled(tab: BrowserTab) -> F64 { -tab.bounding_box(css("main")).y }
+
+// How many of the picture's units there are to a pixel.
+fn pixel(tab: BrowserTab) -> F64 { width / tab.bounding_box(picture).width }
+
+// Gives how far the page scrolled down under the finger. `finger_down` may scroll to reach it
+// first.
+fn swipe(tab: BrowserTab, from: Point, through: [Point]) -> F64 {
+  tab.finger_down(picture, from.x, from.y)
+  before = scrolled(tab)
+  for point in through { tab.finger_move(picture, point.x, point.y) }
+  tab.finger_up()
+  scrolled(tab) - before
+}
+
+const middle_five = mount_point(:middle, 5.0)
+
+test "on a short phone, a swipe up from a deck scrolls the page, and one sideways turns the deck" {
+  tab = open_phone(375, 553, 3)
+  distance = swipe(tab, middle_five, [middle_five - vec2(0.0, 150.0 * pixel(tab))])
+  expect readings(tab) == third_start and tab.is_disabled("Undo") and distance > 100.0
+
+  tab.scroll_by(picture, 0.0, -500.0)
+  expect swipe(tab, middle_five, [mount_point(:middle, 7.0)]) == 0.0
+  expect readings(tab) == ["Off by 12.65", "Off by 23.32"]
+  expect notice(tab) == "Turned the middle deck 2 steps clockwise."
+}
+
+test "where the page fits, a swipe up still turns the deck" {
+  tab = open_phone(390, 800, 3)
+  expect swipe(tab, middle_five, [middle_five - vec2(0.0, 150.0 * pixel(tab))]) == 0.0
+  expect readings(tab) == ["Off by 2.93", "Off by 10.64"]
+  expect notice(tab) == "Turned the middle deck 5 steps counterclockwise."
+}
+
+test "on a short phone, a finger carries an animal down from the queue, and up a deck" {
+  tab = open_phone(375, 553, 1)
+  tab.finger_down("Pick up whale 6", 20.0, 20.0)
+  tab.finger_move(picture, -222.0, 522.0)
+  tab.finger_up()
+  expect contents(tab, "middle-8") == "whale 6" and scrolled(tab) == 0.0
+  expect readings(tab) == ["Off by 3.16", "Off by 9.06"]
+
+  expect swipe(tab, vec2(-222.0, 503.0), [mount_point(:top, 8.0)]) == 0.0
+  expect contents(tab, "top-8") == "whale 6"
 }
