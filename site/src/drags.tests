@@ -258,3 +258,74 @@ test "on a short phone, a finger carries an animal down from the queue, and up a
   expect swipe(tab, vec2(-222.0, 503.0), [mount_point(:top, 8.0)]) == 0.0
   expect contents(tab, "top-8") == "whale 6"
 }
+
+// Each way to have hold of a deck, on ride 4. With an animal in hand, only the rim turns one.
+table Hold | x: F64 | y: F64 {
+  rim      | 65.0   | 568.0
+  empty    | -128.0 | 542.0
+  broken   | 0.0    | 551.0
+  bolted   | -222.0 | 439.0
+  in_hand  | 65.0   | 568.0
+}
+
+// What's saved, and all that the page says, which includes any animal in hand.
+fn standing(tab: BrowserTab) -> Text {
+  "{tab.stored(:local, "sea-carousel") else ""} {tab.screen()}"
+}
+
+// The hours at which a finger sets off. 1.4 is just upright of the diagonal, and 1.6 just sideways.
+const upright_headings = [0.0, 1.4, 4.6, 6.0, 7.4, 10.6]
+const sideways_headings = [1.6, 3.0, 4.4, 7.6, 9.0, 10.4]
+
+// A finger that sets off for 40 pixels, and then goes a long way in the other direction.
+fn dogleg(tab: BrowserTab, from: Point, heading: F64) -> List<Point> {
+  corner = from + layout.hand(heading) * 40.0 * pixel(tab)
+  [
+    corner,
+    if upright_headings.has(heading) { vec2(250.0, corner.y) } else { vec2(corner.x, 235.0) },
+  ]
+}
+
+test "on a page that scrolls, a touch that sets off up or down a deck scrolls, and changes nothing" {
+  set_time_limit(120s)
+  (tab, hold) = (open_phone(375, 553, 4), each(Hold.all))
+  if hold == :in_hand { tab.tap(css(".place:first-child")) }
+  (from, before) = (vec2(hold.x, hold.y), standing(tab))
+  for heading in upright_headings {
+    tab.scroll_by(css("main"), 0.0, 100.0 - scrolled(tab))
+    expect swipe(tab, from, dogleg(tab, from, heading)) * layout.hand(heading).y < 0.0
+    expect standing(tab) == before
+  }
+}
+
+test "any other touch on a deck turns it just as the mouse does, and doesn't scroll" {
+  set_time_limit(120s)
+  (hold, fits) = (each(Hold.all), each(false, true))
+  tab = open_phone(375, if fits { 800 } else { 553 }, 4)
+  from = vec2(hold.x, hold.y)
+  for heading in if fits { upright_headings } else { sideways_headings } {
+    if hold == :in_hand { tab.press_in(css(".place:first-child"), "enter") }
+    path = dogleg(tab, from, heading) + [mount_point(:middle, 3.0)]
+    expect swipe(tab, from, path) == 0.0
+    by_finger = notice(tab)
+    for key in ["ctrl+z", "escape"] { tab.press(key) }
+
+    tab.point_at(picture, from.x, from.y)
+    tab.pointer_down()
+    for point in path { tab.point_at(picture, point.x, point.y) }
+    tab.pointer_up()
+    expect notice(tab) == by_finger and by_finger.starts_with("Turned the middle deck")
+    tab.press("ctrl+z")
+  }
+}
+
+// Some phones take a touch over to scroll before it has gone ten pixels.
+test "an animal stays in hand when the browser takes a touch on a rim to scroll" {
+  tab = open_phone(375, 553, 4)
+  tab.tap(css(".place:first-child"))
+  before = standing(tab)
+  tab.finger_down(picture, 65.0, 568.0)
+  tab.finger_move(picture, 65.0, 568.0 - 9.0 * pixel(tab))
+  tab.cancel_touch()
+  expect standing(tab) == before
+}
