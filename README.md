@@ -67,6 +67,10 @@ open another. A new player is offered rides 1 to 13, and one more as each myster
 - No deck hides an animal, and from 320 pixels wide the ticket covers no mount, animal or control.
 - At 390 by 800, the queue, the decks, both chains and the buttons are in view together, and Deck
   pulls, Bookmark and Go back are one press away. At 1366 by 860, all three panels are in view.
+- While the page is taller than the window, a touch that would turn a deck, and sets off more up or
+  down than sideways, scrolls the page and changes nothing in the ride. One that sets off sideways
+  turns the deck, wherever it goes next. Its first ten pixels decide. Taps, carrying an animal, the
+  mouse and a page that fits don't go by this rule.
 - A tooltip may lie over a button, but never takes a press that's meant for it.
 - No two labels of a chain overlap, and Deck pulls keeps each direction on one line.
 

@@ -63,7 +63,7 @@ view Page() {
     class="fair dark"
     on.pointerdown={drags.note_new_press()}
     on.keydown={commands.press(event)}
-    on.touchmove={if drags.is_pressed { event.prevent_default() }}
+    on.touchmove={if drags.holds_page { event.prevent_default() }}
   >
     <Sign on.choose={@is_choosing = true} on.help={commands.run(:help)}/>
     <Brief/>

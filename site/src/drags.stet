@@ -17,6 +17,10 @@ const longest_slip = 10.0
 
 var pressed_at = dragging.Point { x: 0.0, y: 0.0 }
 
+// Whether the press is a finger's, on a deck of a page that scrolls, and hasn't yet shown which of
+// the two it's meant to move.
+var may_scroll = false
+
 // What's been pressed, if the pointer has moved too little to be dragging it.
 var slipping: Grip? = none
 var grip: Grip? = none
@@ -28,16 +32,30 @@ live drag = dragging.drag<Grip>(
   on.lift: slip(value),
   on.follow: follow(),
   on.drop: drop(),
-  on.cancel: cancel(),
+  on.cancel: if @may_scroll { release() } else { cancel() },
 )
+
+// How far the pointer has come since the press.
+live travel = vec2(@drag.pointer.x - @pressed_at.x, @drag.pointer.y - @pressed_at.y)
+
+// Until the finger is seen to go sideways, the browser is left free to scroll.
+live is_scrolling = @may_scroll and (@slipping is none or @travel.y.abs() > @travel.x.abs())
 
 pub fn begin(target: Grip, event: PointerEvent) {
   note_new_press()
-  if @drag.begin(target, event.handle, on_handle: true) { @pressed_at = @drag.pointer }
+  if not @drag.begin(target, event.handle, on_handle: true) { return }
+  @pressed_at = @drag.pointer
+  @may_scroll = event.touch and target is :deck(_, _) and is_page_taller_than_window()
+}
+
+// The window's height is a whole number, so less than a pixel more may only be its rounding.
+fn is_page_taller_than_window() -> Bool {
+  whole = page.rect("html") else panic("there's always a page")
+  whole.height >= F64(Window.size().1 + 1)
 }
 
 // A finger that has hold of something mustn't scroll the page.
-pub live is_pressed = @drag.is_pressed
+pub live holds_page = @drag.is_pressed and not @is_scrolling
 
 // A drag that ends where it began is followed by a click, which mustn't count as a second press.
 var has_dragged = false
@@ -55,7 +73,7 @@ fn slip(target: Grip) {
 }
 
 fn lift(target: Grip) {
-  (@slipping, @grip) = (none, target)
+  (@slipping, @grip, @may_scroll) = (none, target, false)
   match target {
     :animal(animal) => game.pick_up(animal)
     :deck(deck, _) => {
@@ -68,8 +86,12 @@ fn lift(target: Grip) {
 
 fn follow() {
   if @slipping is some(target) {
-    distance = (@drag.pointer.x - @pressed_at.x).hypot(@drag.pointer.y - @pressed_at.y)
-    if distance <= longest_slip { return }
+    if @travel.length() <= longest_slip { return }
+    if @is_scrolling {
+      @drag.stop()
+      return release()
+    }
+
     lift(target)
   }
 
