@@ -1,5 +1,5 @@
 import test_tabs { BrowserTab, css, open_blank_tab, open_tab, wait }
-import ./player { choose, contents, notice, open_wide }
+import ./player { choose, contents, notice, open_phone, open_wide, press_keys, readings, ticket }
 
 with test_tabs
 
@@ -131,6 +131,21 @@ test "at 1366 by 860, all three panels and the buttons stay in view through a cl
     expect box.height > 0.0 and box.y >= 0.0 and box.y + box.height <= 860.0
     expect not boxes[..at].any(other => other.overlaps(box))
   }
+}
+
+const unsaved = "Your latest play isn’t saved."
+
+test "on a phone whose storage is full, the warning leaves Undo, Redo and Start to be tapped" {
+  tab = open_phone(390, 800, 3)
+  tab.set_storage_full(true)
+  press_keys(tab, "q q q s s s s")
+  expect tab.is_visible(unsaved) and tab.bounding_box(css("html")).height == 800.0
+  tab.tap("Undo")
+  expect notice(tab) == "Undone." and readings(tab) != ["Closed", "Closed"]
+  tab.tap("Redo")
+  expect readings(tab) == ["Closed", "Closed"]
+  tab.tap("Start the ride")
+  expect ticket(tab) == "gold star" and tab.is_visible(unsaved)
 }
 
 test "the broken mounts and the hours are drawn where the buttons say that they are" {

@@ -1,6 +1,6 @@
 import test_tabs { BrowserTab, css, open_blank_tab, open_tab, wait }
 import ./layout { mount_point }
-import ./player { choose, contents, mount, notice, picture, readings, seat, third_start, tile }
+import ./player { choose, contents, mount, notice, open_phone, picture, readings, seat, third_start, tile }
 
 with test_tabs
 
@@ -199,17 +199,6 @@ test "an animal that's pressed on one ride isn't dragged on the next" {
   tab.point_at(picture, 0.0, 350.0)
   tab.pointer_up()
   expect contents(tab, "top-6") == "empty" and tab.is_visible("3 waiting to board")
-}
-
-fn open_phone(across: Int, down: Int, ride: Int) -> BrowserTab {
-  tab = open_blank_tab()
-  tab.store(:local, "sea-carousel", "\{\"last_ride\":{ride}}")
-  tab.store(:device, "sea-carousel-sound", "false")
-  tab.add_touch_screen()
-  tab.set_reduced_motion(true)
-  tab.resize(across, down)
-  tab.visit("/")
-  tab
 }
 
 fn scrolled(tab: BrowserTab) -> F64 { -tab.bounding_box(css("main")).y }

@@ -49,6 +49,17 @@ pub fn open_wide(browser: Str = "tab") -> BrowserTab {
   tab
 }
 
+pub fn open_phone(width: Int, height: Int, ride: Int) -> BrowserTab {
+  tab = open_blank_tab()
+  tab.store(:local, "sea-carousel", "\{\"last_ride\":{ride}}")
+  tab.store(:device, "sea-carousel-sound", "false")
+  tab.add_touch_screen()
+  tab.set_reduced_motion(true)
+  tab.resize(width, height)
+  tab.visit("/")
+  tab
+}
+
 pub fn says_helped(tab: BrowserTab) -> Bool { tab.is_visible("Helped. Reset to try for gold.") }
 
 pub fn ticket(tab: BrowserTab) -> Text { tab.texts(css(".ticket .award")).join("") }
