@@ -63,14 +63,17 @@ fn expect_uncrowded(tab: BrowserTab) {
   expect tab.bounding_boxes(css(".chain")).all(chain => chain.height >= 80.0)
 }
 
-// The rides differ in their tips and their queues, and a touch screen has larger buttons.
+// The rides differ in their tips and their queues, a touch screen has larger buttons, and a full
+// storage adds its warning.
 test "on a phone, every kind of ride stays in view as it's seated and started" {
   set_time_limit(120s)
   tab = open_blank_tab()
-  if each(false, true) { tab.add_touch_screen() }
+  (has_touch, is_full) = each((false, false), (true, false), (true, true))
+  if has_touch { tab.add_touch_screen() }
   tab.resize(390, 800)
   tab.set_reduced_motion(true)
   tab.visit("/")
+  tab.set_storage_full(is_full)
   for number in 1..=13 {
     if number > 1 { choose(tab, number) }
     start = tab.bounding_box(css(".start"))
@@ -81,6 +84,7 @@ test "on a phone, every kind of ride stays in view as it's seated and started" {
 
     expect_in_view(tab)
     expect_uncrowded(tab)
+    expect tab.bounding_box(css("html")).height == 800.0
     expect tab.bounding_box(css(".start")) == start
   }
 }
@@ -146,6 +150,34 @@ test "on a phone whose storage is full, the warning leaves Undo, Redo and Start 
   expect readings(tab) == ["Closed", "Closed"]
   tab.tap("Start the ride")
   expect ticket(tab) == "gold star" and tab.is_visible(unsaved)
+}
+
+// A press that saves each kind of thing that the page stores.
+table Stored | button: Str                   | warning: Str {
+  game       | "Turn the top deck clockwise" | unsaved
+  marks      | "Hint"                        | unsaved
+  sound      | "Turn the sound on"           | "The sound’s setting isn’t saved."
+}
+
+test "whatever had no room, the page says so once, in its own layout and clear of every control" {
+  set_time_limit(120s)
+  ((width, height), stored) = (each((390, 800), (1366, 860)), each(Stored.all))
+  tab = open_phone(width, height, 12)
+  tab.set_storage_full(true)
+  tab.tap(stored.button)
+  expect tab.screen().lines().filter(line => line.contains("saved")) == [stored.warning]
+  warning = tab.bounding_box(css("main p", text: stored.warning))
+  expect not tab.bounding_boxes(css("button, .mount")).any(box => box.overlaps(warning))
+  expect tab.bounding_box(css("html")).height == F64(height)
+
+  // With both play and the sound unsaved, one warning is enough.
+  for button in [
+    Stored.game.button,
+    "Turn the sound {if stored == :sound { "off" } else { "on" }}",
+  ] {
+    tab.tap(button)
+    expect tab.screen().lines().filter(line => line.contains("saved")) == [unsaved]
+  }
 }
 
 test "the broken mounts and the hours are drawn where the buttons say that they are" {
