@@ -56,8 +56,9 @@ open another. A new player is offered rides 1 to 13, and one more as each myster
   Undo, is saved, withdraws the verdict and lets go of an animal in hand. It's disabled, and its key
   does nothing, while there's no bookmark or everything is already in its place.
 - The bookmark belongs to its tab, and isn't saved. Only opening another ride, or a reload, drops it.
-- While storage is full, the page says so. The tab's first step that has room saves all its work. If
-  another tab has changed the same ride meanwhile, this tab's arrangement stands. A clue in either
+- While storage is full, one line in the queue's panel says that play isn't saved, or else that the
+  sound's setting isn't, and covers no control. The tab's first step that has room saves all its play.
+  If another tab has changed the same ride meanwhile, this tab's arrangement stands. A clue in either
   tab counts.
 - A star, a clue or a move that's two seconds old outlasts a crash, and the page comes back on the
   last ride played. Games that earlier versions saved open as they were, and never undo later play.

@@ -1,5 +1,7 @@
 import test_tabs { BrowserTab, css, open_blank_tab, open_tab, wait }
-import ./player { choose, contents, notice, open_phone, open_wide, press_keys, readings, ticket }
+import ./player {
+  choose, contents, notice, open_phone, open_wide, press_keys, readings, ticket, unsaved,
+}
 
 with test_tabs
 
@@ -136,8 +138,6 @@ test "at 1366 by 860, all three panels and the buttons stay in view through a cl
     expect not boxes[..at].any(other => other.overlaps(box))
   }
 }
-
-const unsaved = "Your latest play isn’t saved."
 
 test "on a phone whose storage is full, the warning leaves Undo, Redo and Start to be tapped" {
   tab = open_phone(390, 800, 3)

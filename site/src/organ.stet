@@ -2,8 +2,9 @@
 import browser
 import storage
 
-live setting = storage.slot("sea-carousel-sound", true, area: :device)
+live setting = storage.slot("sea-carousel-sound", true, area: :device, shows_notice: false)
 pub live is_on = @setting.value
+pub live is_unsaved = @setting.has_failed
 
 // A browser allows sound only after a click or a key press, so this is made for the first note.
 var audio: AudioContext? = none

@@ -60,6 +60,8 @@ pub fn open_phone(width: Int, height: Int, ride: Int) -> BrowserTab {
   tab
 }
 
+pub const unsaved = "Your latest play isn’t saved."
+
 pub fn says_helped(tab: BrowserTab) -> Bool { tab.is_visible("Helped. Reset to try for gold.") }
 
 pub fn ticket(tab: BrowserTab) -> Text { tab.texts(css(".ticket .award")).join("") }

@@ -5,6 +5,7 @@ import ./creatures { Portrait }
 import ./drags
 import ./game
 import ./hand
+import ./organ
 import ./ride { Animal }
 import ./saves
 import ./words
@@ -27,8 +28,11 @@ pub view Queue() {
           "Your saved game couldn't be read, so this is a new one."
         </p>
       }
-      // A slot's own warning can be dismissed, and doesn't come back while saves go on failing.
-      if saves.has_failed { <p class="refusal">"Your latest play isn’t saved."</p> }
+      if saves.has_failed {
+        <p role="alert" class="refusal">"Your latest play isn’t saved."</p>
+      } else if organ.is_unsaved {
+        <p role="alert" class="refusal">"The sound’s setting isn’t saved."</p>
+      }
       <p role="status" class="notice" class.refusal={game.notice?.is_refusal else false}>
         {game.notice?.text else words.next_step(inspect(game.ride))}
       </p>

@@ -20,10 +20,11 @@ const marks_key = "sea-carousel-marks"
 pub data Spare { count: Int = 0, game: Progress = Progress() }
 pub Spare is Json
 
-live game_slot = storage.slot(game_key, Progress(), from_text: Progress.read)
-live count_slot = storage.slot(count_key, 0)
-live spare_slot = storage.slot(spare_key, Spare {}, area: :unsent)
-live marks_slot = storage.slot(marks_key, Progress(), area: :unsent)
+// A slot's own notice would lie over the buttons, so the queue tells of `has_failed` in its place.
+live game_slot = storage.slot(game_key, Progress(), from_text: Progress.read, shows_notice: false)
+live count_slot = storage.slot(count_key, 0, shows_notice: false)
+live spare_slot = storage.slot(spare_key, Spare {}, area: :unsent, shows_notice: false)
+live marks_slot = storage.slot(marks_key, Progress(), area: :unsent, shows_notice: false)
 
 pub helper watch(on.change) {
   live texts = storage.watch(game_key, on.outside_change: on.change())

@@ -2,7 +2,7 @@
 import json
 import test_tabs { BrowserTab, TabStorageArea, css, open_blank_tab, open_tab, role, wait }
 import ./attempt { Attempt, finished }
-import ./player { contents, mount, tile }
+import ./player { contents, mount, tile, unsaved }
 import ./progress { Progress }
 
 with test_tabs
@@ -159,7 +159,7 @@ test "a pass that's earned while storage is full is saved by the next step that 
   tab.set_storage_full(true)
   for keys in ["h", "h", "h", "h", "h", "h", "g"] { tab.press(keys) }
   take_step(tab, :open)
-  expect tab.has_text(css("body"), "couldn't be saved") and tab.stored(:local, key) == "\{}"
+  expect is_warned(tab) and tab.stored(:local, key) == "\{}"
 
   tab.set_storage_full(false)
   take_step(tab, :turn)
@@ -168,7 +168,7 @@ test "a pass that's earned while storage is full is saved by the next step that 
   expect tab.texts(css(".tile.passed b")) == ["1"]
 }
 
-fn is_warned(tab: BrowserTab) -> Bool { tab.has_text(css("body"), "couldn't be saved") }
+fn is_warned(tab: BrowserTab) -> Bool { tab.is_visible(css("[role=alert]", text: unsaved)) }
 
 pub fn choose(tab: BrowserTab, number: Int) {
   for target in ["All rides", tile(number)] { tab.press_in(target, "enter") }
@@ -262,18 +262,16 @@ test "a step that changes nothing still saves what had no room, and only then do
   expect stars(tab) == "1 ride passed: 1"
 }
 
-test "work that had no room is marked as unsaved until it's saved, though the warning is dismissed" {
+test "work that had no room is marked as unsaved through later play, until it's saved" {
   tab = open_with("\{}")
   tab.set_storage_full(true)
   tab.press("q")
-  tab.press_in("Dismiss", "enter")
-  tab.focus("Hint")
   pass(tab)
-  expect tab.is_visible("Your latest play isn’t saved.")
+  expect tab.is_visible(unsaved)
 
   tab.set_storage_full(false)
   tab.press("g")
-  expect not tab.is_visible("Your latest play isn’t saved.")
+  expect not tab.is_visible(unsaved)
 }
 
 // One area's keys and texts.
