@@ -40,7 +40,7 @@ class Tab:
                 return reply["result"]
 
     def run(self, script):
-        result = self.call("Runtime.evaluate", expression=script, returnByValue=True)
+        result = self.call("Runtime.evaluate", expression=script, returnByValue=True, awaitPromise=True)
         assert "exceptionDetails" not in result, result
         return result["result"].get("value")
 
@@ -60,6 +60,36 @@ class Tab:
         self.run("document.body?.replaceChildren()")
         self.call("Page.navigate", url=site_address())
         self.expect(".start", ["Start the ride"])
+
+    def open_ride(self, number):
+        """Opens a ride as a new player would find it."""
+        self.call("Page.navigate", url="about:blank")
+        self.call("Storage.clearDataForOrigin", origin=site_address()[:-1], storageTypes="all")
+        self.open_game()
+        self.click("[aria-label='All rides']")
+        self.click(f"[aria-label^='Ride {number}:']")
+        self.expect(".brief .eyebrow", [f"Ride {number}"])
+
+    def resize(self, width, height, pixel_ratio=1):
+        self.call("Emulation.setDeviceMetricsOverride", width=width, height=height,
+                  deviceScaleFactor=pixel_ratio, mobile=False)
+
+    def set_media(self, **features):
+        """Motion is always reduced, so that nothing is measured on its way."""
+        features["prefers_reduced_motion"] = "reduce"
+        self.call("Emulation.setEmulatedMedia", features=[
+            {"name": name.replace("_", "-"), "value": value} for name, value in features.items()])
+
+    def press(self, keys):
+        for key in keys:
+            for kind in ["keyDown", "keyUp"]:
+                self.call("Input.dispatchKeyEvent", type=kind, key=key)
+        self.settle()
+
+    def settle(self):
+        self.run("""(async () => {
+          for (let frame = 0; frame < 3; frame++) await new Promise(requestAnimationFrame)
+        })()""")
 
     def pass_ride(self):
         while not self.texts(".start.ready"):
