@@ -12,11 +12,11 @@ class Site(http.server.SimpleHTTPRequestHandler):
 
 
 @functools.cache
-def site_address():
+def site_port():
     server = http.server.ThreadingHTTPServer(
         ("127.0.0.1", 0), functools.partial(Site, directory=os.environ["SITE"]))
     threading.Thread(target=server.serve_forever, daemon=True).start()
-    return f"http://127.0.0.1:{server.server_port}/"
+    return server.server_port
 
 
 class Tab:
@@ -56,16 +56,14 @@ class Tab:
     def click(self, selector):
         self.run(f"document.querySelector({selector!r}).click()")
 
-    def open_game(self):
+    def open_game(self, host="127.0.0.1"):
         self.run("document.body?.replaceChildren()")
-        self.call("Page.navigate", url=site_address())
+        self.call("Page.navigate", url=f"http://{host}:{site_port()}/")
         self.expect(".start", ["Start the ride"])
 
     def open_ride(self, number):
-        """Opens a ride as a new player would find it."""
-        self.call("Page.navigate", url="about:blank")
-        self.call("Storage.clearDataForOrigin", origin=site_address()[:-1], storageTypes="all")
-        self.open_game()
+        """Opens a ride as a new player would find it, since each host has its own storage."""
+        self.open_game(f"player{self.count}.localhost")
         self.click("[aria-label='All rides']")
         self.click(f"[aria-label^='Ride {number}:']")
         self.expect(".brief .eyebrow", [f"Ride {number}"])
