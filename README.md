@@ -72,6 +72,9 @@ open another. A new player is offered rides 1 to 13, and one more as each myster
   down than sideways, scrolls the page and changes nothing in the ride. One that sets off sideways
   turns the deck, wherever it goes next. Its first ten pixels decide. Taps, carrying an animal, the
   mouse and a page that fits don't go by this rule.
+- In a light or a dark high-contrast theme, every mark in the three panels, and each arrow on the
+  carousel, has a contrast of at least 3 to 1. The panels take the theme's colors, and the carousel
+  keeps its night sky, with a darker pole.
 - A tooltip may lie over a button, but never takes a press that's meant for it.
 - No two labels of a chain overlap, and Deck pulls keeps each direction on one line.
 

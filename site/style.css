@@ -12,6 +12,7 @@
   --middle: #ffd166;
   --bottom: #6fe3c4;
   --line: #ffffff22;
+  --chalk: white;
   --font-heading: "Iowan Old Style", "Palatino Linotype", Palatino, Georgia, "Liberation Serif", serif;
   --radius: 12px;
   color-scheme: dark;
@@ -146,4 +147,13 @@ dialog h2 { margin-inline-end: auto; color: var(--gold); font: 700 1.6rem var(--
 
 @media (width < 22rem) {
   .sign h1 { font-size: 1rem }
+}
+
+/* A high-contrast theme recolors the panels, but not what's drawn on them. */
+@media (forced-colors: active) {
+  .plate { --chalk: CanvasText; --line: CanvasText; --soft: CanvasText; --night: Canvas }
+}
+
+@media (forced-colors: active) and (prefers-color-scheme: light) {
+  .plate :is(.top, .middle, .bottom) { --deck: var(--floor) }
 }

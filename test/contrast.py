@@ -62,7 +62,7 @@ def a_clue_and_the_chains(tab):
 
 def every_mark_in_the_panels(tab):
     # Between them these have a leader, an aim of no pull, decks with none and closed chains.
-    for ride, keys, width in [(12, "h" * 19, 1366), (1, "h" * 6, 1366), (3, "q", 390)]:
+    for ride, keys, width in [(12, "h" * 19, 1366), (2, "h" * 8, 1366), (3, "q", 390)]:
         tab.resize(width, 860)
         tab.open_ride(ride)
         tab.press(keys)

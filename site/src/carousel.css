@@ -6,7 +6,7 @@
   -webkit-user-select: none;
 }
 
-#picture { display: block; width: 100%; overflow: visible }
+#picture { --brass: #d9a441; display: block; width: 100%; overflow: visible }
 
 .turn {
   position: absolute;
@@ -46,4 +46,16 @@
 /* The roof is flattened, and the sky that it leaves goes behind the queue. */
 @media (width < 36rem) {
   .carousel { margin-top: calc(var(--width) * -124 / 720) }
+}
+
+/* The picture keeps its own night sky, and leaves the rest of the page to the theme. */
+@media (forced-colors: active) {
+  #picture { overflow: clip; border-radius: var(--radius); background: var(--night); forced-color-adjust: none }
+
+  /* An arrow toward 12 or 6 o'clock lies along the pole, and has to stand out from it. */
+  #picture { --brass: #63451c }
+}
+
+@media (forced-colors: active) and (width < 36rem) {
+  #picture { clip-path: inset(calc(100% * 124 / 880) 0 0) }
 }

@@ -1,5 +1,5 @@
 .spoke { stroke: var(--deck); stroke-width: 1; opacity: 0.28; vector-effect: non-scaling-stroke }
-.collar { fill: #d9a441 }
+.collar { fill: var(--brass) }
 .floor { fill: var(--floor); fill-rule: evenodd; stroke: var(--deck); stroke-width: 1.5 }
 .skirt { fill: color-mix(in oklab, var(--floor) 70%, #161a3c) }
 .pad { fill: var(--deck); stroke: #fff8; stroke-width: 1 }

@@ -27,11 +27,11 @@ h3 { font: 700 1.1rem var(--font-heading) }
 .detail { color: var(--soft); font-size: 0.8rem; text-align: center }
 
 .dial { fill: var(--soft); opacity: 0.55; font: 10px var(--font-heading); text-anchor: middle }
-.home { fill: none; stroke: white; stroke-width: 2 }
+.home { fill: none; stroke: var(--chalk); stroke-width: 2 }
 .closed .home { fill: #8cf0a855; stroke: var(--tone) }
-.gap { stroke: white; stroke-width: 1.5; stroke-dasharray: 2 5; stroke-linecap: round }
+.gap { stroke: var(--chalk); stroke-width: 1.5; stroke-dasharray: 2 5; stroke-linecap: round }
 .leader { stroke: var(--deck); opacity: 0.6 }
-.held { filter: drop-shadow(0 0 4px white) }
+.held { filter: drop-shadow(0 0 4px var(--chalk)) }
 
 .weight {
   fill: var(--deck);
@@ -75,4 +75,9 @@ h3 { font: 700 1.1rem var(--font-heading) }
 
 @media (width < 24rem) {
   .pulls-switch { width: min-content; padding-block: 0; font-size: 0.75rem }
+}
+
+@media (forced-colors: active) {
+  .closed { --tone: var(--chalk) }
+  .dial, .leader { opacity: 1 }
 }

@@ -34,9 +34,9 @@ dt { margin-inline-end: 0.4em; color: var(--deck); font-weight: 700 }
 .deck-pull { filter: drop-shadow(0 0 0.5px var(--night)) drop-shadow(0 0 0.5px var(--night)) }
 
 /* It's thin and hollow, so that a deck's arrow still shows once it has reached its aim. */
-.aim-arrow { --deck: white }
+.aim-arrow { --deck: var(--chalk) }
 .aim-arrow .still, .aim-arrow :global(.shaft) { stroke-width: 1.5; stroke-dasharray: 3 2.5; stroke-linecap: butt }
-.aim-arrow :global(.head) { fill: none; stroke: white }
+.aim-arrow :global(.head) { fill: none; stroke: var(--chalk) }
 
 /* It takes the room of both chains here, with the arrows beside all the words. */
 @media (width < 62rem) {
@@ -45,4 +45,9 @@ dt { margin-inline-end: 0.4em; color: var(--deck); font-weight: 700 }
   .compass { grid-row: 1 / 5; height: 100%; min-height: 6rem; contain: size }
   dl { grid-auto-rows: auto; gap: 0 }
   dl, .likeness, .aim { grid-column: 2 / -1; text-align: start }
+}
+
+@media (forced-colors: active) {
+  .dial { opacity: 1 }
+  .aim-arrow { filter: drop-shadow(0 0 0.5px var(--night)) drop-shadow(0 0 0.5px var(--night)) drop-shadow(0 0 0.5px var(--night)) }
 }

@@ -5,7 +5,7 @@
 .piles { stroke: #33222a; stroke-width: 15; stroke-linecap: round }
 .jetty { fill: #7a5146 }
 .jetty-edge { fill: #513537 }
-.brass { fill: #d9a441 }
+.brass { fill: var(--brass) }
 .shine, .mast { stroke: #ffe6a3; stroke-width: 3; stroke-linecap: round }
 .pennant { fill: var(--top) }
 .panel { fill: #fbeed3 }
@@ -32,4 +32,8 @@
   .roof { transform: translateY(122px) scaleY(0.36) }
   .moon { display: none }
   .firework { translate: 0 140px }
+}
+
+@media (forced-colors: active) {
+  .shine { display: none }
 }
