@@ -68,9 +68,22 @@ class Tab:
         self.click(f"[aria-label^='Ride {number}:']")
         self.expect(".brief .eyebrow", [f"Ride {number}"])
 
-    def resize(self, width, height, pixel_ratio=1):
+    def resize(self, width, height, has_touch=False):
+        """A touch screen has larger buttons, and its scroll bar takes no room."""
+        self.call("Emulation.setTouchEmulationEnabled", enabled=has_touch)
         self.call("Emulation.setDeviceMetricsOverride", width=width, height=height,
-                  deviceScaleFactor=pixel_ratio, mobile=False)
+                  deviceScaleFactor=1, mobile=has_touch)
+
+    def tap(self, selector):
+        """Scrolls to an element, and touches whatever is at its middle."""
+        x, y = self.run(f"""(it => {{
+          it.scrollIntoView({{block: "center"}})
+          const box = it.getBoundingClientRect()
+          return [box.x + box.width / 2, box.y + box.height / 2]
+        }})(document.querySelector({selector!r}))""")
+        self.settle()
+        self.call("Input.dispatchTouchEvent", type="touchStart", touchPoints=[{"x": x, "y": y}])
+        self.call("Input.dispatchTouchEvent", type="touchEnd", touchPoints=[])
 
     def set_media(self, **features):
         """Motion is always reduced, so that nothing is measured on its way."""
@@ -105,15 +118,16 @@ def new_profile():
 
 
 @contextlib.contextmanager
-def opened(profile):
-    """Gives a tab in a browser that's killed when the block ends."""
+def opened(profile, font=16):
+    """Gives a tab in a browser that's killed when the block ends. `font` is its setting, in pixels."""
     if not CHROMIUM:
         sys.exit("Chromium wasn't found on PATH, or by CHROME_PATH")
 
     (its_in, requests), (replies, its_out) = os.pipe(), os.pipe()
     browser = subprocess.Popen(
         ["bash", "-c", f'exec "$@" 3<&{its_in} 4>&{its_out}', "-", CHROMIUM, "--headless",
-         "--no-sandbox", "--remote-debugging-pipe", f"--user-data-dir={profile}"],
+         "--no-sandbox", "--remote-debugging-pipe", f"--user-data-dir={profile}",
+         f"--blink-settings=defaultFontSize={font}"],
         pass_fds=(its_in, its_out), start_new_session=True, stderr=subprocess.DEVNULL)
     os.close(its_in)
     os.close(its_out)
