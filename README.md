@@ -68,6 +68,10 @@ open another. A new player is offered rides 1 to 13, and one more as each myster
 - No deck hides an animal, and from 320 pixels wide the ticket covers no mount, animal or control.
 - At 390 by 800, the queue, the decks, both chains and the buttons are in view together, and Deck
   pulls, Bookmark and Go back are one press away. At 1366 by 860, all three panels are in view.
+- With the browser's font at 16 to 24 pixels, and from 320 pixels wide, every button holds its words,
+  and Start is at least 44 pixels each way. Nothing is cut off at the side, and no button covers
+  another, or the middle of a mount. The text grows with the font, and the page may then scroll down,
+  but never sideways. Where a large font leaves no room for it beside the tools, Start goes below them.
 - While the page is taller than the window, a touch that would turn a deck, and sets off more up or
   down than sideways, scrolls the page and changes nothing in the ride. One that sets off sideways
   turns the deck, wherever it goes next. Its first ten pixels decide. Taps, carrying an animal, the

@@ -141,12 +141,34 @@ dialog h2 { margin-inline-end: auto; color: var(--gold); font: 700 1.6rem var(--
 
 /* The tools give up some width here, so that Start has room for its words. */
 @media (width < 24rem) {
-  .tools button { padding-inline: 0.25rem; font-size: 0.875rem }
+  .tools button { padding-inline: 0.25rem }
   .tools button.icon { width: 2rem; min-width: 0 }
 }
 
-@media (width < 22rem) {
+/* Smaller words go by the width in pixels, or a larger font would shrink them. */
+@media (width < 384px) {
+  .tools button { font-size: 0.875rem }
+}
+
+@media (width < 352px) {
   .sign h1 { font-size: 1rem }
+}
+
+/* Only a large font makes a phone this narrow. What shared a row has its own, and the page scrolls. */
+@media (width < 20rem) {
+  .fair { grid-template: "sign" "brief" "queue" "stage" "gauges" 1fr "tools" "launch" / minmax(0, 1fr) }
+  .sign { flex-wrap: wrap; gap: 0.25rem 0.7rem }
+  .sign nav { flex: 1; gap: 0.25rem }
+  .sign nav button { flex: 1 0 auto; min-width: 2rem; padding-inline: 0.25rem }
+  .sign nav button.icon { width: auto }
+  .tools { grid-area: tools; flex-wrap: wrap }
+  .tools button { flex-grow: 1 }
+  dialog { padding-inline: 1rem }
+  dialog header { flex-wrap: nowrap }
+}
+
+@media (width < 15rem) {
+  .tools button.icon { flex-basis: 30% }
 }
 
 /* A high-contrast theme recolors the panels, but not what's drawn on them. */

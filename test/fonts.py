@@ -48,6 +48,11 @@ FAULTS = """(() => {
     }
   }
 
+  for (const ticket of all(".ticket")) {
+    const under = all(".mount, .plate, button:not(:is(.ticket, dialog) *)").find(it => overlaps(box(it), box(ticket)))
+    if (under) faults.add(`the ticket covers "${name(under)}"`)
+  }
+
   const start = box(document.querySelector(".start"))
   if (Math.min(start.width, start.height) < 44) faults.add(`Start is ${start.width} by ${start.height}`)
   return [...faults]
@@ -80,10 +85,11 @@ def screens(tab):
     assert all(reading.startswith("Would be") for reading in tab.texts(".reading"))
     yield "a preview"
     tab.click(".pulls-switch")
-    yield "Deck pulls"
-    tab.click(".pulls-switch")
+    yield "Deck pulls in a preview"
     tab.pass_ride()
-    yield "the ticket"
+    assert "between 11 and 12 o'clock" in tab.texts(".direction")
+    yield "the ticket, and the longest direction"
+    tab.click(".pulls-switch")
     tab.click(".bookmark-opener")
     yield "the bookmark's popover"
     tab.click("[aria-label='All rides']")

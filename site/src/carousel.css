@@ -13,7 +13,8 @@
   right: 0.6%;
   display: grid;
   place-items: center;
-  width: max(7.2%, 2.1rem);
+  /* It grows with the font only as far as it's clear of the mount beside it. */
+  width: clamp(7.2%, 2.1rem, 11%);
   min-height: 0;
   aspect-ratio: 1;
   padding: 0;
@@ -27,7 +28,7 @@
 
 .turn.clockwise { right: auto; left: 0.6% }
 .turn:hover { background: var(--floor); color: white }
-.turn :global(svg) { width: 1.35rem; height: 1.35rem }
+.turn :global(svg) { width: min(1.35rem, 7vw); height: auto }
 
 .brake { fill: transparent; cursor: pointer }
 .spinning .turn { opacity: 0.25 }
@@ -39,13 +40,17 @@
     --width: min(100%, max(60dvh, 29rem) * 720 / 880);
     width: var(--width);
     /* The ticket needs this much below the bottom deck, however small the jetty is there. */
-    margin-bottom: max(0px, 2.8rem - var(--width) * 92 / 720);
+    margin-bottom: max(0px, var(--ticket-room, 2.8rem) - var(--width) * 92 / 720);
   }
 }
 
 /* The roof is flattened, and the sky that it leaves goes behind the queue. */
 @media (width < 36rem) {
   .carousel { margin-top: calc(var(--width) * -124 / 720) }
+}
+
+@media (width < 20rem) {
+  .carousel { --ticket-room: 5.2rem }
 }
 
 /* The picture keeps its own night sky, and leaves the rest of the page to the theme. */

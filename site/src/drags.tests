@@ -1,6 +1,8 @@
 import test_tabs { BrowserTab, css, open_blank_tab, open_tab, wait }
 import ./layout { mount_point }
-import ./player { choose, contents, mount, notice, open_phone, picture, readings, seat, third_start, tile }
+import ./player {
+  choose, contents, mount, notice, open_phone, picture, readings, seat, third_start, tile,
+}
 
 with test_tabs
 

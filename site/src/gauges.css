@@ -57,10 +57,10 @@ h3 { font: 700 1.1rem var(--font-heading) }
 }
 
 @media (width < 62rem) {
-  .gauges { grid-template-columns: 1fr 1fr; gap: 0.4rem }
+  .gauges { grid-template-columns: repeat(2, minmax(0, 1fr)); gap: 0.4rem }
   .gauge { padding: 0.4rem 0.55rem }
   h3 { font-size: 0.85rem }
-  .reading { font-size: 0.72rem; white-space: nowrap }
+  .reading { font-size: 0.72rem }
   .chain { max-height: 16dvh; min-height: 6.5rem; margin-block: 0.1rem }
   .detail, .short .weight, .short .leader { display: none }
   .dial, .weight { font-size: 17px }
@@ -74,7 +74,17 @@ h3 { font: 700 1.1rem var(--font-heading) }
 }
 
 @media (width < 24rem) {
-  .pulls-switch { width: min-content; padding-block: 0; font-size: 0.75rem }
+  .pulls-switch { width: min-content; padding-block: 0 }
+}
+
+@media (width < 384px) {
+  .pulls-switch { font-size: 0.75rem }
+}
+
+/* A reading goes below its title, and the panels stay side by side for as long as it fits there. */
+@media (width < 20rem) {
+  .gauges { grid-template-columns: repeat(auto-fit, minmax(6.5rem, 1fr)) }
+  .gauge { grid-template: auto auto minmax(6rem, 1fr) / minmax(0, 1fr); padding-inline: 0.45rem }
 }
 
 @media (forced-colors: active) {

@@ -59,7 +59,12 @@
 }
 
 @media (width < 24rem) {
+  .start { line-height: 1 }
   .start :global(svg) { display: none }
+}
+
+@media (width < 20rem) {
+  .ticket { flex-direction: column; gap: 0.2rem; text-align: center }
 }
 
 @media (prefers-reduced-motion: no-preference) {

@@ -23,3 +23,8 @@ header button { flex: none }
 .tile b { font: 700 1.6rem / 1.1 var(--font-heading) }
 .tile :global(.award) { position: absolute; top: 0.9rem; right: 0.6rem; font-size: 0.75rem }
 .passed { background: #15717f77 }
+
+@media (width < 20rem) {
+  .picker header { display: grid; grid-template-columns: 1fr auto; row-gap: 0.2rem }
+  .tally { order: 1; text-align: start }
+}

@@ -47,6 +47,13 @@ dt { margin-inline-end: 0.4em; color: var(--deck); font-weight: 700 }
   dl, .likeness, .aim { grid-column: 2 / -1; text-align: start }
 }
 
+/* The longest direction needs the whole width here, so the arrows go above the words. */
+@media (width < 20rem) {
+  .pulls { grid-template-columns: 1fr auto }
+  .compass { grid-area: 2 / 1 / auto / -1 }
+  dl, .likeness, .aim { grid-column: 1 / -1 }
+}
+
 @media (forced-colors: active) {
   .dial { opacity: 1 }
   .aim-arrow { filter: drop-shadow(0 0 0.5px var(--night)) drop-shadow(0 0 0.5px var(--night)) drop-shadow(0 0 0.5px var(--night)) }
