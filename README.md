@@ -6,18 +6,19 @@ in an idea, and then mystery rides, up to number 999, which are made from their 
 
 It's written in Stet, as HTML and SVG. Stet's pages are experimental, and this one has been tried
 only in Chromium. These commands need Node 22.15 or later, and the tests need Chromium too.
-The script that kills a browser needs Python 3.
+The scripts in test/, which drive a real browser, need Python 3.
 
     stet run --watch    # serves it at http://127.0.0.1:8080
     stet prove          # proves the claims
-    stet test           # runs the tests, and with --scripts kills a real browser too
+    stet test           # runs the tests, and with --scripts those in test/ too
     stet release        # writes the site to site/dist
 
 ## How to play
 
 - Drag an animal to a mount, or press one and then the other. Two animals that want one mount trade
   places. Drag one off the carousel, or press its place in the queue, to call it back.
-- Turn a deck by dragging it round, or with the arrows beside it.
+- Turn a deck by dragging it round, or with the arrows beside it. If the page scrolls, set off
+  sideways with your finger, since a swipe up or down scrolls it.
 - Two panels lay the animals' pulls head to tail. When everyone is aboard and both chains are
   closed, start the ride. You can start an unbalanced one too, and watch it lurch.
 - A third, Deck pulls, adds up each deck. In a narrow or short window, a button at the top puts it in
@@ -211,9 +212,18 @@ them from both copies after a rollback. It all comes to about 0.75 MB for all 99
 - That Bookmark changes nothing else, how long a bookmark lasts, when Go back is disabled, and that
   one Undo takes it back. The model has bookmarks too.
 - A press reaches the animal that's drawn in front. It isn't a drag until it has gone ten pixels.
+- That a press goes through any tooltip, in each layout.
+- Whether a touch on a deck scrolls or turns it. That's tried in twelve directions, with Chromium's
+  emulated touch, and not on a real phone.
+- Large text. test/fonts.py measures each screen with fonts of 16, 17, 20 and 24 pixels, in a dozen
+  widths. That the text keeps up with the font is checked only on a phone. A drawing's numerals and
+  labels grow with the drawing, and not with the font.
+- High contrast. test/contrast.py measures each kind of mark in Chromium's own light and dark themes.
+  A theme with other colors isn't tried.
 - A tab that has missed another's save, as a frozen one does, catches up before its next step.
 - Crashes. test/crash.py kills a real Chromium, and saving.tests plays one after each kind of step.
-- A full storage, two tabs that save at once, an earlier version's game and one that can't be read.
+- A full storage and its warning, two tabs that save at once, an earlier version's game and one that
+  can't be read.
 - That the game fits a phone, with rides 1 to 13, and that the ticket is clear of it in windows of 48
   sizes. Both are measured in Chromium alone. A shorter phone still has to scroll.
 - All that's drawn or worded: the chains and their labels, Deck pulls, the size of a gap, the
