@@ -99,6 +99,15 @@ The brief left these open, so they were decided here:
 - Bookmark notes what the tab shows, even if that tab has missed another's save.
 - Two animals of one weight that have traded places aren't as bookmarked, just as that's a move.
 
+## Known limits
+
+- The letter keys do nothing on a Russian layout.
+- With reduced motion, the organ plays only the waltz's first beat.
+- A swipe down from a deck may start a phone's pull-to-refresh, which hasn't been tried.
+- With a large font on a phone, Tab reaches Start before the tools above it.
+- A drawing's numerals and labels grow with the drawing, and not with the font.
+- The pointer can't rest on a tooltip to keep it open.
+
 ## What's proved
 
 Moves, as the page makes them (`Attempt.after`, `Ride.after` and `Ride.play`):
