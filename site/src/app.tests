@@ -1,6 +1,7 @@
-import test_tabs { BrowserTab, css, open_blank_tab, open_tab, wait }
+import test_tabs { BrowserTab, css, open_tab, wait }
 import ./player {
-  choose, contents, notice, open_phone, open_wide, press_keys, readings, ticket, unsaved,
+  Device, choose, contents, notice, on_ride, open_game, phone, press_keys, readings, ticket,
+  unsaved, wide,
 }
 
 with test_tabs
@@ -47,8 +48,7 @@ fn expect_in_view(tab: BrowserTab) {
 }
 
 test "on a phone, the fullest ride's queue, decks, chains and buttons are in view together" {
-  tab = open_tab("/")
-  tab.resize(390, 800)
+  tab = open_game(device: Device { window: (390, 800) })
   choose(tab, 12)
   expect tab.count(css(".place")) == 8
   expect_in_view(tab)
@@ -69,12 +69,8 @@ fn expect_uncrowded(tab: BrowserTab) {
 // storage adds its warning.
 test "on a phone, every kind of ride stays in view as it's seated and started" {
   set_time_limit(120s)
-  tab = open_blank_tab()
   (has_touch, is_full) = each((false, false), (true, false), (true, true))
-  if has_touch { tab.add_touch_screen() }
-  tab.resize(390, 800)
-  tab.set_reduced_motion(true)
-  tab.visit("/")
+  tab = open_game(device: Device { window: (390, 800), has_touch, reduces_motion: true })
   tab.set_storage_full(is_full)
   for number in 1..=13 {
     if number > 1 { choose(tab, number) }
@@ -93,10 +89,8 @@ test "on a phone, every kind of ride stays in view as it's seated and started" {
 
 test "on a phone, Bookmark and Go back are one press away, and leave Start room for its words" {
   set_time_limit(120s)
-  (tab, width) = (open_blank_tab(), each(320, 390))
-  if each(false, true) { tab.add_touch_screen() }
-  tab.resize(width, 800)
-  tab.visit("/")
+  (width, has_touch) = (each(320, 390), each(false, true))
+  tab = open_game(device: Device { window: (width, 800), has_touch })
   start = tab.bounding_box(css(".start"))
   expect start.height == 44.0 and not tab.overflows_horizontally(css(".start"))
   for (label, said) in [("Bookmark", "Bookmarked."), ("Go back", "Back at your bookmark.")] {
@@ -113,8 +107,7 @@ test "on a phone, Bookmark and Go back are one press away, and leave Start room 
 
 test "in a small window, one press puts the decks' pulls in the chains' place, and one puts them back" {
   (width, height) = each((390, 800), (1366, 650))
-  tab = open_tab("/")
-  tab.resize(width, height)
+  tab = open_game(device: Device { window: (width, height) })
   choose(tab, 12)
   for keys in ["h", "g"] { tab.press(keys) }
   start = tab.bounding_box(css(".start"))
@@ -127,8 +120,7 @@ test "in a small window, one press puts the decks' pulls in the chains' place, a
 }
 
 test "at 1366 by 860, all three panels and the buttons stay in view through a clue and a verdict" {
-  tab = open_wide()
-  tab.set_reduced_motion(true)
+  tab = open_game(device: Device { ..wide, reduces_motion: true })
   choose(tab, each(3, 12))
   for keys in ["h", "g"] { tab.press(keys) }
   boxes = tab.bounding_boxes(css(".gauge, .pulls, .queue, .verdict, .start, .tools"))
@@ -140,7 +132,7 @@ test "at 1366 by 860, all three panels and the buttons stay in view through a cl
 }
 
 test "on a phone whose storage is full, the warning leaves Undo, Redo and Start to be tapped" {
-  tab = open_phone(390, 800, 3)
+  tab = open_game(saved: on_ride(3), device: phone(390, 800))
   tab.set_storage_full(true)
   press_keys(tab, "q q q s s s s")
   expect tab.is_visible(unsaved) and tab.bounding_box(css("html")).height == 800.0
@@ -162,7 +154,7 @@ table Stored | button: Str                   | warning: Str {
 test "whatever had no room, the page says so once, in its own layout and clear of every control" {
   set_time_limit(120s)
   ((width, height), stored) = (each((390, 800), (1366, 860)), each(Stored.all))
-  tab = open_phone(width, height, 12)
+  tab = open_game(saved: on_ride(12), device: phone(width, height))
   tab.set_storage_full(true)
   tab.tap(stored.button)
   expect tab.screen().lines().filter(line => line.contains("saved")) == [stored.warning]

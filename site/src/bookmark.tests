@@ -1,6 +1,8 @@
 // Bookmark and Go back, as a player meets them. game.tests has them in its model too.
 import test_tabs { BrowserTab, css, open_tab }
-import ./player { contents, mount, notice, open_wide, press_keys, pulls, readings, verdict }
+import ./player {
+  contents, mount, notice, on_ride, open_game, press_keys, pulls, readings, verdict, wide,
+}
 import ./saving { choose, stars }
 
 with test_tabs
@@ -8,19 +10,12 @@ with test_tabs
 // Ride 3's chains, once its top deck has gone three steps clockwise.
 const top_turned: List<Text> = ["Off by 13.86", "Off by 27.71"]
 
-fn open_ride(number: Int) -> BrowserTab {
-  tab = open_wide()
-  tab.set_frame_rate(4)
-  choose(tab, number)
-  tab
-}
-
 fn press_buttons(tab: BrowserTab, targets: [Text]) {
   for target in targets { tab.press_in(target, "enter") }
 }
 
 test "Go back is disabled until there's a bookmark and a change, and Bookmark isn't a step" {
-  tab = open_ride(3)
+  tab = open_game(saved: on_ride(3), device: wide)
   before = tab.screen()
   tab.press("r")
   expect tab.is_disabled("Go back") and tab.screen() == before
@@ -31,7 +26,7 @@ test "Go back is disabled until there's a bookmark and a change, and Bookmark is
 }
 
 test "Go back turns every deck back, in one step for Undo" {
-  tab = open_ride(3)
+  tab = open_game(saved: on_ride(3), device: wide)
   press_keys(tab, "q q q b a a x")
   expect readings(tab) == ["Off by 15.59", "Off by 31.53"]
   tab.click("Go back")
@@ -44,7 +39,7 @@ test "Go back turns every deck back, in one step for Undo" {
 }
 
 test "Go back reaches past a Reset and is saved, but a reload drops the bookmark" {
-  tab = open_ride(1)
+  tab = open_game(saved: on_ride(1), device: wide)
   press_buttons(tab, ["Pick up whale 6", mount("middle-8")])
   tab.press("b")
   press_buttons(tab, ["Reset", "Go back"])
@@ -57,7 +52,7 @@ test "Go back reaches past a Reset and is saved, but a reload drops the bookmark
 }
 
 test "Go back withdraws the verdict and can earn gold, and Bookmark leaves the ticket" {
-  tab = open_ride(1)
+  tab = open_game(saved: on_ride(1), device: wide)
   press_buttons(tab, ["Pick up whale 6", mount("middle-8"), "Pick up squid 3", mount("top-4")])
   press_buttons(tab, ["Pick up crab 1", mount("bottom-1"), "Bookmark"])
   press_buttons(tab, [mount("top-4"), mount("bottom-1"), "Start the ride"])
@@ -71,7 +66,7 @@ test "Go back withdraws the verdict and can earn gold, and Bookmark leaves the t
 }
 
 test "a new bookmark replaces the old, and opening a ride drops it only if that's another" {
-  tab = open_ride(3)
+  tab = open_game(saved: on_ride(3), device: wide)
   press_keys(tab, "b q q q b")
   press_buttons(tab, ["Reset", "Go back"])
   expect readings(tab) == top_turned
@@ -86,7 +81,7 @@ test "a new bookmark replaces the old, and opening a ride drops it only if that'
 }
 
 test "a bookmark belongs to its tab, and outlasts another's Reset" {
-  (first, second) = (open_ride(3), open_tab("/"))
+  (first, second) = (open_game(saved: on_ride(3), device: wide), open_tab("/"))
   press_keys(first, "q q q b")
   press_buttons(second, ["Reset"])
   expect [first, second].all(tab => readings(tab) == ["Off by 13.54", "Off by 28.51"])
@@ -96,7 +91,7 @@ test "a bookmark belongs to its tab, and outlasts another's Reset" {
 }
 
 test "Bookmark leaves an animal in hand and a clue's move on offer, and Go back takes both" {
-  tab = open_ride(1)
+  tab = open_game(saved: on_ride(1), device: wide)
   tab.press("h")
   press_buttons(tab, ["Pick up crab 1", "Bookmark"])
   press_keys(tab, "b r")
@@ -111,7 +106,7 @@ test "Bookmark leaves an animal in hand and a clue's move on offer, and Go back 
 }
 
 test "Bookmark leaves the ride spinning, and the browser's key for a reload isn't Go back" {
-  tab = open_ride(3)
+  tab = open_game(saved: on_ride(3), device: wide)
   press_keys(tab, "g b")
   expect tab.count(css(".spinning")) == 1
   press_keys(tab, "q ctrl+r")
@@ -119,7 +114,7 @@ test "Bookmark leaves the ride spinning, and the browser's key for a reload isn'
 }
 
 test "the help tells of the bookmark and its keys" {
-  tab = open_wide()
+  tab = open_game(device: wide)
   tab.press("?")
   for phrase in ["Bookmark (B)", "Go back (R)"] { expect tab.has_text(css(".help"), phrase) }
 }

@@ -1,7 +1,8 @@
-import test_tabs { BrowserTab, css, open_blank_tab, open_tab, wait }
+import test_tabs { BrowserTab, css, open_tab, wait }
 import ./layout { mount_point }
 import ./player {
-  choose, contents, mount, notice, open_phone, picture, readings, seat, third_start, tile,
+  Device, choose, contents, game_key, mount, notice, on_ride, open_game, phone, picture, readings,
+  seat, third_start, tile,
 }
 
 with test_tabs
@@ -82,9 +83,7 @@ test "a deck is dragged round by its rim, and settles on the nearest hour" {
 
 test "a finger drags an animal, and an interrupted touch moves nothing" {
   set_time_limit(120s)
-  tab = open_blank_tab()
-  tab.add_touch_screen()
-  tab.visit("/")
+  tab = open_game(device: Device { has_touch: true })
   seat(tab, "crab 1", "top-3")
 
   tab.finger_down(picture, 256.0, 275.0)
@@ -150,23 +149,22 @@ table Pressed | target: Str         | x: F64 | y: F64 {
 
 // What the page says and saves after one press, on the game in `saved`.
 fn outcome(tab: BrowserTab, saved: Text?, pressed: Pressed, has_crab: Bool, slip: Point) -> Text {
-  tab.store(:local, "sea-carousel", saved)
+  tab.store(:local, game_key, saved)
   tab.reload()
   if has_crab { tab.press_in("Pick up crab 1", "enter") }
   scale = if pressed == :queue { 1.0 } else { width / tab.bounding_box(picture).width }
   press_and_slip(tab, css(pressed.target), vec2(pressed.x, pressed.y), slip * scale)
-  "{notice(tab)} {tab.stored(:local, "sea-carousel") else ""}"
+  "{notice(tab)} {tab.stored(:local, game_key) else ""}"
 }
 
 // The picture is smallest on a phone, so that's where a slip goes furthest.
 test "a press that slips by nine pixels does just what a steady one does" {
   set_time_limit(120s)
   (pressed, has_crab) = (each(Pressed.all), each(false, true))
-  tab = open_tab("/")
-  tab.resize(360, 900)
+  tab = open_game(device: Device { window: (360, 900) })
   seat(tab, "whale 6", "top-3")
   tab.press("a")
-  saved = tab.stored(:local, "sea-carousel")
+  saved = tab.stored(:local, game_key)
   steady = outcome(tab, saved, pressed, has_crab, vec2(0.0, 0.0))
   for slip in [vec2(0.0, -9.0), vec2(-6.4, 6.4)] {
     expect outcome(tab, saved, pressed, has_crab, slip) == steady
@@ -175,10 +173,7 @@ test "a press that slips by nine pixels does just what a steady one does" {
 
 test "a tap that slips counts once, and a finger can still drag to the very next mount" {
   set_time_limit(120s)
-  tab = open_blank_tab()
-  tab.add_touch_screen()
-  tab.resize(340, 900)
-  tab.visit("/")
+  tab = open_game(device: Device { window: (340, 900), has_touch: true })
   seat(tab, "whale 6", "top-3")
   tab.finger_down(picture, 240.0, 262.0)
   tab.finger_move(picture, 230.0, 252.0)
@@ -221,7 +216,7 @@ fn swipe(tab: BrowserTab, from: Point, through: [Point]) -> F64 {
 const middle_five = mount_point(:middle, 5.0)
 
 test "on a short phone, a swipe up from a deck scrolls the page, and one sideways turns the deck" {
-  tab = open_phone(375, 553, 3)
+  tab = open_game(saved: on_ride(3), device: phone(375, 553))
   distance = swipe(tab, middle_five, [middle_five - vec2(0.0, 150.0 * pixel(tab))])
   expect readings(tab) == third_start and tab.is_disabled("Undo") and distance > 100.0
 
@@ -232,14 +227,14 @@ test "on a short phone, a swipe up from a deck scrolls the page, and one sideway
 }
 
 test "where the page fits, a swipe up still turns the deck" {
-  tab = open_phone(390, 800, 3)
+  tab = open_game(saved: on_ride(3), device: phone(390, 800))
   expect swipe(tab, middle_five, [middle_five - vec2(0.0, 150.0 * pixel(tab))]) == 0.0
   expect readings(tab) == ["Off by 2.93", "Off by 10.64"]
   expect notice(tab) == "Turned the middle deck 5 steps counterclockwise."
 }
 
 test "on a short phone, a finger carries an animal down from the queue, and up a deck" {
-  tab = open_phone(375, 553, 1)
+  tab = open_game(saved: on_ride(1), device: phone(375, 553))
   tab.finger_down("Pick up whale 6", 20.0, 20.0)
   tab.finger_move(picture, -222.0, 522.0)
   tab.finger_up()
@@ -260,9 +255,7 @@ table Hold | x: F64 | y: F64 {
 }
 
 // What's saved, and all that the page says, which includes any animal in hand.
-fn standing(tab: BrowserTab) -> Text {
-  "{tab.stored(:local, "sea-carousel") else ""} {tab.screen()}"
-}
+fn standing(tab: BrowserTab) -> Text { "{tab.stored(:local, game_key) else ""} {tab.screen()}" }
 
 // The hours at which a finger sets off. 1.4 is just upright of the diagonal, and 1.6 just sideways.
 const upright_headings = [0.0, 1.4, 4.6, 6.0, 7.4, 10.6]
@@ -279,7 +272,8 @@ fn dogleg(tab: BrowserTab, from: Point, heading: F64) -> List<Point> {
 
 test "on a page that scrolls, a touch that sets off up or down a deck scrolls, and changes nothing" {
   set_time_limit(120s)
-  (tab, hold) = (open_phone(375, 553, 4), each(Hold.all))
+  hold = each(Hold.all)
+  tab = open_game(saved: on_ride(4), device: phone(375, 553))
   if hold == :in_hand { tab.tap(css(".place:first-child")) }
   (from, before) = (vec2(hold.x, hold.y), standing(tab))
   for heading in upright_headings {
@@ -292,7 +286,7 @@ test "on a page that scrolls, a touch that sets off up or down a deck scrolls, a
 test "any other touch on a deck turns it just as the mouse does, and doesn't scroll" {
   set_time_limit(120s)
   (hold, fits) = (each(Hold.all), each(false, true))
-  tab = open_phone(375, if fits { 800 } else { 553 }, 4)
+  tab = open_game(saved: on_ride(4), device: phone(375, if fits { 800 } else { 553 }))
   from = vec2(hold.x, hold.y)
   for heading in if fits { upright_headings } else { sideways_headings } {
     if hold == :in_hand { tab.press_in(css(".place:first-child"), "enter") }
@@ -312,7 +306,7 @@ test "any other touch on a deck turns it just as the mouse does, and doesn't scr
 
 // Some phones take a touch over to scroll before it has gone ten pixels.
 test "an animal stays in hand when the browser takes a touch on a rim to scroll" {
-  tab = open_phone(375, 553, 4)
+  tab = open_game(saved: on_ride(4), device: phone(375, 553))
   tab.tap(css(".place:first-child"))
   before = standing(tab)
   tab.finger_down(picture, 65.0, 568.0)

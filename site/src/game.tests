@@ -2,8 +2,8 @@
 // keys, with the sound off, so that it can run in the simulated browser, which is much quicker.
 import math { tau }
 import random { Rng }
-import test_tabs { BrowserTab, css, open_blank_tab, open_tab }
-import ./player { contents, mount, says_helped, ticket, tile, verdict }
+import test_tabs { BrowserTab, css, open_tab }
+import ./player { contents, mount, open_game, says_helped, seat, ticket, tile, verdict }
 
 with test_tabs
 
@@ -269,9 +269,7 @@ fn expect_same(tab: BrowserTab, window: Window, model: Model) {
 }
 
 fn compare(plays: [Step]) {
-  first = open_blank_tab()
-  first.store(:device, "sea-carousel-sound", "false")
-  first.visit("/")
+  first = open_game()
   tabs = [first, open_tab("/")]
   var model = Model {}
   for play in plays {

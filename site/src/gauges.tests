@@ -1,5 +1,5 @@
-import test_tabs { BrowserTab, css, open_blank_tab, open_tab }
-import ./player { choose, contents, mount, readings, seat }
+import test_tabs { BrowserTab, css, open_tab }
+import ./player { choose, contents, mount, open_game, readings, seat }
 
 with test_tabs
 
@@ -85,9 +85,7 @@ const nearest_miss = `{"last_ride":8,"records":[{"ride":8,"turns":[0,0,11],"seat
   + `{"deck":"middle","mount":10},{"deck":"top","mount":5}]}]}`
 
 test "a gap that's too small to see is still shown as a gap" {
-  tab = open_blank_tab()
-  tab.store(:local, "sea-carousel", nearest_miss)
-  tab.visit("/")
+  tab = open_game(saved: nearest_miss)
   expect readings(tab) == ["Off by 3.25", "Off by 0.04"] and tab.count(css(".closed")) == 0
 }
 

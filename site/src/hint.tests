@@ -2,7 +2,7 @@ import test_tabs { BrowserTab, css, open_tab, wait }
 import ./attempt { Step, played }
 import ./gauges { tip_of }
 import ./labels { expect_drawn_apart }
-import ./player { choose, mount, notice, open_wide, pulls, readings, seat, verdict }
+import ./player { Device, choose, mount, notice, open_game, pulls, readings, seat, verdict, wide }
 import ./puzzle { Plan, solved }
 import ./tour { RideNumber }
 
@@ -88,8 +88,7 @@ fn shown_aim(tab: BrowserTab) -> Text { tab.texts(css(".aim")).join("") }
 
 test "twenty presses solve the fullest ride, with a clue before each move" with test_tabs {
   set_time_limit(120s)
-  tab = open_wide()
-  tab.set_frame_rate(4)
+  tab = open_game(device: Device { ..wide, skips_frames: true })
   choose(tab, 12)
   before = pulls(tab)
   tab.click("Hint")
@@ -110,7 +109,7 @@ test "twenty presses solve the fullest ride, with a clue before each move" with 
 }
 
 test "the aim is drawn to the decks' scale, or as a ring if it's no pull" with test_tabs {
-  tab = open_wide()
+  tab = open_game(device: wide)
   seat(tab, "squid 3", "top-4")
   tab.press("h")
   expect notice(tab) == "Clue: try whale 6 on the middle deck. Aim for no pull."
@@ -126,7 +125,7 @@ type Change = turn | there_and_back | seat | undo | redo | other_tab
 
 test "any change to the ride makes it Hint again, and leaves the aim" with test_tabs {
   set_time_limit(120s)
-  (tab, other) = (open_wide(), open_tab("/"))
+  (tab, other) = (open_game(device: wide), open_tab("/"))
   for keys in ["q", "q", "ctrl+z", "h"] { tab.press(keys) }
   aim = shown_aim(tab)
   expect button(tab) == "Show me" and aim != ""
@@ -143,14 +142,14 @@ test "any change to the ride makes it Hint again, and leaves the aim" with test_
 }
 
 test "Show me outlasts a verdict, a refused move and an animal in hand" with test_tabs {
-  tab = open_wide()
+  tab = open_game(device: wide)
   for keys in ["h", "g"] { tab.press(keys) }
   for target in ["Pick up crab 1", mount("middle-2"), "Show me"] { tab.click(target) }
   expect notice(tab) == "Hint: Seated whale 6 on the middle deck at 6 o’clock."
 }
 
 test "Reset, another ride and a reload each take the clue away" with test_tabs {
-  tab = open_wide()
+  tab = open_game(device: wide)
   for keys in ["q", "h"] { tab.press(keys) }
   match each(0..3) {
     0 => tab.click("Reset")

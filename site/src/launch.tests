@@ -1,7 +1,7 @@
 import json
-import test_tabs { BrowserTab, css, open_blank_tab, open_tab, wait }
+import test_tabs { BrowserTab, css, open_tab, wait }
 import ./attempt { finished }
-import ./player { choose, contents, mount, seat, solve_first_ride, verdict }
+import ./player { Device, choose, contents, mount, open_game, seat, solve_first_ride, verdict }
 import ./progress { Progress }
 
 with test_tabs
@@ -86,18 +86,15 @@ test "a ride that pulls and rocks is seen to shift and tip" {
   expect tab.count(css(`.machine[transform*="0.0 0.0)"], .machine[transform*="0.0 -0.0)"]`)) == 0
 }
 
-// A touch screen has larger buttons, so this is tried with and without one.
-fn pass_fullest_ride(width: Int, height: Int) -> BrowserTab {
+fn fullest_ride_balanced() -> Text {
   var game = Progress()
   game.remember(finished(12))
-  tab = open_blank_tab()
-  tab.store(:local, "sea-carousel", json.encode(game))
-  if each(false, true) { tab.add_touch_screen() }
-  tab.set_reduced_motion(true)
-  tab.resize(width, height)
-  tab.visit("/")
-  tab.click("Start the ride")
-  tab
+  json.encode(game)
+}
+
+// A touch screen has larger buttons, so this is tried with and without one.
+fn each_screen(width: Int) -> Device {
+  Device { window: (width, 800), has_touch: each(false, true), reduces_motion: true }
 }
 
 fn is_under_ticket(tab: BrowserTab, selector: Str) -> Bool {
@@ -106,7 +103,8 @@ fn is_under_ticket(tab: BrowserTab, selector: Str) -> Bool {
 }
 
 test "on a phone, the ticket covers no mount, animal or control, and opens the next ride" {
-  tab = pass_fullest_ride(each(320, 340, 390), 800)
+  tab = open_game(saved: fullest_ride_balanced(), device: each_screen(each(320, 340, 390)))
+  tab.click("Start the ride")
   expect tab.count(css(".mount")) == 36 and tab.count(css(".rider")) == 11
   expect not is_under_ticket(tab, ".mount, .rider, button:not(.ticket button)")
   tab.click("Next ride")
@@ -117,7 +115,8 @@ test "on a phone, the ticket covers no mount, animal or control, and opens the n
 // sides of each change of layout.
 test "in any window, the ticket is clear of the decks, the controls and the panels" {
   set_time_limit(120s)
-  tab = pass_fullest_ride(320, 800)
+  tab = open_game(saved: fullest_ride_balanced(), device: each_screen(320))
+  tab.click("Start the ride")
   for width in [320, 359, 360, 430, 575, 576, 820, 991, 992, 1100, 1366, 1920] {
     for height in [360, 640, 800, 1100] {
       tab.resize(width, height)

@@ -1,5 +1,5 @@
-import test_tabs { css, open_blank_tab, open_tab }
-import ./player { choose, contents, notice, seat, solve_first_ride, verdict }
+import test_tabs { css, open_tab }
+import ./player { Device, choose, contents, notice, open_game, seat, solve_first_ride, verdict }
 
 with test_tabs
 
@@ -33,11 +33,11 @@ test "only a pass earns a star, and it's kept when the ride is taken apart" {
 
 test "on a phone, a tally with gold leaves Close beside the title" {
   records = List.filled_by(12, i => `{"has_passed":true,"is_gold":true,"ride":` + "{i + 1}}")
-  tab = open_blank_tab()
-  tab.store(:local, "sea-carousel", `{"records":[` + records.join(",") + "]}")
-  tab.add_touch_screen()
-  tab.resize(each(320, 390), 800)
-  tab.visit("/")
+  tab = open_game(saved: `{"records":[` + records.join(",") + "]}", device: Device {
+    window: (each(320, 390), 800),
+    has_touch: true,
+  })
+
   tab.click("All rides")
   (title, close) = (tab.bounding_box(css(".picker h2")), tab.bounding_box("Close"))
   expect close.x > title.x + title.width and not tab.overflows_horizontally(css(".picker header"))
@@ -72,10 +72,7 @@ test "two tabs share one ride's seats, and neither loses the other's work" {
 }
 
 test "the game can be played when nothing can be read or saved" {
-  tab = open_blank_tab()
-  tab.store(:local, "sea-carousel", `{"last_ride":0}`)
-  tab.set_storage_full(true)
-  tab.visit("/")
+  tab = open_game(saved: `{"last_ride":0}`, device: Device { is_storage_full: true })
   solve_first_ride(tab)
   tab.click("Start the ride")
   tab.click("Next ride")
@@ -89,9 +86,7 @@ const early_save = `{"last_ride":999,"records":[{"ride":2,"seats":[],"turns":[],
   + `{"deck":"top","mount":6}],"turns":[0,0,0],"has_passed":false}]}`
 
 test "a game that an earlier version saved opens on the same ride, and the last ride has no next" {
-  tab = open_blank_tab()
-  tab.store(:local, "sea-carousel", early_save)
-  tab.visit("/")
+  tab = open_game(saved: early_save, device: Device {})
   expect tab.texts(css("h2")) == ["The Midnight Tango"]
   expect contents(tab, "top-2") == "crab 2" and contents(tab, "top-8") == "squid 4, bolted on"
   tab.click("Start the ride")

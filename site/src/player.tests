@@ -1,5 +1,46 @@
-// Steps and readings that the page tests share.
+// How the page tests open a game, and the steps and readings that they share.
 import test_tabs { BrowserTab, css, open_blank_tab }
+
+// With these defaults it's what `open_tab` has, whose window is 1280 by 800.
+pub data Device {
+  window: (Int, Int)? = none,
+  has_touch: Bool = false,
+  is_muted: Bool = false,
+  reduces_motion: Bool = false,
+  skips_frames: Bool = false,
+  is_storage_full: Bool = false,
+}
+
+// With no sound, a test that keeps to the keys runs in the simulated browser, which is far quicker.
+const quick = Device { is_muted: true, skips_frames: true }
+
+// It has room for all three panels.
+pub const wide = Device { window: (1366, 860), is_muted: true }
+
+pub fn phone(width: Int, height: Int) -> Device {
+  Device { window: (width, height), has_touch: true, is_muted: true, reduces_motion: true }
+}
+
+pub const game_key = "sea-carousel"
+
+// Saved games in which nothing has been played.
+pub const unplayed = "\{}"
+pub fn on_ride(number: Int) -> Text { "\{\"last_ride\":{number}}" }
+
+// Opens the game in a browser that's been set up first. `saved` is its saved game's text, and a new
+// player has none. To set nothing up, as for a second tab, a test calls `open_tab("/")`.
+pub fn open_game(saved: Str? = none, device: Device = quick, browser: Str = "tab") -> BrowserTab {
+  tab = open_blank_tab(browser: browser)
+  if saved is some(text) { tab.store(:local, game_key, text) }
+  if device.window is some((width, height)) { tab.resize(width, height) }
+  if device.has_touch { tab.add_touch_screen() }
+  if device.is_muted { tab.store(:device, "sea-carousel-sound", "false") }
+  if device.reduces_motion { tab.set_reduced_motion(true) }
+  if device.is_storage_full { tab.set_storage_full(true) }
+  tab.visit("/")
+  if device.skips_frames { tab.set_frame_rate(4) }
+  tab
+}
 
 // Points of an <svg> are given in its own units.
 pub const picture = css("#picture")
@@ -39,26 +80,6 @@ pub fn choose(tab: BrowserTab, number: Int) {
 
 // Each deck's reading from the top down, and then how the top and the bottom compare.
 pub fn pulls(tab: BrowserTab) -> List<Text> { tab.texts(css(".pulls dd, .likeness")) }
-
-// A window with room for all three panels.
-pub fn open_wide(browser: Str = "tab") -> BrowserTab {
-  tab = open_blank_tab(browser: browser)
-  tab.store(:device, "sea-carousel-sound", "false")
-  tab.resize(1366, 860)
-  tab.visit("/")
-  tab
-}
-
-pub fn open_phone(width: Int, height: Int, ride: Int) -> BrowserTab {
-  tab = open_blank_tab()
-  tab.store(:local, "sea-carousel", "\{\"last_ride\":{ride}}")
-  tab.store(:device, "sea-carousel-sound", "false")
-  tab.add_touch_screen()
-  tab.set_reduced_motion(true)
-  tab.resize(width, height)
-  tab.visit("/")
-  tab
-}
 
 pub const unsaved = "Your latest play isn’t saved."
 

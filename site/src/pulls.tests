@@ -1,11 +1,11 @@
 import test_tabs { css, wait }
 import ./gauges { tip_of }
-import ./player { choose, mount, open_wide, pulls, readings }
+import ./player { Device, choose, mount, open_game, pulls, readings, wide }
 
 with test_tabs
 
 test "the readings follow the decks as they turn" {
-  tab = open_wide()
+  tab = open_game(device: wide)
   choose(tab, 3)
   expect pulls(tab) == [
     "4.00 toward 8 o'clock",
@@ -21,7 +21,7 @@ test "the readings follow the decks as they turn" {
 }
 
 test "the readings follow an animal, and a near miss is still a pull" {
-  tab = open_wide()
+  tab = open_game(device: wide)
   choose(tab, 8)
   expect pulls(tab) == ["No pull", "6.93 toward 12 o'clock", "No pull", "Top and bottom match"]
   expect tab.count(css(".compass .still")) == 2 and tab.count(css(".compass .arrow")) == 1
@@ -33,7 +33,7 @@ test "the readings follow an animal, and a near miss is still a pull" {
 }
 
 test "the panel previews a move as the chains do, and says so" {
-  tab = open_wide()
+  tab = open_game(device: wide)
   tab.click("Pick up squid 3")
   tab.hover(mount("top-4"))
   expect pulls(tab)[0] == "No pull" and tab.is_visible("Would be")
@@ -43,7 +43,7 @@ test "the panel previews a move as the chains do, and says so" {
 
 // Ride 1 starts with a 3 on top at 10 o'clock, a 6 in the middle at 2, and a 1 on the bottom at 7.
 test "the arrows are to one scale, whatever their decks' heights, and turn with them" {
-  tab = open_wide()
+  tab = open_game(device: wide)
   tab.press("a")
   wait(1s)
   for (deck, tip) in [
@@ -56,7 +56,7 @@ test "the arrows are to one scale, whatever their decks' heights, and turn with 
 }
 
 test "where all three arrows point one way, each is narrower than those painted before it" {
-  tab = open_wide()
+  tab = open_game(device: wide)
   choose(tab, 3)
   for key in ["q", "x", "x"] { tab.press(key) }
   wait(1s)
@@ -68,9 +68,8 @@ test "where all three arrows point one way, each is narrower than those painted 
 // Three hints leave ride 12's top deck pulling between two hours, so a full turn shows every pair.
 test "each direction is on one line inside the panel, which keeps its size as a deck turns" {
   set_time_limit(120s)
-  (tab, (width, height)) = (open_wide(), each((1366, 860), (390, 800)))
-  tab.set_reduced_motion(true)
-  tab.resize(width, height)
+  (width, height) = each((1366, 860), (390, 800))
+  tab = open_game(device: Device { window: (width, height), is_muted: true, reduces_motion: true })
   choose(tab, 12)
   if width == 390 { tab.click(css(".pulls-switch")) }
   for _ in 0..7 { tab.press("h") }

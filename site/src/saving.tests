@@ -1,32 +1,21 @@
 // What the page makes of saved text that it didn't write, or hasn't heard about.
 import json
-import test_tabs { BrowserTab, TabStorageArea, css, open_blank_tab, open_tab, role, wait }
+import test_tabs { BrowserTab, TabStorageArea, css, open_tab, role, wait }
 import ./attempt { Attempt, finished }
-import ./player { contents, mount, tile, unsaved }
+import ./player { contents, game_key, mount, open_game, tile, unplayed, unsaved }
 import ./progress { Progress }
 
 with test_tabs
 
-const key = "sea-carousel"
-
-// The sound is off, so that these can run in the simulated browser.
-pub fn open_with(saved: Str, browser: Str = "tab") -> BrowserTab {
-  tab = open_blank_tab(browser: browser)
-  tab.store(:device, "sea-carousel-sound", "false")
-  tab.store(:local, key, saved)
-  tab.visit("/")
-  tab
-}
-
 test "a mount that doesn't exist, in one ride's record, doesn't cost another ride its pass" {
-  tab = open_with(
-    `{"records":[{"ride":1,"has_passed":true},{"ride":2,"seats":[{"deck":"top","mount":12}]}]}`
+  tab = open_game(
+    saved: `{"records":[{"ride":1,"has_passed":true},{"ride":2,"seats":[{"deck":"top","mount":12}]}]}`
   )
   expect tab.texts(css(".brief .eyebrow")) == ["Ride 1 · Passed"]
 }
 
 test "a ride that has two records counts as one pass" {
-  tab = open_with(`{"records":[{"ride":1,"has_passed":true},{"ride":1,"has_passed":true}]}`)
+  tab = open_game(saved: `{"records":[{"ride":1,"has_passed":true},{"ride":1,"has_passed":true}]}`)
   tab.press_in("All rides", "enter")
   expect tab.texts(css(".tally")) == ["1 ride passed"]
 }
@@ -50,7 +39,7 @@ const damaged_games = [
 test "a bad value in a saved game neither costs nor earns a pass, and spoils no other ride" {
   set_time_limit(120s)
   damaged = each(damaged_games).replace("?", each("null", "1000", "1.5", `"attic"`, "[[]]"))
-  tab = open_with(damaged.replace("CRAB", crab_aboard))
+  tab = open_game(saved: damaged.replace("CRAB", crab_aboard))
   expect contents(tab, "top-3") == "crab 1"
 
   // The game has to outlast a save too.
@@ -64,20 +53,20 @@ test "a bad value in a saved game neither costs nor earns a pass, and spoils no 
 
 // A tab misses a save if it's frozen at the time, or if it saves too before the news arrives.
 fn save_elsewhere(tab: BrowserTab, attempt: Attempt, is_heard: Bool) {
-  var saved = json.decode<Progress>(tab.stored(:local, key) else panic("nothing is saved"))
+  var saved = json.decode<Progress>(tab.stored(:local, game_key) else panic("nothing is saved"))
   saved.remember(attempt)
-  tab.store(:local, key, json.encode(saved), is_heard: is_heard)
+  tab.store(:local, game_key, json.encode(saved), is_heard: is_heard)
 }
 
 test "a move stays made in a tab that has missed another's work on another ride" {
-  tab = open_with("\{}")
+  tab = open_game(saved: unplayed)
   save_elsewhere(tab, Attempt(2), is_heard: false)
   tab.press("a")
   expect contents(tab, "middle-3") == "whale 6, bolted on" and tab.is_enabled("Undo")
 }
 
 test "an arrow's turn stays made in a tab that has missed a move on another ride, and so does that" {
-  tab = open_with("\{}")
+  tab = open_game(saved: unplayed)
   save_elsewhere(tab, Attempt(2).after(:turn(:top, 1)), is_heard: false)
   take_step(tab, :arrow)
   wait(2s)
@@ -87,7 +76,7 @@ test "an arrow's turn stays made in a tab that has missed a move on another ride
 }
 
 test "opening a ride doesn't erase the work that this tab has missed on it" {
-  tab = open_with("\{}")
+  tab = open_game(saved: unplayed)
   save_elsewhere(tab, finished(2), is_heard: false)
   tab.press_in("All rides", "enter")
   tab.press_in(tile(2), "enter")
@@ -116,15 +105,14 @@ fn take_step(tab: BrowserTab, step: Step) {
 
 // What's shown and what's saved, if a step on ride 1 follows another tab's work.
 fn outcome(step: Step, elsewhere: Attempt, is_heard: Bool) -> (Text, Text?) {
-  tab = open_with("\{}", browser: "{is_heard}")
-  tab.set_frame_rate(4)
+  tab = open_game(saved: unplayed, browser: "{is_heard}")
   for target in ["Pick up crab 1", mount("bottom-1")] { tab.press_in(target, "enter") }
   for keys in ["b", "q", "q", "ctrl+z"] { tab.press(keys) }
   save_elsewhere(tab, elsewhere, is_heard)
   take_step(tab, step)
   tab.press("escape")
   wait(2s)
-  (tab.screen(), tab.stored(:local, key))
+  (tab.screen(), tab.stored(:local, game_key))
 }
 
 test "a tab that has missed a save takes each step as it would have if it had heard" {
@@ -134,7 +122,7 @@ test "a tab that has missed a save takes each step as it would have if it had he
 }
 
 test "calling back an animal that another tab has just called back leaves nothing to undo" {
-  tab = open_with("\{}")
+  tab = open_game(saved: unplayed)
   for target in ["Pick up crab 1", mount("bottom-1")] { tab.press_in(target, "enter") }
   save_elsewhere(tab, Attempt(1), is_heard: false)
   take_step(tab, :call_back)
@@ -142,7 +130,7 @@ test "calling back an animal that another tab has just called back leaves nothin
 }
 
 test "a tab that has missed a save bookmarks what it shows, and saves nothing" {
-  tab = open_with("\{}")
+  tab = open_game(saved: unplayed)
   tab.press("q")
   save_elsewhere(tab, finished(1), is_heard: false)
   saved = flush(tab)
@@ -155,11 +143,11 @@ test "a tab that has missed a save bookmarks what it shows, and saves nothing" {
 }
 
 test "a pass that's earned while storage is full is saved by the next step that has room" {
-  tab = open_with("\{}")
+  tab = open_game(saved: unplayed)
   tab.set_storage_full(true)
   for keys in ["h", "h", "h", "h", "h", "h", "g"] { tab.press(keys) }
   take_step(tab, :open)
-  expect is_warned(tab) and tab.stored(:local, key) == "\{}"
+  expect is_warned(tab) and tab.stored(:local, game_key) == unplayed
 
   tab.set_storage_full(false)
   take_step(tab, :turn)
@@ -189,7 +177,7 @@ pub fn stars(tab: BrowserTab) -> Text {
 }
 
 test "a tab that couldn't save does so once there's room, though another has saved meanwhile" {
-  (first, second) = (open_with("\{}"), open_tab("/"))
+  (first, second) = (open_game(saved: unplayed), open_tab("/"))
   first.set_storage_full(true)
   pass(first)
   expect is_warned(first)
@@ -212,8 +200,7 @@ test "a tab that couldn't save does so once there's room, though another has sav
 test "once there's room, any step saves all of a tab's work, and keeps the other tab's" {
   set_time_limit(120s)
   (step, (other, is_heard)) = (each(Step.all), each((1, true), (2, true), (2, false), (3, false)))
-  tab = open_with("\{}")
-  tab.set_frame_rate(4)
+  tab = open_game(saved: unplayed)
   tab.set_storage_full(true)
   choose(tab, 3)
   pass(tab)
@@ -224,7 +211,7 @@ test "once there's room, any step saves all of a tab's work, and keeps the other
   tab.set_storage_full(false)
   var elsewhere = Progress()
   elsewhere.remember_start(finished(other))
-  tab.store(:local, key, json.encode(elsewhere), is_heard: is_heard)
+  tab.store(:local, game_key, json.encode(elsewhere), is_heard: is_heard)
   expect is_warned(tab)
   take_step(tab, step)
   expect not is_warned(tab)
@@ -248,7 +235,7 @@ fn board(tab: BrowserTab) -> List<Text> {
 }
 
 test "a step that changes nothing still saves what had no room, and only then does the warning go" {
-  tab = open_with("\{}")
+  tab = open_game(saved: unplayed)
   tab.set_storage_full(true)
   pass(tab)
   wait(1m)
@@ -263,7 +250,7 @@ test "a step that changes nothing still saves what had no room, and only then do
 }
 
 test "work that had no room is marked as unsaved through later play, until it's saved" {
-  tab = open_with("\{}")
+  tab = open_game(saved: unplayed)
   tab.set_storage_full(true)
   tab.press("q")
   pass(tab)
@@ -286,12 +273,10 @@ pub fn flush(tab: BrowserTab) -> (Texts, Texts) { (texts_in(tab, :local), texts_
 
 // The page opens on what was flushed, as it does after a crash.
 pub fn open_flushed(flushed: (Texts, Texts)) -> BrowserTab {
-  tab = open_tab("/", browser: "restarted")
-  tab.store(:device, "sea-carousel-sound", "false")
+  tab = open_game(browser: "restarted")
   for (name, text) in flushed.0 { tab.store(:local, name, text, is_heard: false) }
   for (name, text) in flushed.1 { tab.store(:unsent, name, text, is_heard: false) }
   tab.reload()
-  tab.set_frame_rate(4)
   tab
 }
 
@@ -303,8 +288,7 @@ pub fn put_back(tab: BrowserTab, killed: BrowserTab) {
 test "every step outlasts a crash, however long ago the browser last wrote to disk" {
   set_time_limit(120s)
   (step, flushed_at) = (each(Step.all), each(0..3))
-  killed = open_with(`{"last_ride":3,"records":[{"ride":4,"has_passed":true}]}`)
-  killed.set_frame_rate(4)
+  killed = open_game(saved: `{"last_ride":3,"records":[{"ride":4,"has_passed":true}]}`)
   var flushes: List<(Texts, Texts)> = [([], [])]
   pass(killed)
   flushes.push(flush(killed))
@@ -327,7 +311,7 @@ test "every step outlasts a crash, however long ago the browser last wrote to di
 }
 
 test "a step that's taken before a crash's losses are put back costs no pass" {
-  killed = open_with("\{}")
+  killed = open_game(saved: unplayed)
   flushed = flush(killed)
   pass(killed)
   tab = open_flushed(flushed)
@@ -354,7 +338,7 @@ fn expect_half_seated_gala(tab: BrowserTab) {
 }
 
 test "a game that has no spare opens as it was left, and doesn't come back over later play" {
-  tab = open_with(save_without_spare)
+  tab = open_game(saved: save_without_spare)
   expect_half_seated_gala(tab)
   take_step(tab, :reset)
   for _ in 0..2 {
@@ -365,16 +349,16 @@ test "a game that has no spare opens as it was left, and doesn't come back over 
 }
 
 test "a game that has no spare is given one as it opens, and so outlasts a crash" {
-  killed = open_with(save_without_spare)
+  killed = open_game(saved: save_without_spare)
   tab = open_flushed(([], []))
   put_back(tab, killed)
   expect_half_seated_gala(tab)
 }
 
 test "the spare doesn't undo what's played later in a tab that keeps none" {
-  tab = open_with(save_without_spare)
+  tab = open_game(saved: save_without_spare)
   take_step(tab, :reset)
-  tab.store(:local, key, save_without_spare, is_heard: each(true, false))
+  tab.store(:local, game_key, save_without_spare, is_heard: each(true, false))
   tab.reload()
   expect_half_seated_gala(tab)
 }
@@ -387,7 +371,7 @@ pub fn overwrite(tab: BrowserTab, other: BrowserTab, is_heard: Bool = true) {
 }
 
 test "a saved pass isn't lost to a tab that saves at the same moment, without having seen it" {
-  (tab, other) = (open_with("\{}"), open_with("\{}", browser: "other"))
+  (tab, other) = (open_game(saved: unplayed), open_game(saved: unplayed, browser: "other"))
   pass(tab)
   other.press("q")
   overwrite(tab, other)
@@ -398,7 +382,7 @@ test "a saved pass isn't lost to a tab that saves at the same moment, without ha
 test "when two tabs save at once, both tabs' passes are saved, where a crash can't take them" {
   set_time_limit(120s)
   (number, has_other_passed, is_heard) = (each(1, 2), each(false, true), each(true, false))
-  (tab, other) = (open_with("\{}"), open_with("\{}", browser: "other"))
+  (tab, other) = (open_game(saved: unplayed), open_game(saved: unplayed, browser: "other"))
   pass(tab)
   choose(other, number)
   if has_other_passed { pass(other) } else { other.press("q") }
@@ -421,7 +405,7 @@ test "when two tabs save at once, both tabs' passes are saved, where a crash can
 
 // Real tabs that save in the same millisecond can each have the last word on one of the copies.
 test "a pass that a race has left in only one copy is soon in both" {
-  (tab, other) = (open_with("\{}"), open_with("\{}", browser: "other"))
+  (tab, other) = (open_game(saved: unplayed), open_game(saved: unplayed, browser: "other"))
   pass(tab)
   other.press("q")
   area = each(TabStorageArea.local, :unsent)
@@ -437,7 +421,7 @@ const unreadable = "Your saved game couldn't be read, so this is a new one."
 fn is_told(tab: BrowserTab) -> Bool { tab.texts(role(:alert)).has(unreadable) }
 
 test "a player whose saved game can't be read is told, until they turn a deck" {
-  tab = open_with("\{oops")
+  tab = open_game(saved: "\{oops")
   expect is_told(tab) and tab.texts(css(".brief .eyebrow")) == ["Ride 1"]
   tab.press("q")
   expect not is_told(tab) and tab.stored(:local, "sea-carousel.unread") == "\{oops"
@@ -451,9 +435,9 @@ const unreadable_games = ["", "null", "[]", `{"records":7}`, `{"records":[{"ride
 test "whatever can't be read is told of until the first step, even one that has no room" {
   set_time_limit(120s)
   (text, step) = (each(unreadable_games), each(Step.turn, :hint, :start, :open))
-  tab = open_with(text)
+  tab = open_game(saved: text)
   tab.reload()
-  expect is_told(tab) and tab.stored(:local, key) == text
+  expect is_told(tab) and tab.stored(:local, game_key) == text
 
   tab.set_storage_full(step == :hint)
   take_step(tab, step)
@@ -466,13 +450,13 @@ test "whatever can't be read is told of until the first step, even one that has 
 
 test "a game that can be read in part isn't called unreadable" {
   expect not is_told(
-    open_with(each(damaged_games).replace("?", "[[]]").replace("CRAB", crab_aboard))
+    open_game(saved: each(damaged_games).replace("?", "[[]]").replace("CRAB", crab_aboard))
   )
 }
 
 test "a game whose text is spoiled is taken from the spare, and isn't called new" {
-  tab = open_with(save_without_spare)
-  tab.store(:local, key, "\{oops", is_heard: false)
+  tab = open_game(saved: save_without_spare)
+  tab.store(:local, game_key, "\{oops", is_heard: false)
   tab.reload()
   expect not is_told(tab) and tab.stored(:local, "sea-carousel.unread") == "\{oops"
   expect_half_seated_gala(tab)
@@ -482,7 +466,7 @@ test "a game whose text is spoiled is taken from the spare, and isn't called new
 test "a game with all 999 rides passed keeps them through a turn, a start and a reload" {
   set_time_limit(120s)
   records = List.filled_by(999, i => `{"has_passed":true,"ride":` + "{i + 1}}")
-  tab = open_with(`{"last_ride":7,"records":[` + records.join(",") + "]}")
+  tab = open_game(saved: `{"last_ride":7,"records":[` + records.join(",") + "]}")
   for keys in ["q", "g"] { tab.press(keys) }
   (texts, spare) = flush(tab)
   tab.reload()

@@ -1,17 +1,9 @@
 // Which star a ride earns, and that it keeps it.
 import test_tabs { BrowserTab, TabStorageArea, css, open_tab, wait }
-import ./player { notice, says_helped, ticket, tile }
-import ./saving {
-  choose, flush, open_flushed, open_with, overwrite, pass, put_back, stars, texts_in,
-}
+import ./player { game_key, notice, on_ride, open_game, says_helped, ticket, tile, unplayed }
+import ./saving { choose, flush, open_flushed, overwrite, pass, put_back, stars, texts_in }
 
 with test_tabs
-
-fn open_third(browser: Str = "tab") -> BrowserTab {
-  tab = open_with(`{"last_ride":3}`, browser: browser)
-  tab.set_frame_rate(4)
-  tab
-}
 
 fn solve_third(tab: BrowserTab) {
   for keys in ["q", "q", "q", "s", "s", "s", "s"] { tab.press(keys) }
@@ -26,7 +18,7 @@ fn start(tab: BrowserTab) -> Text {
 fn reset(tab: BrowserTab) { tab.press_in("Reset", "enter") }
 
 test "a ride that's solved alone earns gold, though Hint has said that it's balanced" {
-  tab = open_third()
+  tab = open_game(saved: on_ride(3))
   solve_third(tab)
   tab.press("h")
   expect notice(tab) == "It’s balanced. Start the ride!" and not says_helped(tab)
@@ -34,7 +26,7 @@ test "a ride that's solved alone earns gold, though Hint has said that it's bala
 }
 
 test "one clue makes it silver, after a reload too, and Reset gives another try for gold" {
-  tab = open_third()
+  tab = open_game(saved: on_ride(3))
   tab.press("h")
   expect notice(tab) == "Clue: try turning the top deck. Aim for 4.00 toward 3 o'clock."
   tab.press("a")
@@ -51,7 +43,7 @@ test "one clue makes it silver, after a reload too, and Reset gives another try 
 }
 
 test "hinted moves can't be carried past a Reset by a bookmark, whichever tab resets" {
-  (tab, other) = (open_with("\{}"), open_tab("/"))
+  (tab, other) = (open_game(saved: unplayed), open_tab("/"))
   for _ in 0..6 { tab.press("h") }
   tab.press("b")
   reset([tab, other][each(0, 1)])
@@ -63,7 +55,7 @@ test "hinted moves can't be carried past a Reset by a bookmark, whichever tab re
 }
 
 test "Go back doesn't take back a clue, but after a Reset an earlier bookmark can earn gold" {
-  tab = open_third()
+  tab = open_game(saved: on_ride(3))
   for keys in ["q", "q", "q", "b", "h", "h", "r"] { tab.press(keys) }
   expect notice(tab) == "Back at your bookmark." and tab.is_visible(css(".aim"))
   for _ in 0..4 { tab.press("s") }
@@ -77,7 +69,7 @@ test "Go back doesn't take back a clue, but after a Reset an earlier bookmark ca
 }
 
 test "hinted moves can't be carried past a Reset by Undo or Redo" {
-  tab = open_with("\{}")
+  tab = open_game(saved: unplayed)
   for _ in 0..6 { tab.press("h") }
   reset(tab)
   tab.press_in("Undo", "enter")
@@ -90,7 +82,7 @@ test "hinted moves can't be carried past a Reset by Undo or Redo" {
 }
 
 test "a gold star outlasts a silver pass and a crash, and so does the help" {
-  killed = open_third()
+  killed = open_game(saved: on_ride(3))
   var flushes = [flush(killed), flush(killed)]
   solve_third(killed)
   expect start(killed) == "gold star"
@@ -112,7 +104,7 @@ const save_without_gold = `{"last_ride":3,"records":[{"ride":1,"seats":[`
   + `{"deck":"top","mount":3},{"deck":"bottom","mount":3}],"turns":[5,0,8],"has_passed":false}]}`
 
 test "an earlier version's pass is silver, and only a ride that it left untouched can earn gold" {
-  tab = open_with(save_without_gold)
+  tab = open_game(saved: save_without_gold)
   expect stars(tab) == "1 ride passed: 1"
   choose(tab, 1)
   expect says_helped(tab) and start(tab) == "silver star"
@@ -130,7 +122,7 @@ test "an earlier version's pass is silver, and only a ride that it left untouche
 }
 
 test "a clue counts in a tab that has missed its save" {
-  (first, second) = (open_third(browser: "other"), open_third())
+  (first, second) = (open_game(saved: on_ride(3), browser: "other"), open_game(saved: on_ride(3)))
   first.press("h")
   overwrite(second, first, is_heard: false)
   solve_third(second)
@@ -141,7 +133,7 @@ test "a clue counts in a tab that has missed its save" {
 
 test "a gold star that a race has turned silver in either copy, or in both, is soon gold in each" {
   set_time_limit(120s)
-  (tab, other) = (open_third(), open_third(browser: "other"))
+  (tab, other) = (open_game(saved: on_ride(3)), open_game(saved: on_ride(3), browser: "other"))
   solve_third(tab)
   expect start(tab) == "gold star"
   pass(other)
@@ -155,15 +147,15 @@ test "a gold star that a race has turned silver in either copy, or in both, is s
 }
 
 test "bad seats cost a ride neither its gold nor its help, and there's no gold without a pass" {
-  tab = open_with(
-    `{"records":[{"ride":1,"seats":7,"has_passed":true,"is_gold":true,"is_helped":true},`
+  tab = open_game(
+    saved: `{"records":[{"ride":1,"seats":7,"has_passed":true,"is_gold":true,"is_helped":true},`
       + `{"ride":2,"is_gold":true}]}`
   )
   expect stars(tab) == "1 ride passed, 1 gold: 1" and says_helped(tab)
 }
 
 test "a clue isn't lost to a tab that saves at the same moment, without having seen it" {
-  (tab, other) = (open_third(), open_third(browser: "other"))
+  (tab, other) = (open_game(saved: on_ride(3)), open_game(saved: on_ride(3), browser: "other"))
   for _ in 0..each(0, 2) {
     tab.press("h")
     reset(tab)
@@ -178,7 +170,7 @@ test "a clue isn't lost to a tab that saves at the same moment, without having s
 }
 
 test "a tab whose moves had no room keeps them, and takes another tab's clue too" {
-  (tab, other) = (open_third(), open_tab("/"))
+  (tab, other) = (open_game(saved: on_ride(3)), open_tab("/"))
   tab.set_storage_full(true)
   solve_third(tab)
   tab.set_storage_full(false)
@@ -187,7 +179,7 @@ test "a tab whose moves had no room keeps them, and takes another tab's clue too
 }
 
 test "a Reset that had no room still begins an unhelped try" {
-  tab = open_third()
+  tab = open_game(saved: on_ride(3))
   tab.press("h")
   tab.set_storage_full(true)
   reset(tab)
@@ -197,7 +189,7 @@ test "a Reset that had no room still begins an unhelped try" {
 }
 
 test "hinted moves that had no room stay helped, though another tab has pressed Reset" {
-  (tab, other) = (open_third(), open_tab("/"))
+  (tab, other) = (open_game(saved: on_ride(3)), open_tab("/"))
   tab.press("h")
   tab.set_storage_full(true)
   pass(tab)
@@ -207,7 +199,7 @@ test "hinted moves that had no room stay helped, though another tab has pressed 
 }
 
 test "a tab that has missed a Reset and a new clue drops its own" {
-  (tab, other) = (open_third(), open_third(browser: "other"))
+  (tab, other) = (open_game(saved: on_ride(3)), open_game(saved: on_ride(3), browser: "other"))
   tab.press("h")
   overwrite(other, tab)
   reset(other)
@@ -217,7 +209,7 @@ test "a tab that has missed a Reset and a new clue drops its own" {
 }
 
 test "moves that are made before a crash's losses are put back don't take a clue back" {
-  killed = open_third()
+  killed = open_game(saved: on_ride(3))
   flushed = flush(killed)
   killed.press("h")
   tab = open_flushed(flushed)
@@ -229,14 +221,14 @@ test "moves that are made before a crash's losses are put back don't take a clue
 // After a rollback, the earlier version writes both copies without the fields that it doesn't
 // know. This tab doesn't hear of it, as if it had been closed.
 test "an earlier version's save neither turns a gold star silver nor takes a clue back" {
-  tab = open_third()
+  tab = open_game(saved: on_ride(3))
   solve_third(tab)
   expect start(tab) == "gold star"
   reset(tab)
   tab.press("h")
 
   stripped = save_without_gold.replace("false", "true")
-  tab.store(:local, "sea-carousel", stripped, is_heard: false)
+  tab.store(:local, game_key, stripped, is_heard: false)
   tab.store(:local, "sea-carousel-count", "99", is_heard: false)
   tab.store(:unsent, "sea-carousel-spare", `{"count":99,"game":` + stripped + "}", is_heard: false)
   reopened = open_flushed(flush(tab))

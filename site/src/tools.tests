@@ -1,5 +1,5 @@
 import test_tabs { BoundingBox, BrowserTab, css, role, wait }
-import ./player { choose, notice, open_wide, press_keys, readings, third_start }
+import ./player { notice, on_ride, open_game, press_keys, readings, third_start, wide }
 
 with test_tabs
 
@@ -17,15 +17,9 @@ fn click_middle(tab: BrowserTab, button: Str) {
   tab.pointer_up()
 }
 
-fn third_ride_after(keys: Str) -> BrowserTab {
-  tab = open_wide()
-  choose(tab, 3)
-  press_keys(tab, keys)
-  tab
-}
-
 test "a tooltip goes when the mouse moves on to a button beneath it" {
-  tab = third_ride_after("q")
+  tab = open_game(saved: on_ride(3), device: wide)
+  press_keys(tab, "q")
   rest_on(tab, "Bookmark")
   expect tab.texts(role(:tooltip)) == ["Notes the ride as it stands"]
   tab.point_at("Reset", 20.0, 10.0)
@@ -34,7 +28,8 @@ test "a tooltip goes when the mouse moves on to a button beneath it" {
 }
 
 test "Undo takes the first click, though the mouse has rested on Bookmark" {
-  tab = third_ride_after("q")
+  tab = open_game(saved: on_ride(3), device: wide)
+  press_keys(tab, "q")
   expect readings(tab) == ["Off by 14.42", "Off by 30.20"]
   rest_on(tab, "Bookmark")
   click_middle(tab, "Undo")
@@ -42,7 +37,8 @@ test "Undo takes the first click, though the mouse has rested on Bookmark" {
 }
 
 test "Go back takes the first click, though the mouse has rested on Hint" {
-  tab = third_ride_after("q q q b a a x")
+  tab = open_game(saved: on_ride(3), device: wide)
+  press_keys(tab, "q q q b a a x")
   expect readings(tab) == ["Off by 15.59", "Off by 31.53"]
   rest_on(tab, "Hint")
   click_middle(tab, "Go back")
@@ -50,7 +46,8 @@ test "Go back takes the first click, though the mouse has rested on Hint" {
 }
 
 test "Bookmark takes the first click, though the mouse has rested on Redo" {
-  tab = third_ride_after("b q q q")
+  tab = open_game(saved: on_ride(3), device: wide)
+  press_keys(tab, "b q q q")
   rest_on(tab, "Redo")
   click_middle(tab, "Bookmark")
   expect notice(tab) == "Bookmarked."
@@ -66,7 +63,8 @@ const buttons: List<Text> = [
 // `point_at` fails if anything but its target would get a press there.
 test "wherever the pointer or the focus has rested, a button under the tooltip can be pressed" {
   set_time_limit(120s)
-  tab = third_ride_after("b q q ctrl+z")
+  tab = open_game(saved: on_ride(3), device: wide)
+  press_keys(tab, "b q q ctrl+z")
 
   // One window for each layout, and tall enough for it, since a scroll hides a tooltip.
   (width, height) = each((1366, 860), (820, 1600), (390, 800))
