@@ -1,7 +1,7 @@
 import test_tabs { BrowserTab, css, open_tab, wait }
 import ./player {
-  Device, choose, contents, notice, on_ride, open_game, phone, press_keys, readings, ticket,
-  unsaved, wide,
+  Device, choose_by_mouse, contents, notice, on_ride, open_game, phone, press_keys, readings,
+  ticket, unsaved, wide,
 }
 
 with test_tabs
@@ -21,7 +21,7 @@ test "the first ride shows its bolted animals, each on its own mount" {
 test "the fullest ride fits a phone, a tablet and a small laptop" {
   set_time_limit(120s)
   tab = open_tab("/")
-  choose(tab, 12)
+  choose_by_mouse(tab, 12)
   for (width, height) in [(340, 640), (390, 800), (820, 1100), (1024, 700), (1366, 650)] {
     tab.resize(width, height)
     for target in [css(".queue"), css(".gauges"), css("#picture"), css(".tools"), css("nav")] {
@@ -49,7 +49,7 @@ fn expect_in_view(tab: BrowserTab) {
 
 test "on a phone, the fullest ride's queue, decks, chains and buttons are in view together" {
   tab = open_game(device: Device { window: (390, 800) })
-  choose(tab, 12)
+  choose_by_mouse(tab, 12)
   expect tab.count(css(".place")) == 8
   expect_in_view(tab)
 }
@@ -73,7 +73,7 @@ test "on a phone, every kind of ride stays in view as it's seated and started" {
   tab = open_game(device: Device { window: (390, 800), has_touch, reduces_motion: true })
   tab.set_storage_full(is_full)
   for number in 1..=13 {
-    if number > 1 { choose(tab, number) }
+    if number > 1 { choose_by_mouse(tab, number) }
     start = tab.bounding_box(css(".start"))
     for keys in ["h", "h", "h", "g"] {
       expect_in_view(tab)
@@ -108,8 +108,8 @@ test "on a phone, Bookmark and Go back are one press away, and leave Start room 
 test "in a small window, one press puts the decks' pulls in the chains' place, and one puts them back" {
   (width, height) = each((390, 800), (1366, 650))
   tab = open_game(device: Device { window: (width, height) })
-  choose(tab, 12)
-  for keys in ["h", "g"] { tab.press(keys) }
+  choose_by_mouse(tab, 12)
+  press_keys(tab, "h g")
   start = tab.bounding_box(css(".start"))
   expect not tab.is_visible(css(".pulls")) and start.y + start.height <= F64(height)
   tab.click(css(".pulls-switch"))
@@ -121,8 +121,8 @@ test "in a small window, one press puts the decks' pulls in the chains' place, a
 
 test "at 1366 by 860, all three panels and the buttons stay in view through a clue and a verdict" {
   tab = open_game(device: Device { ..wide, reduces_motion: true })
-  choose(tab, each(3, 12))
-  for keys in ["h", "g"] { tab.press(keys) }
+  choose_by_mouse(tab, each(3, 12))
+  press_keys(tab, "h g")
   boxes = tab.bounding_boxes(css(".gauge, .pulls, .queue, .verdict, .start, .tools"))
   expect boxes.size == 7
   for at, box in boxes {
@@ -174,7 +174,7 @@ test "whatever had no room, the page says so once, in its own layout and clear o
 
 test "the broken mounts and the hours are drawn where the buttons say that they are" {
   tab = open_tab("/")
-  choose(tab, 2)
+  choose_by_mouse(tab, 2)
   tab.click("Turn the top deck clockwise")
   wait(1s)
   expect contents(tab, "top-7") == "broken" and tab.count(css(".broken")) == 4

@@ -1,18 +1,14 @@
 // Bookmark and Go back, as a player meets them. game.tests has them in its model too.
 import test_tabs { BrowserTab, css, open_tab }
 import ./player {
-  contents, mount, notice, on_ride, open_game, press_keys, pulls, readings, verdict, wide,
+  choose_by_keys, contents, mount, notice, on_ride, open_game, press_buttons, press_keys, pulls,
+  readings, stars, verdict, wide,
 }
-import ./saving { choose, stars }
 
 with test_tabs
 
 // Ride 3's chains, once its top deck has gone three steps clockwise.
 const top_turned: List<Text> = ["Off by 13.86", "Off by 27.71"]
-
-fn press_buttons(tab: BrowserTab, targets: [Text]) {
-  for target in targets { tab.press_in(target, "enter") }
-}
 
 test "Go back is disabled until there's a bookmark and a change, and Bookmark isn't a step" {
   tab = open_game(saved: on_ride(3), device: wide)
@@ -71,11 +67,11 @@ test "a new bookmark replaces the old, and opening a ride drops it only if that'
   press_buttons(tab, ["Reset", "Go back"])
   expect readings(tab) == top_turned
   tab.press("a")
-  choose(tab, 3)
+  choose_by_keys(tab, 3)
   press_buttons(tab, ["Go back"])
   expect readings(tab) == top_turned
 
-  for number in [1, 3] { choose(tab, number) }
+  for number in [1, 3] { choose_by_keys(tab, number) }
   tab.press("a")
   expect tab.is_disabled("Go back")
 }

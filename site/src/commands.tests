@@ -1,11 +1,11 @@
 import test_tabs { css, open_tab }
-import ./player { choose, contents, mount, seat, solve_first_ride, verdict }
+import ./player { choose_by_mouse, contents, mount, press_keys, seat, solve_first_ride, verdict }
 
 with test_tabs
 
 test "each deck's keys turn that deck, both ways" {
   tab = open_tab("/")
-  for key in ["q", "q", "w", "s", "s", "a", "z", "z", "z", "x"] { tab.press(key) }
+  press_keys(tab, "q q w s s a z z z x")
   expect contents(tab, "top-11") == "squid 3, bolted on"
   expect contents(tab, "middle-1") == "whale 6, bolted on"
   expect contents(tab, "bottom-9") == "crab 1, bolted on"
@@ -44,7 +44,7 @@ test "Undo reaches neither into another ride nor over another tab's work" {
   expect first.is_enabled("Undo")
   second.press("a")
   expect first.is_disabled("Undo")
-  choose(second, 2)
+  choose_by_mouse(second, 2)
   expect second.is_disabled("Undo")
 }
 

@@ -1,8 +1,8 @@
 import test_tabs { BrowserTab, css, open_tab, wait }
 import ./layout { mount_point }
 import ./player {
-  Device, choose, contents, game_key, mount, notice, on_ride, open_game, phone, picture, readings,
-  seat, third_start, tile,
+  Device, choose_by_keys, choose_by_mouse, contents, game_key, mount, notice, on_ride, open_game,
+  phone, picture, press_keys, readings, seat, third_start,
 }
 
 with test_tabs
@@ -43,7 +43,7 @@ test "a drag goes on through B, and through an R that has nowhere to go" {
   tab.hover("Pick up whale 6")
   tab.pointer_down()
   tab.point_at(picture, -222.0, 522.0)
-  for key in ["r", "b", "r"] { tab.press(key) }
+  press_keys(tab, "r b r")
   tab.pointer_up()
   expect contents(tab, "middle-8") == "whale 6"
 
@@ -56,7 +56,7 @@ test "a drag goes on through B, and through an R that has nowhere to go" {
 
 test "Go back calls off a drag, of an animal or of a deck" {
   tab = open_tab("/")
-  for key in ["b", "q"] { tab.press(key) }
+  press_keys(tab, "b q")
   if each(true, false) { tab.hover("Pick up whale 6") } else { tab.point_at(picture, 65.0, 568.0) }
   tab.pointer_down()
   tab.point_at(picture, -222.0, 522.0)
@@ -188,11 +188,10 @@ test "a tap that slips counts once, and a finger can still drag to the very next
 
 test "an animal that's pressed on one ride isn't dragged on the next" {
   tab = open_tab("/")
-  choose(tab, 12)
+  choose_by_mouse(tab, 12)
   tab.hover(css(".place:last-child"))
   tab.pointer_down()
-  tab.press_in("All rides", "enter")
-  tab.press_in(tile(1), "enter")
+  choose_by_keys(tab, 1)
   tab.point_at(picture, 0.0, 350.0)
   tab.pointer_up()
   expect contents(tab, "top-6") == "empty" and tab.is_visible("3 waiting to board")
@@ -293,7 +292,7 @@ test "any other touch on a deck turns it just as the mouse does, and doesn't scr
     path = dogleg(tab, from, heading) + [mount_point(:middle, 3.0)]
     expect swipe(tab, from, path) == 0.0
     by_finger = notice(tab)
-    for key in ["ctrl+z", "escape"] { tab.press(key) }
+    press_keys(tab, "ctrl+z escape")
 
     tab.point_at(picture, from.x, from.y)
     tab.pointer_down()

@@ -3,7 +3,9 @@
 import math { tau }
 import random { Rng }
 import test_tabs { BrowserTab, css, open_tab }
-import ./player { contents, mount, open_game, says_helped, seat, ticket, tile, verdict }
+import ./player {
+  board, choose_by_keys, contents, mount, open_game, says_helped, seat, ticket, tile, verdict,
+}
 
 with test_tabs
 
@@ -205,7 +207,7 @@ fn cancels(board: Board, leverage: [F64]) -> Bool {
 
 fn name_of(place: Int) -> Text { "{Level.all[place / 12].name}-{place % 12}" }
 
-fn press_keys(tab: BrowserTab, step: Step, model: Model) {
+fn press_for(tab: BrowserTab, step: Step, model: Model) {
   (board, sample) = (model.board(), model.sample())
   match step {
     :seat(animal, place) => {
@@ -232,10 +234,7 @@ fn press_keys(tab: BrowserTab, step: Step, model: Model) {
     // The model can't tell which move a second press would make.
     :clue => if not model.windows[model.active].offers_move { tab.press("h") }
     :start => tab.press("g")
-    :change_ride => {
-      tab.press_in("All rides", "enter")
-      tab.press_in(tile(if sample == :first { 5 } else { 1 }), "enter")
-    }
+    :change_ride => choose_by_keys(tab, if sample == :first { 5 } else { 1 })
     :reload => tab.reload()
     :change_tab | :solve => {}
   }
@@ -275,7 +274,7 @@ fn compare(plays: [Step]) {
   for play in plays {
     steps: List<Step> = if play == :solve { answer(model.sample()) } else { [play] }
     for step in steps {
-      press_keys(tabs[model.active], step, model)
+      press_for(tabs[model.active], step, model)
       model.take_step(step)
     }
 

@@ -1,5 +1,5 @@
 import test_tabs { BrowserTab, css, open_tab }
-import ./player { choose, contents, mount, open_game, readings, seat }
+import ./player { choose_by_mouse, contents, mount, open_game, readings, seat, tip_of }
 
 with test_tabs
 
@@ -52,13 +52,6 @@ test "holding an animal over a mount previews it, and changes nothing" {
   expect readings(tab) == ["Off by 1.00", "Off by 1.00"]
 }
 
-// The tip of an arrow is where its head's path begins.
-pub fn tip_of(tab: BrowserTab, arrow: Str) -> Point {
-  path = tab.attribute(css("{arrow} .head"), "d") else panic("there's no such arrow")
-  numbers = path[1..].split(' ').list()
-  vec2(numbers[0].to_float() else panic("no x"), numbers[1].to_float() else panic("no y"))
-}
-
 test "the whale's arrow is six times the crab's, and twelve times in the second chain" {
   tab = open_tab("/")
   for (force, ratio) in [("pull", 6.0), ("rock", 12.0)] {
@@ -72,7 +65,7 @@ test "the whale's arrow is six times the crab's, and twelve times in the second 
 
 test "a near miss is shown as a miss" {
   tab = open_tab("/")
-  choose(tab, 8)
+  choose_by_mouse(tab, 8)
   tab.click(css(".place:first-child"))
   tab.click(mount("middle-6"))
   expect readings(tab) == ["Off by 0.07", "Off by 0.14"] and tab.count(css(".closed")) == 0

@@ -1,5 +1,5 @@
 import test_tabs { css, open_tab }
-import ./player { contents, mount, notice, seat }
+import ./player { contents, mount, notice, press_keys, seat }
 
 with test_tabs
 
@@ -53,7 +53,7 @@ test "the keys reach a mount, seat an animal and send it back" {
   tab = open_tab("/")
   tab.press_in("Pick up squid 3", "enter")
   tab.press_in(mount("top-0"), "up")
-  for key in ["left", "down", "down", "down", "right", "right", "enter"] { tab.press(key) }
+  press_keys(tab, "left down down down right right enter")
   expect contents(tab, "bottom-1") == "squid 3" and tab.is_focused(mount("bottom-1"))
   tab.press("delete")
   expect contents(tab, "bottom-1") == "empty"

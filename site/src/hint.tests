@@ -1,8 +1,10 @@
 import test_tabs { BrowserTab, css, open_tab, wait }
 import ./attempt { Step, played }
-import ./gauges { tip_of }
 import ./labels { expect_drawn_apart }
-import ./player { Device, choose, mount, notice, open_game, pulls, readings, seat, verdict, wide }
+import ./player {
+  Device, choose_by_mouse, mount, notice, open_game, press_keys, pulls, readings, seat, tip_of,
+  verdict, wide,
+}
 import ./puzzle { Plan, solved }
 import ./tour { RideNumber }
 
@@ -72,7 +74,7 @@ test "a hint finishes the player's own answer, when that isn't the puzzle's" {
 test "the Hint button plays a ride to its end, and then says to start it" with test_tabs {
   set_time_limit(120s)
   tab = open_tab("/")
-  choose(tab, 4)
+  choose_by_mouse(tab, 4)
   for label in ["Hint", "Show me"] { tab.click(label) }
   expect notice(tab).starts_with("Hint: Turned the ")
   for _ in 0..2 { tab.press("h") }
@@ -89,7 +91,7 @@ fn shown_aim(tab: BrowserTab) -> Text { tab.texts(css(".aim")).join("") }
 test "twenty presses solve the fullest ride, with a clue before each move" with test_tabs {
   set_time_limit(120s)
   tab = open_game(device: Device { ..wide, skips_frames: true })
-  choose(tab, 12)
+  choose_by_mouse(tab, 12)
   before = pulls(tab)
   tab.click("Hint")
   expect notice(tab) == "Clue: try turning the top deck. Aim for 5.82 between 5 and 6 o'clock."
@@ -115,7 +117,7 @@ test "the aim is drawn to the decks' scale, or as a ring if it's no pull" with t
   expect notice(tab) == "Clue: try whale 6 on the middle deck. Aim for no pull."
   expect shown_aim(tab) == "Middle: Aim for no pull." and tab.count(css(".aim-arrow .still")) == 1
 
-  choose(tab, 3)
+  choose_by_mouse(tab, 3)
   tab.press("h")
   tip = tip_of(tab, ".aim-arrow")
   expect shown_aim(tab) == "Top: Aim for 4.00 toward 3 o'clock." and (tip.x, tip.y) == (25.0, 0.0)
@@ -126,12 +128,12 @@ type Change = turn | there_and_back | seat | undo | redo | other_tab
 test "any change to the ride makes it Hint again, and leaves the aim" with test_tabs {
   set_time_limit(120s)
   (tab, other) = (open_game(device: wide), open_tab("/"))
-  for keys in ["q", "q", "ctrl+z", "h"] { tab.press(keys) }
+  press_keys(tab, "q q ctrl+z h")
   aim = shown_aim(tab)
   expect button(tab) == "Show me" and aim != ""
   match each(Change.all) {
     :turn => tab.press("a")
-    :there_and_back => for keys in ["a", "ctrl+z"] { tab.press(keys) }
+    :there_and_back => press_keys(tab, "a ctrl+z")
     :seat => seat(tab, "crab 1", "top-3")
     :undo => tab.press("ctrl+z")
     :redo => tab.press("ctrl+shift+z")
@@ -143,17 +145,17 @@ test "any change to the ride makes it Hint again, and leaves the aim" with test_
 
 test "Show me outlasts a verdict, a refused move and an animal in hand" with test_tabs {
   tab = open_game(device: wide)
-  for keys in ["h", "g"] { tab.press(keys) }
+  press_keys(tab, "h g")
   for target in ["Pick up crab 1", mount("middle-2"), "Show me"] { tab.click(target) }
   expect notice(tab) == "Hint: Seated whale 6 on the middle deck at 6 o’clock."
 }
 
 test "Reset, another ride and a reload each take the clue away" with test_tabs {
   tab = open_game(device: wide)
-  for keys in ["q", "h"] { tab.press(keys) }
+  press_keys(tab, "q h")
   match each(0..3) {
     0 => tab.click("Reset")
-    1 => choose(tab, 2)
+    1 => choose_by_mouse(tab, 2)
     else => tab.reload()
   }
 

@@ -1,7 +1,7 @@
 import test_tabs { BrowserTab, css, wait }
 import ./attempt { Step, finished, played }
 import ./chain { Force, links }
-import ./player { Device, choose, open_game, wide }
+import ./player { Device, choose_by_mouse, open_game, wide }
 import ./ride { Deck, Ride }
 import ./tour
 
@@ -54,7 +54,7 @@ pub fn expect_drawn_apart(tab: BrowserTab) {
 test "as they're drawn, no two labels of the rocking chain overlap" with test_tabs {
   set_time_limit(120s)
   tab = open_game(device: Device { ..wide, skips_frames: true })
-  choose(tab, each(11, 12))
+  choose_by_mouse(tab, each(11, 12))
   while tab.count(css(".start.ready")) == 0 { tab.press("h") }
   wait(2s)
   for (width, height) in [(1366, 860), (1280, 720), (390, 800)] {

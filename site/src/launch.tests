@@ -1,7 +1,9 @@
 import json
 import test_tabs { BrowserTab, css, open_tab, wait }
 import ./attempt { finished }
-import ./player { Device, choose, contents, mount, open_game, seat, solve_first_ride, verdict }
+import ./player {
+  Device, choose_by_mouse, contents, mount, open_game, seat, solve_first_ride, verdict,
+}
 import ./progress { Progress }
 
 with test_tabs
@@ -79,7 +81,7 @@ test "the ride stays still for someone who has asked for less motion" {
 test "a ride that pulls and rocks is seen to shift and tip" {
   tab = open_tab("/")
   tab.set_frame_rate(4)
-  choose(tab, 3)
+  choose_by_mouse(tab, 3)
   tab.click("Start the ride")
   wait(2s)
   expect tab.count(css(`.machine[transform*="rotate("]:not([transform*="0.00 0 800"])`)) == 1

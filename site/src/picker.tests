@@ -1,5 +1,7 @@
 import test_tabs { css, open_tab }
-import ./player { Device, choose, contents, notice, open_game, seat, solve_first_ride, verdict }
+import ./player {
+  Device, choose_by_mouse, contents, notice, open_game, seat, solve_first_ride, verdict,
+}
 
 with test_tabs
 
@@ -7,21 +9,21 @@ test "each ride keeps its own seats and turns, after a reload too" {
   tab = open_tab("/")
   seat(tab, "crab 1", "top-3")
   tab.click("Turn the top deck clockwise")
-  choose(tab, 3)
+  choose_by_mouse(tab, 3)
   expect tab.texts(css("h2")) == ["Whale Sandwich"] and contents(tab, "top-4") == "empty"
   expect notice(tab) == "Drag a deck round, or use the arrows beside it."
 
   tab.reload()
   expect tab.texts(css("h2")) == ["Whale Sandwich"]
-  choose(tab, 1)
+  choose_by_mouse(tab, 1)
   expect contents(tab, "top-4") == "crab 1" and contents(tab, "top-11") == "squid 3, bolted on"
 }
 
 test "only a pass earns a star, and it's kept when the ride is taken apart" {
   tab = open_tab("/")
-  choose(tab, 3)
+  choose_by_mouse(tab, 3)
   tab.click("Start the ride")
-  choose(tab, 1)
+  choose_by_mouse(tab, 1)
   solve_first_ride(tab)
   tab.click("Start the ride")
   tab.click("Call back crab 1")
@@ -52,7 +54,7 @@ test "a new player is offered rides 1 to 13, and can open any of them without a 
 
 test "a mystery ride opens, and another is offered" {
   tab = open_tab("/")
-  choose(tab, 13)
+  choose_by_mouse(tab, 13)
   expect tab.texts(css("h2")) == ["The Salty Hornpipe"]
   tab.click("All rides")
   expect tab.texts(css(".tile b"))[11..] == ["12", "13", "14"]
@@ -64,10 +66,10 @@ test "two tabs share one ride's seats, and neither loses the other's work" {
   seat(second, "whale 6", "top-6")
   expect contents(first, "top-3") == "crab 1" and contents(first, "top-6") == "whale 6"
 
-  choose(second, 2)
+  choose_by_mouse(second, 2)
   seat(first, "squid 3", "top-0")
   expect second.texts(css("h2")) == ["Three’s Company"]
-  choose(second, 1)
+  choose_by_mouse(second, 1)
   expect second.is_visible("All aboard")
 }
 

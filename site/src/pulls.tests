@@ -1,12 +1,13 @@
 import test_tabs { css, wait }
-import ./gauges { tip_of }
-import ./player { Device, choose, mount, open_game, pulls, readings, wide }
+import ./player {
+  Device, choose_by_mouse, mount, open_game, press_keys, pulls, readings, tip_of, wide,
+}
 
 with test_tabs
 
 test "the readings follow the decks as they turn" {
   tab = open_game(device: wide)
-  choose(tab, 3)
+  choose_by_mouse(tab, 3)
   expect pulls(tab) == [
     "4.00 toward 8 o'clock",
     "8.00 toward 9 o'clock",
@@ -22,7 +23,7 @@ test "the readings follow the decks as they turn" {
 
 test "the readings follow an animal, and a near miss is still a pull" {
   tab = open_game(device: wide)
-  choose(tab, 8)
+  choose_by_mouse(tab, 8)
   expect pulls(tab) == ["No pull", "6.93 toward 12 o'clock", "No pull", "Top and bottom match"]
   expect tab.count(css(".compass .still")) == 2 and tab.count(css(".compass .arrow")) == 1
 
@@ -57,8 +58,8 @@ test "the arrows are to one scale, whatever their decks' heights, and turn with 
 
 test "where all three arrows point one way, each is narrower than those painted before it" {
   tab = open_game(device: wide)
-  choose(tab, 3)
-  for key in ["q", "x", "x"] { tab.press(key) }
+  choose_by_mouse(tab, 3)
+  press_keys(tab, "q x x")
   wait(1s)
   expect pulls(tab)[..3].all(reading => reading.ends_with("toward 9 o'clock"))
   heads = tab.bounding_boxes(css(".compass .head")).map(box => box.height)
@@ -70,7 +71,7 @@ test "each direction is on one line inside the panel, which keeps its size as a 
   set_time_limit(120s)
   (width, height) = each((1366, 860), (390, 800))
   tab = open_game(device: Device { window: (width, height), is_muted: true, reduces_motion: true })
-  choose(tab, 12)
+  choose_by_mouse(tab, 12)
   if width == 390 { tab.click(css(".pulls-switch")) }
   for _ in 0..7 { tab.press("h") }
   expect pulls(tab)[0] == "6.56 between 5 and 6 o'clock"
@@ -83,7 +84,7 @@ test "each direction is on one line inside the panel, which keeps its size as a 
 
   panel = tab.bounding_box(css(".pulls"))
   for _ in 0..12 {
-    for key in ["q", "a", "z"] { tab.press(key) }
+    press_keys(tab, "q a z")
     expect tab.bounding_box(css(".pulls")) == panel
     for box in tab.bounding_boxes(css(".direction")) {
       expect 0.0 < box.height < 20.0 and box.x + box.width < panel.x + panel.width

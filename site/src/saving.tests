@@ -2,7 +2,10 @@
 import json
 import test_tabs { BrowserTab, TabStorageArea, css, open_tab, role, wait }
 import ./attempt { Attempt, finished }
-import ./player { contents, game_key, mount, open_game, tile, unplayed, unsaved }
+import ./player {
+  board, choose_by_keys, contents, game_key, mount, open_game, pass, press_buttons, press_keys,
+  stars, unplayed, unsaved,
+}
 import ./progress { Progress }
 
 with test_tabs
@@ -71,15 +74,14 @@ test "an arrow's turn stays made in a tab that has missed a move on another ride
   take_step(tab, :arrow)
   wait(2s)
   expect contents(tab, "middle-3") == "whale 6, bolted on" and tab.is_enabled("Undo")
-  choose(tab, 2)
+  choose_by_keys(tab, 2)
   expect contents(tab, "top-1") == "crab 2, bolted on"
 }
 
 test "opening a ride doesn't erase the work that this tab has missed on it" {
   tab = open_game(saved: unplayed)
   save_elsewhere(tab, finished(2), is_heard: false)
-  tab.press_in("All rides", "enter")
-  tab.press_in(tile(2), "enter")
+  choose_by_keys(tab, 2)
   tab.reload()
   expect tab.is_visible("All aboard")
 }
@@ -91,7 +93,7 @@ fn take_step(tab: BrowserTab, step: Step) {
   match step {
     :turn => tab.press("a")
     :arrow => tab.press_in("Turn the middle deck clockwise", "enter")
-    :seat => for target in [mount("bottom-1"), mount("top-0")] { tab.press_in(target, "enter") }
+    :seat => press_buttons(tab, [mount("bottom-1"), mount("top-0")])
     :call_back => tab.press_in("Call back crab 1", "enter")
     :undo => tab.press("ctrl+z")
     :redo => tab.press("ctrl+shift+z")
@@ -99,15 +101,15 @@ fn take_step(tab: BrowserTab, step: Step) {
     :go_back => tab.press("r")
     :hint => tab.press("h")
     :start => tab.press("g")
-    :open => for target in ["All rides", tile(2)] { tab.press_in(target, "enter") }
+    :open => choose_by_keys(tab, 2)
   }
 }
 
 // What's shown and what's saved, if a step on ride 1 follows another tab's work.
 fn outcome(step: Step, elsewhere: Attempt, is_heard: Bool) -> (Text, Text?) {
   tab = open_game(saved: unplayed, browser: "{is_heard}")
-  for target in ["Pick up crab 1", mount("bottom-1")] { tab.press_in(target, "enter") }
-  for keys in ["b", "q", "q", "ctrl+z"] { tab.press(keys) }
+  press_buttons(tab, ["Pick up crab 1", mount("bottom-1")])
+  press_keys(tab, "b q q ctrl+z")
   save_elsewhere(tab, elsewhere, is_heard)
   take_step(tab, step)
   tab.press("escape")
@@ -123,7 +125,7 @@ test "a tab that has missed a save takes each step as it would have if it had he
 
 test "calling back an animal that another tab has just called back leaves nothing to undo" {
   tab = open_game(saved: unplayed)
-  for target in ["Pick up crab 1", mount("bottom-1")] { tab.press_in(target, "enter") }
+  press_buttons(tab, ["Pick up crab 1", mount("bottom-1")])
   save_elsewhere(tab, Attempt(1), is_heard: false)
   take_step(tab, :call_back)
   expect contents(tab, "bottom-1") == "empty" and tab.is_disabled("Undo")
@@ -145,7 +147,7 @@ test "a tab that has missed a save bookmarks what it shows, and saves nothing" {
 test "a pass that's earned while storage is full is saved by the next step that has room" {
   tab = open_game(saved: unplayed)
   tab.set_storage_full(true)
-  for keys in ["h", "h", "h", "h", "h", "h", "g"] { tab.press(keys) }
+  press_keys(tab, "h h h h h h g")
   take_step(tab, :open)
   expect is_warned(tab) and tab.stored(:local, game_key) == unplayed
 
@@ -158,24 +160,6 @@ test "a pass that's earned while storage is full is saved by the next step that 
 
 fn is_warned(tab: BrowserTab) -> Bool { tab.is_visible(css("[role=alert]", text: unsaved)) }
 
-pub fn choose(tab: BrowserTab, number: Int) {
-  for target in ["All rides", tile(number)] { tab.press_in(target, "enter") }
-}
-
-// Takes hints until the ride is balanced, and starts it.
-pub fn pass(tab: BrowserTab) {
-  while tab.count(css(".start.ready")) == 0 { tab.press("h") }
-  tab.press("g")
-}
-
-// The list's count of passes, and the rides that have a star there.
-pub fn stars(tab: BrowserTab) -> Text {
-  tab.press_in("All rides", "enter")
-  (tally, rides) = (tab.texts(css(".tally")), tab.texts(css(".tile.passed b")))
-  tab.press("escape")
-  "{tally.join("")}: {rides.join(" ")}"
-}
-
 test "a tab that couldn't save does so once there's room, though another has saved meanwhile" {
   (first, second) = (open_game(saved: unplayed), open_tab("/"))
   first.set_storage_full(true)
@@ -183,7 +167,7 @@ test "a tab that couldn't save does so once there's room, though another has sav
   expect is_warned(first)
 
   first.set_storage_full(false)
-  choose(second, 2)
+  choose_by_keys(second, 2)
   pass(second)
   first.press("a")
   expect not is_warned(first)
@@ -202,11 +186,11 @@ test "once there's room, any step saves all of a tab's work, and keeps the other
   (step, (other, is_heard)) = (each(Step.all), each((1, true), (2, true), (2, false), (3, false)))
   tab = open_game(saved: unplayed)
   tab.set_storage_full(true)
-  choose(tab, 3)
+  choose_by_keys(tab, 3)
   pass(tab)
-  choose(tab, 1)
-  for target in ["Pick up crab 1", mount("bottom-1")] { tab.press_in(target, "enter") }
-  for keys in ["b", "q", "q", "ctrl+z"] { tab.press(keys) }
+  choose_by_keys(tab, 1)
+  press_buttons(tab, ["Pick up crab 1", mount("bottom-1")])
+  press_keys(tab, "b q q ctrl+z")
 
   tab.set_storage_full(false)
   var elsewhere = Progress()
@@ -222,16 +206,9 @@ test "once there's room, any step saves all of a tab's work, and keeps the other
   expect stars(tab)
     == if other == 3 { "1 ride passed, 1 gold: 3" } else { "2 rides passed, 1 gold: {other} 3" }
   for number in [3, max(other, 2)] {
-    choose(tab, number)
+    choose_by_keys(tab, number)
     expect tab.count(css(".start.ready")) == if number is 3 or number == other { 1 } else { 0 }
   }
-}
-
-// The ride's number, and each deck's animals and empty hours once it has come to rest.
-fn board(tab: BrowserTab) -> List<Text> {
-  tab.press("escape")
-  wait(2s)
-  tab.texts(css(".brief .eyebrow, .machine"))
 }
 
 test "a step that changes nothing still saves what had no room, and only then does the warning go" {
@@ -292,9 +269,9 @@ test "every step outlasts a crash, however long ago the browser last wrote to di
   var flushes: List<(Texts, Texts)> = [([], [])]
   pass(killed)
   flushes.push(flush(killed))
-  choose(killed, 1)
-  for target in ["Pick up crab 1", mount("bottom-1")] { killed.press_in(target, "enter") }
-  for keys in ["b", "q", "q", "ctrl+z"] { killed.press(keys) }
+  choose_by_keys(killed, 1)
+  press_buttons(killed, ["Pick up crab 1", mount("bottom-1")])
+  press_keys(killed, "b q q ctrl+z")
   flushes.push(flush(killed))
   take_step(killed, step)
 
@@ -384,7 +361,7 @@ test "when two tabs save at once, both tabs' passes are saved, where a crash can
   (number, has_other_passed, is_heard) = (each(1, 2), each(false, true), each(true, false))
   (tab, other) = (open_game(saved: unplayed), open_game(saved: unplayed, browser: "other"))
   pass(tab)
-  choose(other, number)
+  choose_by_keys(other, number)
   if has_other_passed { pass(other) } else { other.press("q") }
   overwrite(tab, other, is_heard: is_heard)
 
@@ -467,7 +444,7 @@ test "a game with all 999 rides passed keeps them through a turn, a start and a 
   set_time_limit(120s)
   records = List.filled_by(999, i => `{"has_passed":true,"ride":` + "{i + 1}}")
   tab = open_game(saved: `{"last_ride":7,"records":[` + records.join(",") + "]}")
-  for keys in ["q", "g"] { tab.press(keys) }
+  press_keys(tab, "q g")
   (texts, spare) = flush(tab)
   tab.reload()
   reopened = match each(0..3) {

@@ -1,13 +1,14 @@
 // Which star a ride earns, and that it keeps it.
 import test_tabs { BrowserTab, TabStorageArea, css, open_tab, wait }
-import ./player { game_key, notice, on_ride, open_game, says_helped, ticket, tile, unplayed }
-import ./saving { choose, flush, open_flushed, overwrite, pass, put_back, stars, texts_in }
+import ./player {
+  choose_by_keys, game_key, notice, on_ride, open_game, pass, press_keys, says_helped, stars,
+  ticket, tile, unplayed,
+}
+import ./saving { flush, open_flushed, overwrite, put_back, texts_in }
 
 with test_tabs
 
-fn solve_third(tab: BrowserTab) {
-  for keys in ["q", "q", "q", "s", "s", "s", "s"] { tab.press(keys) }
-}
+fn solve_third(tab: BrowserTab) { press_keys(tab, "q q q s s s s") }
 
 // Starts the ride, and gives the star on its ticket.
 fn start(tab: BrowserTab) -> Text {
@@ -56,13 +57,13 @@ test "hinted moves can't be carried past a Reset by a bookmark, whichever tab re
 
 test "Go back doesn't take back a clue, but after a Reset an earlier bookmark can earn gold" {
   tab = open_game(saved: on_ride(3))
-  for keys in ["q", "q", "q", "b", "h", "h", "r"] { tab.press(keys) }
+  press_keys(tab, "q q q b h h r")
   expect notice(tab) == "Back at your bookmark." and tab.is_visible(css(".aim"))
   for _ in 0..4 { tab.press("s") }
   expect start(tab) == "silver star"
 
   reset(tab)
-  for keys in ["r", "s", "s", "s", "s"] { tab.press(keys) }
+  press_keys(tab, "r s s s s")
   wait(2s)
   tab.reload()
   expect start(tab) == "gold star"
@@ -106,9 +107,9 @@ const save_without_gold = `{"last_ride":3,"records":[{"ride":1,"seats":[`
 test "an earlier version's pass is silver, and only a ride that it left untouched can earn gold" {
   tab = open_game(saved: save_without_gold)
   expect stars(tab) == "1 ride passed: 1"
-  choose(tab, 1)
+  choose_by_keys(tab, 1)
   expect says_helped(tab) and start(tab) == "silver star"
-  choose(tab, 3)
+  choose_by_keys(tab, 3)
   solve_third(tab)
   expect start(tab) == "gold star" and stars(tab) == "2 rides passed, 1 gold: 1 3"
 
