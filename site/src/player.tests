@@ -1,5 +1,5 @@
 // How the page tests open a game, and the steps and readings that they share.
-import test_tabs { BrowserTab, css, open_blank_tab, wait }
+import test_tabs { BrowserTab, css, open_blank_tab, role, wait }
 import vectors { vec2 }
 import ./layout { Point }
 
@@ -116,6 +116,11 @@ pub fn verdict(tab: BrowserTab) -> Text { tab.texts(css(".verdict")).join("") }
 pub fn ticket(tab: BrowserTab) -> Text { tab.texts(css(".ticket .award")).join("") }
 
 pub fn says_helped(tab: BrowserTab) -> Bool { tab.is_visible("Helped. Reset to try for gold.") }
+
+// Whether the message shows, in an element that a screen reader announces.
+pub fn says_unreadable(tab: BrowserTab) -> Bool {
+  tab.texts(role(:alert)).has("Your saved game couldn't be read, so this is a new one.")
+}
 
 pub const unsaved = "Your latest play isn’t saved."
 

@@ -4,7 +4,7 @@ import ./player {
   choose_by_keys, game_key, notice, on_ride, open_game, pass, press_keys, says_helped, stars,
   ticket, tile, unplayed,
 }
-import ./saving { flush, open_flushed, overwrite, put_back, texts_in }
+import ./saving/disk { flush, open_flushed, overwrite, overwrite_area, put_back }
 
 with test_tabs
 
@@ -140,10 +140,10 @@ test "a gold star that a race has turned silver in either copy, or in both, is s
   pass(other)
   area = each(TabStorageArea.local, :unsent)
   if each(false, true) { overwrite(tab, other, is_heard: false) }
-  for (name, text) in texts_in(other, area) { tab.store(area, name, text) }
+  overwrite_area(tab, other, area)
   tab.press("ctrl+shift+z")
   wait(1s)
-  alone = open_flushed(if area == :local { (flush(tab).0, []) } else { ([], flush(tab).1) })
+  alone = open_flushed(flush(tab).only(area))
   expect stars(alone) == "1 ride passed, 1 gold: 3"
 }
 
