@@ -56,6 +56,11 @@ class Tab:
     def click(self, selector):
         self.run(f"document.querySelector({selector!r}).click()")
 
+    def click_button(self, name):
+        """Clicks the button that has this label, or else these words."""
+        self.run(f"""[...document.querySelectorAll("button")]
+          .find(it => (it.ariaLabel ?? it.textContent).trim() == {name!r}).click()""")
+
     def open_game(self, host="127.0.0.1"):
         self.run("document.body?.replaceChildren()")
         self.call("Page.navigate", url=f"http://{host}:{site_port()}/")
@@ -64,7 +69,7 @@ class Tab:
     def open_ride(self, number):
         """Opens a ride as a new player would find it, since each host has its own storage."""
         self.open_game(f"player{self.count}.localhost")
-        self.click("[aria-label='All rides']")
+        self.click_button("All rides")
         self.click(f"[aria-label^='Ride {number}:']")
         self.expect(".brief .eyebrow", [f"Ride {number}"])
 
@@ -104,13 +109,13 @@ class Tab:
 
     def pass_ride(self):
         while not self.texts(".start.ready"):
-            self.click(".tools > :last-child")
+            self.click(".hint")
         self.click(".start")
 
     def expect_tally(self, tally):
-        self.click("[aria-label='All rides']")
+        self.click_button("All rides")
         self.expect(".tally", [tally])
-        self.click("[aria-label='Close']")
+        self.click_button("Close")
 
 
 def new_profile():

@@ -55,14 +55,14 @@ def an_earlier_game_undoes_no_later_play(profile):
 def gold_and_help_outlast_a_crash(profile):
     with killed_afterward(profile) as tab:
         tab.open_game()
-        tab.click("[aria-label='All rides']")
+        tab.click_button("All rides")
         tab.click("[aria-label^='Ride 3:']")
         time.sleep(FIRST_FLUSH)
         for turn in ["top deck clockwise"] * 3 + ["middle deck counterclockwise"] * 4:
-            tab.click(f"[aria-label='Turn the {turn}']")
+            tab.click_button(f"Turn the {turn}")
         tab.click(".start")
         tab.expect(".ticket .award", ["gold star"])
-        tab.click(".tools > :nth-child(3)")  # Reset
+        tab.click_button("Reset")
         tab.pass_ride()
         tab.expect(".ticket .award", ["silver star"])
         tab.expect_tally("1 ride passed, 1 gold")

@@ -92,10 +92,10 @@ def screens(tab):
     tab.click(".pulls-switch")
     tab.click(".bookmark-opener")
     yield "the bookmark's popover"
-    tab.click("[aria-label='All rides']")
+    tab.click_button("All rides")
     yield "the list of rides"
-    tab.click("[aria-label='Close']")
-    tab.click("[aria-label='How to play']")
+    tab.click_button("Close")
+    tab.click_button("How to play")
     tab.click("summary")
     yield "the help"
 
