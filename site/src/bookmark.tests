@@ -2,7 +2,7 @@
 import test_tabs { BrowserTab, css, open_tab }
 import ./player {
   choose_by_keys, contents, mount, notice, on_ride, open_game, press_buttons, press_keys, pulls,
-  readings, stars, verdict, wide,
+  readings, says_helped, stars, verdict, wide,
 }
 
 with test_tabs
@@ -99,6 +99,13 @@ test "Bookmark leaves an animal in hand and a clue's move on offer, and Go back 
   expect tab.count(held) == 1 and tab.is_visible("Show me")
   tab.press("r")
   expect notice(tab) == "Back at your bookmark." and tab.count(held) == 0 and tab.is_visible("Hint")
+}
+
+test "the page still says that it's helped, straight after Go back to a bookmark from before the clue" {
+  tab = open_game(device: wide)
+  choose_by_keys(tab, 3)
+  press_keys(tab, "q b a h r")
+  expect readings(tab) == ["Off by 14.42", "Off by 30.20"] and says_helped(tab)
 }
 
 test "Bookmark leaves the ride spinning, and the browser's key for a reload isn't Go back" {

@@ -1,5 +1,8 @@
-import test_tabs { css, open_tab }
-import ./player { choose_by_mouse, contents, mount, press_keys, seat, solve_first_ride, verdict }
+import test_tabs { css, open_tab, wait }
+import ./player {
+  choose_by_keys, choose_by_mouse, contents, mount, open_game, press_keys, seat, solve_first_ride,
+  ticket, verdict, wide,
+}
 
 with test_tabs
 
@@ -54,6 +57,17 @@ test "Escape lets go of an animal" {
   tab.press("escape")
   tab.click(mount("top-3"))
   expect contents(tab, "top-3") == "empty"
+}
+
+test "Escape stops the ride spinning, and leaves the verdict and the ticket" {
+  tab = open_game(device: wide)
+  choose_by_keys(tab, 3)
+  press_keys(tab, "q q q s s s s g")
+  wait(1s)
+  expect tab.count(css(".spinning")) == 1
+  tab.press("escape")
+  expect tab.count(css(".spinning")) == 0
+  expect verdict(tab) == "Passed: no sideways pull, and no rocking." and ticket(tab) == "gold star"
 }
 
 test "the keys don't reach the decks through the help" {

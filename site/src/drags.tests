@@ -1,8 +1,8 @@
 import test_tabs { BrowserTab, css, open_tab, wait }
 import ./layout { mount_point }
 import ./player {
-  Device, choose_by_keys, choose_by_mouse, contents, game_key, mount, notice, on_ride, open_game,
-  phone, picture, press_keys, readings, seat, third_start,
+  Device, choose_by_keys, choose_by_mouse, contents, game_key, is_holding, mount, notice, on_ride,
+  open_game, phone, picture, press_keys, readings, seat, third_start, wide,
 }
 
 with test_tabs
@@ -15,6 +15,17 @@ test "an animal is dragged aboard, to another mount, and off again" {
   expect contents(tab, "top-3") == "empty" and contents(tab, "bottom-11") == "whale 6"
   tab.drag(mount("bottom-11"), css("h1"))
   expect tab.is_visible("3 waiting to board") and tab.count(css(`[aria-pressed="true"]`)) == 0
+}
+
+test "an animal that's dragged onto another trades places with it, in one step for Undo" {
+  tab = open_game(device: wide)
+  seat(tab, "whale 6", "middle-8")
+  seat(tab, "crab 1", "top-3")
+  tab.drag(mount("middle-8"), mount("top-3"))
+  expect contents(tab, "top-3") == "whale 6" and contents(tab, "middle-8") == "crab 1"
+  expect not is_holding(tab) and readings(tab) == ["Off by 7.88", "Off by 20.29"]
+  tab.click("Undo")
+  expect contents(tab, "top-3") == "crab 1" and contents(tab, "middle-8") == "whale 6"
 }
 
 test "a drop on a bolted animal is refused, and leaves nothing in hand" {
@@ -36,6 +47,18 @@ test "a drag is previewed, and Escape calls it off" {
   tab.pointer_up()
   expect contents(tab, "middle-8") == "empty" and readings(tab) == ["Off by 4.20", "Off by 9.86"]
   expect tab.count(css(".carried")) == 0
+}
+
+test "a key turns a deck under an animal that's being dragged, which lands where it's dropped" {
+  tab = open_game(device: wide)
+  tab.hover("Pick up whale 6")
+  tab.pointer_down()
+  tab.point_at(picture, -222.0, 522.0)
+  tab.press("a")
+  tab.pointer_up()
+  expect contents(tab, "middle-8") == "whale 6"
+  expect contents(tab, "middle-3") == "whale 6, bolted on"
+  expect readings(tab) == ["Off by 3.30", "Off by 7.09"]
 }
 
 test "a drag goes on through B, and through an R that has nowhere to go" {
@@ -79,6 +102,18 @@ test "a deck is dragged round by its rim, and settles on the nearest hour" {
   expect notice(tab) == "Turned the middle deck 2 steps clockwise."
   wait(1s)
   expect tab.attribute(css(".rider.middle"), "transform") == "translate(221.7 522.0)"
+}
+
+test "a deck that's dragged round and back again hasn't moved, and leaves nothing to undo" {
+  tab = open_game(device: wide)
+  choose_by_mouse(tab, 3)
+  tab.hover(mount("middle-5"))
+  tab.pointer_down()
+  tab.hover(mount("middle-7"))
+  expect readings(tab) == ["Would be 12.65", "Would be 23.32"]
+  tab.hover(mount("middle-5"))
+  tab.pointer_up()
+  expect readings(tab) == third_start and tab.is_disabled("Undo")
 }
 
 test "a finger drags an animal, and an interrupted touch moves nothing" {

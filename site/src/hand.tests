@@ -1,5 +1,5 @@
 import test_tabs { css, open_tab }
-import ./player { contents, mount, notice, press_keys, seat }
+import ./player { contents, is_holding, mount, notice, open_game, press_keys, readings, seat, wide }
 
 with test_tabs
 
@@ -57,4 +57,25 @@ test "the keys reach a mount, seat an animal and send it back" {
   expect contents(tab, "bottom-1") == "squid 3" and tab.is_focused(mount("bottom-1"))
   tab.press("delete")
   expect contents(tab, "bottom-1") == "empty"
+}
+
+test "Space seats an animal, and Backspace sends it back unless it's bolted on" {
+  tab = open_game(device: wide)
+  tab.click("Pick up crab 1")
+  tab.press_in(mount("bottom-1"), "space")
+  expect contents(tab, "bottom-1") == "crab 1"
+  tab.press("backspace")
+  expect notice(tab) == "Sent crab 1 back to the queue."
+  tab.press_in(mount("bottom-7"), "backspace")
+  expect notice(tab) == "That animal is bolted on. It only moves when its deck turns."
+  expect readings(tab) == ["Off by 4.20", "Off by 9.86"]
+}
+
+test "another tab's move on this ride takes the animal out of hand, and the page says why" {
+  tab = open_game(device: wide)
+  tab.click("Pick up crab 1")
+  expect is_holding(tab)
+  open_tab("/").press("q")
+  expect notice(tab) == "This ride was changed in another tab." and not is_holding(tab)
+  expect readings(tab) == ["Off by 5.71", "Off by 14.01"]
 }

@@ -105,6 +105,11 @@ pub fn notice(tab: BrowserTab) -> Text { tab.texts(css(".notice")).join("") }
 
 pub fn readings(tab: BrowserTab) -> List<Text> { tab.texts(css(".reading")) }
 
+// Whether an animal is in hand, from the queue or from a mount.
+pub fn is_holding(tab: BrowserTab) -> Bool {
+  tab.count(css(`:is(.place, .mount)[aria-pressed="true"]`)) > 0
+}
+
 // Ride 3's readings as it starts, where every animal is bolted on.
 pub const third_start: List<Text> = ["Off by 13.54", "Off by 28.51"]
 
