@@ -51,7 +51,7 @@ claim never uses Attempt.after except [game.play, Progress.resume]
 claim never uses Progress.remember_start except [game.start]
 
 // Only Reset begins an unhelped try. Any other comes from the saved game.
-claim never uses Attempt.new except [game.start_over, Progress.resume]
+claim never uses Attempt.new except [game.reset, Progress.resume]
 
 // A drag has hold of a part of this ride, so another opens only by a command, which ends the drag.
 claim never uses game.open except [commands.run]

@@ -33,7 +33,7 @@ pub view Carousel() {
           x={-width / 2.0}
           width={width}
           height={height}
-          on.click={game.stop()}
+          on.click={game.stop_spinning()}
         />
       }
     </svg>

@@ -60,7 +60,7 @@ pub fn run(action: Action) {
     :redo => game.redo()
     :bookmark => game.set_bookmark()
     :go_back => if game.go_back() { drags.cancel() }
-    :let_go => game.stop()
+    :let_go => game.stop_spinning()
     :help => @shows_help = true
     :open(number) => game.open(number)
   }

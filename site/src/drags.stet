@@ -107,7 +107,7 @@ fn take_hold(target: Grip) {
     }
     :deck(deck, _) => {
       @stage = :turning(hour_at(deck, in_picture(@pressed_at)))
-      game.stop()
+      game.stop_spinning()
       hand.set_twist(Twist { deck, hours: 0.0 })
     }
   }

@@ -52,8 +52,8 @@ pub fn open(ride_number: RideNumber) {
   @history.clear()
   forget_clue()
   if ride_number != @number { @bookmark = none }
-  show(@progress.resume(ride_number))
-  save()
+  show_without_saving(@progress.resume(ride_number))
+  save(Progress.remember)
 }
 
 // A tab that was frozen has missed the others' saves. Each step begins with this, or it would be
@@ -72,27 +72,38 @@ fn catch_up() {
   if latest.try_number != @attempt.try_number { forget_clue() }
   @held = none
   @history.clear()
-  show(latest)
+  show_without_saving(latest)
   say("This ride was changed in another tab.")
 }
 
-fn save() {
+// `remember` is how the ride goes into the saved game, which decides whether it may earn a star.
+fn save(remember: fn(edit Progress, Attempt)) {
   var work = Progress()
-  work.remember(@attempt)
+  remember(edit work, @attempt)
   saves.add(work)
 }
 
-fn save_start() {
-  var work = Progress()
-  work.remember_start(@attempt)
-  saves.add(work)
-}
-
-fn show(next: Attempt) {
+// Puts an attempt on the page, and withdraws the verdict.
+fn show_without_saving(next: Attempt) {
   if next.ride != @ride { @offered_move = none }
   @attempt = next
   @is_inspected = false
   @is_spinning = false
+}
+
+// Shows and saves an attempt, as one more step for Undo to take back.
+fn take_new_step(next: Attempt) {
+  if next != @attempt { @history.record(@attempt) }
+  show_without_saving(next)
+  save(Progress.remember)
+}
+
+// Shows and saves an arrangement that Undo or Redo has kept, and adds no step.
+fn retrace_step(kept: Attempt, text: Str) {
+  @held = none
+  show_without_saving(@attempt.back_to(kept))
+  save(Progress.remember)
+  say(text)
 }
 
 pub fn start() {
@@ -101,10 +112,10 @@ pub fn start() {
   @notice = none
   @is_inspected = true
   @is_spinning = @ride.waiting_count() == 0
-  save_start()
+  save(Progress.remember_start)
 }
 
-pub fn stop() { @is_spinning = false }
+pub fn stop_spinning() { @is_spinning = false }
 
 task play_music {
   run while @is_spinning
@@ -121,18 +132,12 @@ pub fn play(move: Move) -> ignorable Bool {
   }
 
   @notice = Notice { text: words.report(@ride, move) }
-  step_to(next)
+  take_new_step(next)
   if move is :seat(animal, _) { organ.land(@ride.animals[animal].weight) } else { organ.tick() }
 
   // A deck can be turned with an animal in hand, to bring a sound mount round.
   if move is not :turn(_, _) { @held = none }
   true
-}
-
-fn step_to(next: Attempt) {
-  if next != @attempt { @history.record(@attempt) }
-  show(next)
-  save()
 }
 
 pub fn take_hint() {
@@ -148,7 +153,7 @@ fn give_clue() {
   @attempt = @attempt.helped()
   @clue = given
   @offered_move = given.move
-  save()
+  save(Progress.remember)
   say(words.clue(given))
 }
 
@@ -157,31 +162,24 @@ fn forget_clue() {
   @offered_move = none
 }
 
-pub fn start_over() {
+pub fn reset() {
   catch_up()
   let_go()
   forget_clue()
-  step_to(@attempt.reset())
+  take_new_step(@attempt.reset())
   say("The ride is back as it began.")
 }
 
 pub fn undo() {
   catch_up()
   var earlier = copy @attempt
-  if @history.undo(edit earlier) { land(earlier, "Undone.") }
+  if @history.undo(edit earlier) { retrace_step(earlier, "Undone.") }
 }
 
 pub fn redo() {
   catch_up()
   var later = copy @attempt
-  if @history.redo(edit later) { land(later, "Redone.") }
-}
-
-fn land(next: Attempt, text: Str) {
-  @held = none
-  show(@attempt.back_to(next))
-  save()
-  say(text)
+  if @history.redo(edit later) { retrace_step(later, "Redone.") }
 }
 
 // This doesn't catch up, since the ride that the player wants to keep is the one that they can see.
@@ -196,14 +194,14 @@ pub fn go_back() -> Bool {
   catch_up()
   if not @can_go_back { return false }
   @held = none
-  step_to(@attempt.back_to(kept))
+  take_new_step(@attempt.back_to(kept))
   say("Back at your bookmark.")
   true
 }
 
 pub fn pick_up(animal: Size) {
   catch_up()
-  stop()
+  stop_spinning()
   @held = animal
   say("Choose a mount for {words.animal_name(@ride.animals[animal])}.")
 }

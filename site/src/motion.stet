@@ -1,4 +1,4 @@
-// Where the decks are drawn. A turn happens at once in the rules, and the picture catches up.
+// Where the decks are drawn. A turn happens at once in the rules, and the picture glides after it.
 import ./balance { balance_of }
 import ./game
 import ./hand
@@ -10,7 +10,7 @@ import ./spin { Pose }
 live targets = Deck.all.map(deck => F64(game.ride.turn_of(deck)) + hand.twist_of(deck))
 pub var turns = @targets
 
-task catch_up {
+task glide {
   run while @turns != @targets
 
   var last_frame = await Window.next_frame()
@@ -39,7 +39,7 @@ task go_round {
     }
   }
 
-  game.stop()
+  game.stop_spinning()
 }
 
 fn is_reduced() -> Bool { Window.matches_media("(prefers-reduced-motion: reduce)") }

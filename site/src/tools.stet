@@ -41,7 +41,7 @@ pub view Tools() {
     </button>
     <button
       disabled={game.ride == game.puzzle.start and not game.is_helped}
-      on.click={game.start_over()}
+      on.click={game.reset()}
     >
       "Reset"
     </button>
