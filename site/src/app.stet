@@ -7,6 +7,7 @@ import ./drags
 import ./game
 import ./gauges { Gauges }
 import ./help { Help }
+import ./keys
 import ./launch { Launch }
 import ./organ
 import ./picker { Picker }
@@ -58,11 +59,18 @@ claim never uses game.open except [commands.run]
 
 var is_choosing = false
 
+// What a crash took comes back a moment after the page opens, and it may end on another ride.
+task return_to_last_ride {
+  run while saves.is_recovering
+
+  commands.run(:open(game.progress.last_ride))
+}
+
 view Page() {
   <main
     class="fair dark"
     on.pointerdown={drags.note_new_press()}
-    on.keydown={commands.press(event)}
+    on.keydown={keys.press(event)}
     on.touchmove={if drags.holds_page { event.prevent_default() }}
   >
     <Sign on.choose={@is_choosing = true} on.help={commands.run(:help)}/>

@@ -2,8 +2,8 @@
 import icons { Icon }
 import widgets/dialog
 import widgets/shortcuts
-import ./commands { commands }
 import ./creatures { Portrait }
+import ./keys
 
 pub view Help(on.close) {
   <dialog.Dialog class="help" aria-label="How to play" on.close={on.close()}>
@@ -66,7 +66,7 @@ pub view Help(on.close) {
         "Tab to an animal or to the carousel. The arrow keys go round a deck and between decks, Enter"
         " picks up and puts down, and Delete sends an animal back to the queue."
       </p>
-      <shortcuts.Sheet commands={commands}/>
+      <shortcuts.Sheet commands={keys.all}/>
     </details>
   </dialog.Dialog>
 }

@@ -2,7 +2,7 @@
 import icons { Icon }
 import widgets/floating { Placement }
 import widgets/menus
-import ./commands { Action }
+import ./commands
 import ./game
 
 pub view Tools() {
@@ -57,20 +57,26 @@ pub view Tools() {
 }
 
 view BookmarkButtons() {
-  fn press(action: Action) {
+  fn bookmark() {
     menus.close_popover()
-    commands.run(action)
+    game.set_bookmark()
+  }
+
+  // Of the tools' buttons, only this one ends a drag, so it's the only one that runs a command.
+  fn go_back() {
+    menus.close_popover()
+    commands.run(:go_back)
   }
 
   <div class="bookmark-buttons">
-    <button data-tip="Notes the ride as it stands" on.click={press(:bookmark)}>
+    <button data-tip="Notes the ride as it stands" on.click={bookmark()}>
       <Icon name={icons.bookmark}/>
       "Bookmark"
     </button>
     <button
       data-tip="Returns to your bookmark"
       disabled={not game.can_go_back}
-      on.click={press(:go_back)}
+      on.click={go_back()}
     >
       "Go back"
     </button>
