@@ -58,11 +58,6 @@ pub proof fn gaps_agree_with_inspection(ride: Ride) {
   claim gap(ride, :rock).is_zero() == (inspect(ride) is :passes | :pulls)
 }
 
-// A gap that isn't zero never reads as 0.00.
-pub fn gap_size(left_over: Pull) -> Text {
-  if left_over.length() < 0.01 { "under 0.01" } else { left_over.length().to_fixed(2) }
-}
-
 // A view of a chain, with its middle at the origin.
 pub data Frame { middle: Point, scale: F64 }
 

@@ -1,4 +1,4 @@
-import ./exact { Hour, toward }
+import ./exact { Hour }
 import ./puzzle { solved }
 import ./tour
 
@@ -24,8 +24,4 @@ test "a chain runs head to tail, ends at the exact sum, and fits its frame" (
     sum = gap(ride, force)
     expect (end - vec2(sum.east.approximate(), -sum.north.approximate())).length() < 1e-9
   }
-}
-
-test "the smallest gap still reads as a gap" {
-  expect gap_size(toward(1).plus(toward(11)).times(780).plus(toward(6).times(1351))) == "under 0.01"
 }

@@ -23,10 +23,9 @@ h3 { font: 700 1.1rem var(--font-heading) }
 }
 
 .chain, .detail { grid-column: 1 / -1 }
-.chain { width: 100%; max-height: max(50dvh - 15.3rem, 7.5rem); margin-block: 0.1rem; overflow: visible }
+.chain { --numeral-size: 10px; width: 100%; max-height: max(50dvh - 15.3rem, 7.5rem); margin-block: 0.1rem; overflow: visible }
 .detail { color: var(--soft); font-size: 0.8rem; text-align: center }
 
-.dial { fill: var(--soft); opacity: 0.55; font: 10px var(--font-heading); text-anchor: middle }
 .home { fill: none; stroke: var(--chalk); stroke-width: 2 }
 .closed .home { fill: #8cf0a855; stroke: var(--tone) }
 .gap { stroke: var(--chalk); stroke-width: 1.5; stroke-dasharray: 2 5; stroke-linecap: round }
@@ -44,7 +43,8 @@ h3 { font: 700 1.1rem var(--font-heading) }
 }
 
 @media (45rem <= height < 50rem) {
-  .dial, .weight { font-size: 17px }
+  .chain { --numeral-size: 17px }
+  .weight { font-size: 17px }
 }
 
 .pulls-switch { display: none; padding-inline: 0.5rem; line-height: 1; white-space: normal }
@@ -61,9 +61,9 @@ h3 { font: 700 1.1rem var(--font-heading) }
   .gauge { padding: 0.4rem 0.55rem }
   h3 { font-size: 0.85rem }
   .reading { font-size: 0.72rem }
-  .chain { max-height: 16dvh; min-height: 6.5rem; margin-block: 0.1rem }
+  .chain { --numeral-size: 17px; max-height: 16dvh; min-height: 6.5rem; margin-block: 0.1rem }
   .detail, .short .weight, .short .leader { display: none }
-  .dial, .weight { font-size: 17px }
+  .weight { font-size: 17px }
   .chain :global(.shaft) { stroke-width: 4.5 }
 }
 
@@ -89,5 +89,5 @@ h3 { font: 700 1.1rem var(--font-heading) }
 
 @media (forced-colors: active) {
   .closed { --tone: var(--chalk) }
-  .dial, .leader { opacity: 1 }
+  .leader { opacity: 1 }
 }

@@ -2,13 +2,15 @@
 import icons { Icon }
 import vectors { vec2 }
 import ./arrow { Arrow }
-import ./chain { Force, Frame, Link, gap, gap_size, links }
+import ./chain { Force, Frame, Link, gap, links }
+import ./dial { Dial }
 import ./game
 import ./hand
 import ./labels
 import ./layout { Point, translation }
 import ./motion
 import ./pulls { Pulls }
+import ./words
 
 const room = vec2(206.0, 166.0)
 
@@ -37,9 +39,9 @@ view Gauge(force: Force) {
   live is_closed = @left_over.is_zero()
   live reading = match (hand.is_previewing, @is_closed) {
     (false, true) => "Closed"
-    (false, false) => "Off by {gap_size(@left_over)}"
+    (false, false) => "Off by {words.strength(@left_over)}"
     (true, true) => "Would close"
-    (true, false) => "Would be {gap_size(@left_over)}"
+    (true, false) => "Would be {words.strength(@left_over)}"
   }
 
   <section
@@ -70,12 +72,7 @@ view Chain(force: Force, is_closed: Bool) {
     role="img"
     aria-label="{force.title}, drawn as a chain of {@arrows.size.with_noun("arrow", "arrows")}"
   >
-    <g class="dial">
-      <text y="-104">"XII"</text>
-      <text x="126" y="4">"III"</text>
-      <text y="111">"VI"</text>
-      <text x="-126" y="4">"IX"</text>
-    </g>
+    <Dial top={-104} middle={4} bottom={111} side={126}/>
     <g transform={translation(@start)}><circle class="home" r="7"/></g>
     if not is_closed {
       <line class="gap" x1={@end.x} y1={@end.y} x2={@start.x} y2={@start.y}/>

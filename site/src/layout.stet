@@ -1,7 +1,7 @@
 // Where things are in the carousel's picture. The pole is at x = 0, and y runs down.
 import math { tau }
 import vectors { Vec2, vec2 }
-import ./exact { Hour }
+import ./exact { Hour, Pull }
 import ./ride { Deck }
 
 pub type Point = Vec2<F64>
@@ -20,6 +20,9 @@ pub fn hub(deck: Deck) -> Point { vec2(0.0, 890.0 - 200.0 * F64(deck.height)) }
 
 // The direction of a clock's hand, seen from straight above. The hour may have a fraction.
 pub fn hand(hour: F64) -> Point { vec2((tau * hour / 12.0).sin(), -(tau * hour / 12.0).cos()) }
+
+// Where a pull's arrow ends, seen from straight above, if it begins at the origin.
+pub fn point_of(pull: Pull) -> Point { vec2(pull.east.approximate(), -pull.north.approximate()) }
 
 pub fn mount_point(deck: Deck, hour: F64) -> Point {
   hub(deck) + vec2(hand(hour).x, hand(hour).y * squash) * radius

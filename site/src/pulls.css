@@ -24,9 +24,8 @@ dt { margin-inline-end: 0.4em; color: var(--deck); font-weight: 700 }
 .aim b { color: var(--deck) }
 .alike { color: #8cf0a8 }
 
-.compass { grid-column: 1; width: 100%; overflow: visible }
+.compass { --numeral-size: 9px; grid-column: 1; width: 100%; overflow: visible }
 .rim { fill: none; stroke: var(--line) }
-.dial { fill: var(--soft); opacity: 0.55; font: 9px var(--font-heading); text-anchor: middle }
 .still { fill: none; stroke: var(--deck); stroke-width: 2 }
 .deck-pull.top :global(.shaft) { stroke-width: 2.5 }
 .deck-pull.middle :global(.shaft) { stroke-width: 6.5; stroke-linecap: butt }
@@ -55,6 +54,5 @@ dt { margin-inline-end: 0.4em; color: var(--deck); font-weight: 700 }
 }
 
 @media (forced-colors: active) {
-  .dial { opacity: 1 }
   .aim-arrow { filter: drop-shadow(0 0 0.5px var(--night)) drop-shadow(0 0 0.5px var(--night)) drop-shadow(0 0 0.5px var(--night)) }
 }

@@ -3,13 +3,13 @@ import vectors { vec2 }
 import ./arrow { Arrow }
 import ./balance { deck_pull }
 import ./chain { deck_tips }
-import ./exact { Pull }
+import ./dial { Dial }
 import ./game
 import ./hand
-import ./layout { Point }
+import ./layout { Point, point_of }
 import ./motion
 import ./ride { Deck }
-import ./words
+import ./words { Phrase }
 
 // How far the longest arrow goes from the center.
 const reach = 50.0
@@ -24,10 +24,9 @@ pub view Pulls() {
     <Compass/>
     <dl>
       for deck in Deck.all {
-        pull = deck_pull(hand.preview, deck)
         <div class={deck.name}>
           <dt>"{deck.title} deck"</dt>
-          <dd><Phrase text={words.pull_reading(pull)} pull={pull}/></dd>
+          <dd><PullWords phrase={words.pull_reading(deck_pull(hand.preview, deck))}/></dd>
         </div>
       }
     </dl>
@@ -35,24 +34,23 @@ pub view Pulls() {
     if game.clue is some(clue) {
       <p class="aim {clue.deck.name}">
         <b>"{clue.deck.title}: "</b>
-        <Phrase text={words.aim(clue.aim)} pull={clue.aim}/>
+        <PullWords phrase={words.aim(clue.aim)}/>
       </p>
     }
   </section>
 }
 
-// Some words about a pull, with its direction kept on one line.
-view Phrase(text: Str, pull: Pull) {
-  if words.direction(pull) is some(way) and text.cut_text(way) is (before, some(after)) {
-    {before} <span class="direction">{way}</span> {after}
+view PullWords(phrase: Phrase) {
+  if phrase.direction is some(way) {
+    {phrase.before} <span class="direction">{way}</span> {phrase.after}
   } else {
-    {text}
+    {phrase.text()}
   }
 }
 
 view Compass() {
   live tips = deck_tips(hand.preview, motion.turns)
-  live aim = game.clue.map(clue => vec2(clue.aim.east.approximate(), -clue.aim.north.approximate()))
+  live aim = game.clue.map(clue => point_of(clue.aim))
   live longest = max(@tips.map(tip => tip.length()).max() else 0.0, @aim?.length() else 0.0)
 
   // Weak pulls don't fill the dial, so that a near miss still looks small.
@@ -65,12 +63,7 @@ view Compass() {
     aria-label="Each deck’s pull, drawn as an arrow from one center"
   >
     <circle class="rim" r={reach}/>
-    <g class="dial">
-      <text y="-54">"XII"</text>
-      <text x="58" y="3">"III"</text>
-      <text y="61">"VI"</text>
-      <text x="-58" y="3">"IX"</text>
-    </g>
+    <Dial top={-54} middle={3} bottom={61} side={58}/>
     for deck in Deck.all.reversed() { <DeckArrow deck={deck} tip={@tips[Int(deck)] * @scale}/> }
     if game.clue is some(clue) and @aim is some(aim) {
       <g class="aim-arrow">

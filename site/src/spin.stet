@@ -2,7 +2,7 @@
 import vectors { vec2 }
 import ./balance { Balance }
 import ./exact { Pull }
-import ./layout { Point, hand, squash }
+import ./layout { Point, hand, point_of, squash }
 
 // `hours` is how far the ride has gone round, and `tilt` is in degrees.
 pub data Pose { hours: F64 = 0.0, shift: Point = vec2(0.0, 0.0), tilt: F64 = 0.0 }
@@ -26,7 +26,7 @@ pub fn pose(balance: Balance, elapsed: F64) -> Pose {
 // least pull is large enough to see.
 fn swing(pull: Pull, hours: F64) -> Point {
   if pull.is_zero() { return vec2(0.0, 0.0) }
-  way = vec2(pull.east.approximate(), -pull.north.approximate()).normalize_or_zero()
+  way = point_of(pull).normalize_or_zero()
   strength = (pull.length() + 3.0) / (pull.length() + 10.0)
   way.rotate(hand(hours + 3.0)) * strength
 }

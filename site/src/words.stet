@@ -1,6 +1,5 @@
 // What the page calls things.
 import ./balance { Verdict }
-import ./chain { gap_size }
 import ./exact { Hour, Pull }
 import ./hint { Clue }
 import ./ride { Animal, Move, Refusal, Ride, Seat, Weight }
@@ -21,11 +20,22 @@ fn on_clock(hour: Hour) -> Int {
 
 fn clock_time(ride: Ride, seat: Seat) -> Text { "{on_clock(ride.hour_of(seat))} o’clock" }
 
-pub fn pull_reading(pull: Pull) -> Text {
-  if direction(pull) is some(way) { "{gap_size(pull)} {way}" } else { "No pull" }
+// The size of a deck's pull, or of a chain's gap. One that isn't zero never reads as 0.00.
+pub fn strength(pull: Pull) -> Text {
+  if pull.length() < 0.01 { "under 0.01" } else { pull.length().to_fixed(2) }
 }
 
-pub fn direction(pull: Pull) -> Text? {
+// Some words about a pull. Its direction is apart from the rest, so it can be kept on one line.
+pub data Phrase { before: Text, direction: Text? = none, after: Text = "" }
+
+pub fn Phrase.text(self) -> Text { "{@before}{@direction else ""}{@after}" }
+
+pub fn pull_reading(pull: Pull) -> Phrase {
+  way = direction(pull) else return Phrase { before: "No pull" }
+  Phrase { before: "{strength(pull)} ", direction: way }
+}
+
+fn direction(pull: Pull) -> Text? {
   match pull.bearing() {
     :nowhere => none
     :at(hour) => "toward {on_clock(hour)} o'clock"
@@ -36,7 +46,7 @@ pub fn direction(pull: Pull) -> Text? {
 pub fn likeness(top: Pull, bottom: Pull) -> Text {
   difference = top.minus(bottom)
   if difference.is_zero() { return "Top and bottom match" }
-  "Top and bottom differ by {gap_size(difference)}"
+  "Top and bottom differ by {strength(difference)}"
 }
 
 pub fn mount_label(ride: Ride, seat: Seat) -> Text {
@@ -72,10 +82,13 @@ pub fn report(ride: Ride, move: Move) -> Text {
 
 pub fn clue(given: Clue) -> Text {
   what = if given.animal is some(animal) { "{animal_name(animal)} on" } else { "turning" }
-  "Clue: try {what} the {given.deck.name} deck. {aim(given.aim)}"
+  "Clue: try {what} the {given.deck.name} deck. {aim(given.aim).text()}"
 }
 
-pub fn aim(pull: Pull) -> Text { "Aim for {pull_reading(pull).lower_ascii()}." }
+pub fn aim(pull: Pull) -> Phrase {
+  reading = pull_reading(pull)
+  Phrase { ..reading, before: "Aim for {reading.before.lower_ascii()}", after: "." }
+}
 
 pub table next_step(verdict: Verdict) -> Str {
   :waiting(_) => "Drag an animal to a mount, or press one and then the other."
