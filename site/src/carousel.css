@@ -35,7 +35,7 @@
 .spinning :global(.numeral) { display: none }
 .lit :global(.bulb) { fill: white; stroke: #ffe08a66; stroke-width: 9; paint-order: stroke; opacity: 1 }
 
-@media (width < 62rem) {
+@media (width < 62rem) { /* Narrow */
   .carousel {
     --width: min(100%, max(60dvh, 29rem) * 720 / 880);
     width: var(--width);
@@ -45,11 +45,11 @@
 }
 
 /* The roof is flattened, and the sky that it leaves goes behind the queue. */
-@media (width < 36rem) {
+@media (width < 36rem) { /* Phone */
   .carousel { margin-top: calc(var(--width) * -124 / 720) }
 }
 
-@media (width < 20rem) {
+@media (width < 20rem) { /* Large font */
   .carousel { --ticket-room: 5.2rem }
 }
 
@@ -61,6 +61,6 @@
   #picture { --brass: #63451c }
 }
 
-@media (forced-colors: active) and (width < 36rem) {
+@media (forced-colors: active) and (width < 36rem) { /* Phone */
   #picture { clip-path: inset(calc(100% * 124 / 880) 0 0) }
 }

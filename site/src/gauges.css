@@ -42,7 +42,7 @@ h3 { font: 700 1.1rem var(--font-heading) }
   dominant-baseline: central;
 }
 
-@media (45rem <= height < 50rem) {
+@media (45rem <= height < 50rem) { /* Laptop */
   .chain { --numeral-size: 17px }
   .weight { font-size: 17px }
 }
@@ -50,13 +50,13 @@ h3 { font: 700 1.1rem var(--font-heading) }
 .pulls-switch { display: none; padding-inline: 0.5rem; line-height: 1; white-space: normal }
 .pulls-switch[aria-pressed="true"] { background: var(--gold); color: var(--ink) }
 
-@media (width < 62rem) or (height < 45rem) {
+@media (width < 62rem) or (height < 45rem) { /* Narrow or Short */
   .pulls-switch { display: inline-flex }
   .shows-pulls .gauge, .gauges:not(.shows-pulls) :global(.pulls) { display: none }
   .chain { max-height: max(50dvh - 9.5rem, 8rem) }
 }
 
-@media (width < 62rem) {
+@media (width < 62rem) { /* Narrow */
   .gauges { grid-template-columns: repeat(2, minmax(0, 1fr)); gap: 0.4rem }
   .gauge { padding: 0.4rem 0.55rem }
   h3 { font-size: 0.85rem }
@@ -67,22 +67,22 @@ h3 { font: 700 1.1rem var(--font-heading) }
   .chain :global(.shaft) { stroke-width: 4.5 }
 }
 
-@media (width < 36rem) {
+@media (width < 36rem) { /* Phone */
   .gauges { align-content: stretch }
   .gauge { grid-template-rows: auto 1fr; padding-block: 0.25rem }
   .chain { height: 100%; max-height: none; min-height: 0; margin: 0; contain: size }
 }
 
-@media (width < 24rem) {
+@media (width < 24rem) { /* Small phone */
   .pulls-switch { width: min-content; padding-block: 0 }
 }
 
-@media (width < 384px) {
+@media (width < 384px) { /* Small words */
   .pulls-switch { font-size: 0.75rem }
 }
 
 /* A reading goes below its title, and the panels stay side by side for as long as it fits there. */
-@media (width < 20rem) {
+@media (width < 20rem) { /* Large font */
   .gauges { grid-template-columns: repeat(auto-fit, minmax(6.5rem, 1fr)) }
   .gauge { grid-template: auto auto minmax(6rem, 1fr) / minmax(0, 1fr); padding-inline: 0.45rem }
 }

@@ -42,7 +42,7 @@
 .ticket button { border: 0; background: #15717f; color: white; font-weight: 700 }
 .ticket button:focus-visible { outline-color: var(--ink) }
 
-@media (width < 62rem) {
+@media (width < 62rem) { /* Narrow */
   .ticket { gap: 0.6rem; padding: 0.2rem 1rem }
   .ticket small { letter-spacing: 0.04em }
   .ticket p { line-height: 1.1 }
@@ -51,19 +51,19 @@
 }
 
 /* The verdict has the whole width, and Start shares its row with the tools. */
-@media (width < 36rem) {
+@media (width < 36rem) { /* Phone */
   .launch { grid-template-columns: subgrid }
   .verdict { grid-column: 1 / -1; font-size: 0.8rem; line-height: 1.2 }
   .verdict:not(:empty) { margin-bottom: 0.25rem }
   .start { min-height: 2.75rem; padding: 0 0.3rem; border-radius: var(--radius); font-size: 1rem; line-height: 1.1; white-space: normal }
 }
 
-@media (width < 24rem) {
+@media (width < 24rem) { /* Small phone */
   .start { line-height: 1 }
   .start :global(svg) { display: none }
 }
 
-@media (width < 20rem) {
+@media (width < 20rem) { /* Large font */
   .ticket { flex-direction: column; gap: 0.2rem; text-align: center }
 }
 

@@ -24,7 +24,7 @@ header button { flex: none }
 .tile :global(.award) { position: absolute; top: 0.9rem; right: 0.6rem; font-size: 0.75rem }
 .passed { background: #15717f77 }
 
-@media (width < 20rem) {
+@media (width < 20rem) { /* Large font */
   .picker header { display: grid; grid-template-columns: 1fr auto; row-gap: 0.2rem }
   .tally { order: 1; text-align: start }
 }

@@ -38,7 +38,7 @@ dt { margin-inline-end: 0.4em; color: var(--deck); font-weight: 700 }
 .aim-arrow :global(.head) { fill: none; stroke: var(--chalk) }
 
 /* It takes the room of both chains here, with the arrows beside all the words. */
-@media (width < 62rem) {
+@media (width < 62rem) { /* Narrow */
   .pulls { grid-column: 1 / -1; grid-template-columns: min(28%, 9rem) 1fr auto; gap: 0 0.5rem; padding: 0.25rem 0.55rem; font-size: 0.72rem }
   h3 { font-size: 0.85rem }
   .compass { grid-row: 1 / 5; height: 100%; min-height: 6rem; contain: size }
@@ -47,7 +47,7 @@ dt { margin-inline-end: 0.4em; color: var(--deck); font-weight: 700 }
 }
 
 /* The longest direction needs the whole width here, so the arrows go above the words. */
-@media (width < 20rem) {
+@media (width < 20rem) { /* Large font */
   .pulls { grid-template-columns: 1fr auto }
   .compass { grid-area: 2 / 1 / auto / -1 }
   dl, .likeness, .aim { grid-column: 1 / -1 }

@@ -27,7 +27,7 @@
 .helped:empty { position: absolute }
 .refusal { color: #ffb199; font-weight: 600 }
 
-@media (width < 62rem) {
+@media (width < 62rem) { /* Narrow */
   .queue { align-self: stretch; gap: 0.3rem; padding: 0.5rem 0.6rem }
   .places { grid-template-columns: repeat(auto-fit, minmax(2.2rem, 1fr)); gap: 0.2rem; justify-items: center }
   .place { width: 100%; max-width: 3.6rem; padding: 0 }
@@ -39,7 +39,7 @@
   .places, .messages { grid-column: 1 / 3 }
 }
 
-@media (width < 36rem) {
+@media (width < 36rem) { /* Phone */
   .queue { gap: 0.15rem; padding-block: 0.3rem 0.15rem }
   .place { max-width: 2.8rem }
   .messages { min-height: 2.4em; line-height: 1.2 }

@@ -28,7 +28,7 @@
   to { stroke-dashoffset: -78; opacity: 0 }
 }
 
-@media (width < 36rem) {
+@media (width < 36rem) { /* Phone */
   .roof { transform: translateY(122px) scaleY(0.36) }
   .moon { display: none }
   .firework { translate: 0 140px }
