@@ -9,6 +9,9 @@
   --cream: #fbeed3;
   --soft: #b9c2e2;
   --gold: #ffd166;
+  /* The green for success, whose channels are also used in tints of it. */
+  --green-channels: 140 240 168;
+  --green: rgb(var(--green-channels));
   --top: #ff8fae;
   --middle: #ffd166;
   --bottom: #6fe3c4;

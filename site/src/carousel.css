@@ -1,6 +1,15 @@
 .carousel {
+  /* These are in the picture's own units. The first two are `width` and `height` in layout.stet. */
+  --picture-width: 720;
+  --picture-height: 880;
+  /* The ticket hangs from just below the bottom deck, which ends at 783. */
+  --ticket-top: 788;
+  --below-ticket-top: calc(var(--picture-height) - var(--ticket-top));
+  /* On a phone, scenery.css flattens the roof, which brings its mast's tip down to 122 + 6 × 0.36. */
+  --flat-roof-top: 124;
+
   position: relative;
-  width: min(100%, max(100dvh, 36rem) * 720 / 880);
+  width: min(100%, max(100dvh, 36rem) * var(--picture-width) / var(--picture-height));
   margin-inline: auto;
   user-select: none;
   -webkit-user-select: none;
@@ -37,16 +46,16 @@
 
 @media (width < 62rem) { /* Narrow */
   .carousel {
-    --width: min(100%, max(60dvh, 29rem) * 720 / 880);
+    --width: min(100%, max(60dvh, 29rem) * var(--picture-width) / var(--picture-height));
     width: var(--width);
     /* The ticket needs this much below the bottom deck, however small the jetty is there. */
-    margin-bottom: max(0px, var(--ticket-room, 2.8rem) - var(--width) * 92 / 720);
+    margin-bottom: max(0px, var(--ticket-room, 2.8rem) - var(--width) * var(--below-ticket-top) / var(--picture-width));
   }
 }
 
-/* The roof is flattened, and the sky that it leaves goes behind the queue. */
+/* The sky above the flat roof goes behind the queue. */
 @media (width < 36rem) { /* Phone */
-  .carousel { margin-top: calc(var(--width) * -124 / 720) }
+  .carousel { margin-top: calc(-1 * var(--width) * var(--flat-roof-top) / var(--picture-width)) }
 }
 
 @media (width < 20rem) { /* Large font */
@@ -62,5 +71,5 @@
 }
 
 @media (forced-colors: active) and (width < 36rem) { /* Phone */
-  #picture { clip-path: inset(calc(100% * 124 / 880) 0 0) }
+  #picture { clip-path: inset(calc(100% * var(--flat-roof-top) / var(--picture-height)) 0 0) }
 }

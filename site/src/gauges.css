@@ -1,5 +1,8 @@
 .gauges { grid-area: gauges; display: grid; gap: 0.5rem; align-content: start }
 
+/* This heads Deck pulls too. */
+.gauges :global(h3) { font: 700 1.1rem var(--font-heading) }
+
 .gauge {
   --tone: #ff9d85;
   display: grid;
@@ -9,8 +12,7 @@
   transition: border-color 0.3s;
 }
 
-.closed { --tone: #8cf0a8; border-color: #8cf0a8aa }
-h3 { font: 700 1.1rem var(--font-heading) }
+.closed { --tone: var(--green); border-color: rgb(var(--green-channels) / 0.667) }
 
 .reading {
   display: flex;
@@ -27,7 +29,7 @@ h3 { font: 700 1.1rem var(--font-heading) }
 .detail { color: var(--soft); font-size: 0.8rem; text-align: center }
 
 .home { fill: none; stroke: var(--chalk); stroke-width: 2 }
-.closed .home { fill: #8cf0a855; stroke: var(--tone) }
+.closed .home { fill: rgb(var(--green-channels) / 0.333); stroke: var(--tone) }
 .gap { stroke: var(--chalk); stroke-width: 1.5; stroke-dasharray: 2 5; stroke-linecap: round }
 .leader { stroke: var(--deck); opacity: 0.6 }
 .held { filter: drop-shadow(0 0 4px var(--chalk)) }
@@ -59,7 +61,7 @@ h3 { font: 700 1.1rem var(--font-heading) }
 @media (width < 62rem) { /* Narrow */
   .gauges { grid-template-columns: repeat(2, minmax(0, 1fr)); gap: 0.4rem }
   .gauge { padding: 0.4rem 0.55rem }
-  h3 { font-size: 0.85rem }
+  .gauges :global(h3) { font-size: 0.85rem }
   .reading { font-size: 0.72rem }
   .chain { --numeral-size: 17px; max-height: 16dvh; min-height: 6.5rem; margin-block: 0.1rem }
   .detail, .short .weight, .short .leader { display: none }

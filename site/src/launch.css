@@ -2,7 +2,7 @@
 
 .verdict { color: #ffb199; font-size: 0.9rem; font-weight: 600; line-height: 1.35; text-align: center }
 .verdict:not(:empty) { margin-bottom: 0.6rem }
-.verdict.passed { color: #8cf0a8 }
+.verdict.passed { color: var(--green) }
 
 .start {
   min-height: 3.2rem;
@@ -16,10 +16,10 @@
 .start:hover, .start.ready { background: var(--gold); color: var(--ink) }
 .start.ready { box-shadow: 0 0 28px #ffd16699 }
 
-/* It hangs from just below the bottom deck, which ends at 783 of the picture's 880. */
+/* It's inside the carousel, and carousel.css says where it hangs from. */
 .ticket {
   position: absolute;
-  top: calc(100% * 788 / 880 + 3px);
+  top: calc(100% * var(--ticket-top) / var(--picture-height) + 3px);
   left: 50%;
   display: flex;
   align-items: center;

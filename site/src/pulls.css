@@ -10,7 +10,7 @@
   line-height: 1.2;
 }
 
-h3 { font: 700 1.1rem var(--font-heading); white-space: nowrap }
+h3 { white-space: nowrap }
 .previewing { justify-self: end; color: var(--soft); font-weight: 700 }
 
 /* Each reading has room for two lines, so that nothing shifts as a deck turns. */
@@ -22,7 +22,7 @@ dt { margin-inline-end: 0.4em; color: var(--deck); font-weight: 700 }
 .likeness { grid-column: 1 / -1; color: var(--soft); font-weight: 700; text-align: center }
 .aim { grid-column: 1 / -1; font-size: 0.72rem; text-align: center }
 .aim b { color: var(--deck) }
-.alike { color: #8cf0a8 }
+.alike { color: var(--green) }
 
 .compass { --numeral-size: 9px; grid-column: 1; width: 100%; overflow: visible }
 .rim { fill: none; stroke: var(--line) }
@@ -40,7 +40,6 @@ dt { margin-inline-end: 0.4em; color: var(--deck); font-weight: 700 }
 /* It takes the room of both chains here, with the arrows beside all the words. */
 @media (width < 62rem) { /* Narrow */
   .pulls { grid-column: 1 / -1; grid-template-columns: min(28%, 9rem) 1fr auto; gap: 0 0.5rem; padding: 0.25rem 0.55rem; font-size: 0.72rem }
-  h3 { font-size: 0.85rem }
   .compass { grid-row: 1 / 5; height: 100%; min-height: 6rem; contain: size }
   dl { grid-auto-rows: auto; gap: 0 }
   dl, .likeness, .aim { grid-column: 2 / -1; text-align: start }

@@ -29,6 +29,7 @@
 }
 
 @media (width < 36rem) { /* Phone */
+  /* --flat-roof-top, in carousel.css, is worked out from this. */
   .roof { transform: translateY(122px) scaleY(0.36) }
   .moon { display: none }
   .firework { translate: 0 140px }
