@@ -32,7 +32,7 @@ claim before saves.write_spare(spare) {
 }
 
 claim before saves.write_marks(marks) {
-  any saves.read returned stored { saves.keeps_golds(stored, marks) }
+  any saves.read returned stored { saves.marks_keep_golds(stored, marks) }
 }
 
 claim never uses Storage.set except [

@@ -5,7 +5,8 @@ import ./balance { inspect }
 import ./ride { Deck, Ride, Seat, is_rearrangement }
 import ./tour { RideNumber }
 
-part progress/reading, progress/recording, progress/resuming, progress/merging, progress/offers
+part progress/reading, progress/recording, progress/resuming
+part progress/merging, progress/marks, progress/offers
 
 // `seats` has each animal's seat, and `turns` has each deck's turn. `is_helped` is none in a record
 // that an earlier version saved.

@@ -9,7 +9,7 @@
 import json { Json }
 import page { StorageArea }
 import storage
-import ./progress { Progress }
+import ./progress { Marks, Progress }
 import ./tour { RideNumber }
 
 const game_key = "sea-carousel"
@@ -24,13 +24,13 @@ pub Spare is Json
 live game_slot = storage.slot(game_key, Progress(), from_text: Progress.read, shows_notice: false)
 live count_slot = storage.slot(count_key, 0, shows_notice: false)
 live spare_slot = storage.slot(spare_key, Spare {}, area: :unsent, shows_notice: false)
-live marks_slot = storage.slot(marks_key, Progress(), area: :unsent, shows_notice: false)
+live marks_slot = storage.slot(marks_key, Marks(), area: :unsent, shows_notice: false)
 
 pub helper watch(on.change) {
   live texts = storage.watch(game_key, on.outside_change: on.change())
 }
 
-pub data Stored { game: Progress?, count: Int, spare: Spare?, marks: Progress? }
+pub data Stored { game: Progress?, count: Int, spare: Spare?, marks: Marks? }
 
 // A slot that has failed to save no longer takes what other tabs save, so then this reads its text.
 fn read() -> Stored {
@@ -47,7 +47,7 @@ fn read() -> Stored {
       @spare_slot.found
     },
     marks: if @marks_slot.has_failed {
-      json.try_decode<Progress>(text(:unsent, marks_key))
+      json.try_decode<Marks>(text(:unsent, marks_key))
     } else {
       @marks_slot.found
     },
@@ -62,7 +62,7 @@ fn Stored.is_spare_newer(self) -> Bool {
 
 fn Stored.over(self, known: Progress) -> Progress {
   game = @copies_over(known)
-  game.over(@marks else return game)
+  game.with_marks(@marks else return game)
 }
 
 // Lays both copies over what a tab knew before, with the newer on top.
@@ -92,7 +92,7 @@ pub live is_lost = @game_slot.is_unreadable and @stored.spare is none and not @h
 // star or a clue. That's saved again at once, since this tab may be closed without another step.
 pub fn refresh() {
   read_again()
-  restore(@stored.over(Progress()), @progress)
+  save_again_if(@stored.over(Progress()).lacks(@progress))
   check_each_copy()
 }
 
@@ -102,13 +102,14 @@ action check_each_copy() {
 
   await sleep(500ms)
   read_again()
-  restore(@stored.game else Progress(), @progress)
-  restore(@stored.spare?.game else Progress(), @progress)
-  restore(@stored.marks else Progress(), @progress.marks())
+  save_again_if((@stored.game else Progress()).lacks(@progress))
+  save_again_if((@stored.spare?.game else Progress()).lacks(@progress))
+  save_again_if((@stored.marks else Marks()).lacks(@progress.marks()))
 }
 
-fn restore(found: Progress, wanted: Progress) {
-  if not @has_failed and found.lacks(wanted) { save() }
+// While storage is full, the save is left to the player's next step.
+fn save_again_if(is_lacking: Bool) {
+  if is_lacking and not @has_failed { save() }
 }
 
 fn read_again() {
@@ -165,7 +166,7 @@ fn write_spare(spare: Spare) -> Bool {
   not @spare_slot.has_failed
 }
 
-fn write_marks(marks: Progress) -> Bool {
+fn write_marks(marks: Marks) -> Bool {
   @marks_slot.set(marks)
   not @marks_slot.has_failed
 }
@@ -180,11 +181,15 @@ pub spec fn keeps_passes(stored: Stored, written: Progress) -> Bool {
 }
 
 pub spec fn keeps_golds(stored: Stored, written: Progress) -> Bool {
-  every number: RideNumber {
-    if (stored.game is some(game) and game.has_gold(number))
-        or (stored.spare is some(spare) and spare.game.has_gold(number))
-        or (stored.marks is some(marks) and marks.has_gold(number)) {
-      written.has_gold(number)
-    }
-  }
+  every number: RideNumber { if has_gold_anywhere(stored, number) { written.has_gold(number) } }
+}
+
+pub spec fn marks_keep_golds(stored: Stored, written: Marks) -> Bool {
+  every number: RideNumber { if has_gold_anywhere(stored, number) { written.has_gold(number) } }
+}
+
+spec fn has_gold_anywhere(stored: Stored, number: RideNumber) -> Bool {
+  (stored.game is some(game) and game.has_gold(number))
+    or (stored.spare is some(spare) and spare.game.has_gold(number))
+    or (stored.marks is some(marks) and marks.has_gold(number))
 }

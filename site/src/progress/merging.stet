@@ -92,11 +92,3 @@ pub fn Progress.lacks(self, other: Progress) -> Bool {
       or (record.is_helped == true and not helped.has(record.ride))
   })
 }
-
-// Just the rides that have gold or are helped, without their arrangements.
-pub fn Progress.marks(self) -> Progress {
-  claim every number: RideNumber { result.has_gold(number) == @has_gold(number) }
-
-  marked = @records.filter(record => record.has_gold() or record.is_helped == true)
-  Progress { records: marked.map(record => Record { ..record, seats: [], turns: [] }) }
-}

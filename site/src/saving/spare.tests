@@ -1,6 +1,9 @@
-// The spare copy, and games from before there was one.
+// The spare copy and the marks, and games from before there was a spare.
 import test_tabs { BrowserTab, css }
-import ../player { contents, game_key, open_game, press_keys, says_unreadable, stars }
+import ../player {
+  choose_by_keys, contents, game_key, on_ride, open_game, press_keys, says_helped, says_unreadable,
+  stars,
+}
 import ./disk { Disk, flush, open_flushed, put_back }
 import ./steps { take_step }
 
@@ -72,4 +75,22 @@ test "a game with all 999 rides passed keeps them through a turn, a start and a 
 
   reopened.press_in("All rides", "enter")
   expect reopened.texts(css(".tally, .brief .eyebrow")) == ["Ride 7 · Passed", "999 rides passed"]
+}
+
+// Players have such text, and so does any version that's rolled back to, so leave it as it is.
+const saved_marks = `{"last_ride":1,"records":[{"ride":3,"seats":[],"turns":[],"has_passed":true,`
+  + `"is_gold":true,"is_helped":false,"try_number":0},{"ride":4,"seats":[],"turns":[],`
+  + `"has_passed":false,"is_gold":false,"is_helped":true,"try_number":0}]}`
+
+test "the marks are written as they always have been, and bring back gold and help by themselves" {
+  tab = open_game(saved: on_ride(3))
+  press_keys(tab, "q q q s s s s g")
+  choose_by_keys(tab, 4)
+  tab.press("h")
+  expect tab.stored(:unsent, "sea-carousel-marks") == saved_marks
+
+  alone = open_flushed(Disk { unsent: [("sea-carousel-marks", saved_marks)] })
+  expect stars(alone) == "1 ride passed, 1 gold: 3"
+  choose_by_keys(alone, 4)
+  expect says_helped(alone)
 }
