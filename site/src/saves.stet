@@ -32,26 +32,24 @@ pub helper watch(on.change) {
 
 pub data Stored { game: Progress?, count: Int, spare: Spare?, marks: Marks? }
 
-// A slot that has failed to save no longer takes what other tabs save, so then this reads its text.
 fn read() -> Stored {
-  Stored {
-    game: if @game_slot.has_failed {
-      Progress.read(text(:local, game_key))
-    } else {
-      @game_slot.found
-    },
-    count: text(:local, count_key).to_int() else 0,
-    spare: if @spare_slot.has_failed {
-      json.try_decode<Spare>(text(:unsent, spare_key))
-    } else {
-      @spare_slot.found
-    },
-    marks: if @marks_slot.has_failed {
-      json.try_decode<Marks>(text(:unsent, marks_key))
-    } else {
-      @marks_slot.found
-    },
-  }
+  game = latest(@game_slot.found, @game_slot.has_failed, :local, game_key, Progress.read)
+  spare =
+    latest(@spare_slot.found, @spare_slot.has_failed, :unsent, spare_key, json.try_decode<Spare>)
+  marks =
+    latest(@marks_slot.found, @marks_slot.has_failed, :unsent, marks_key, json.try_decode<Marks>)
+  Stored { game, count: text(:local, count_key).to_int() else 0, spare, marks }
+}
+
+// A slot that has failed to save no longer takes what other tabs save, so then this reads its text.
+fn latest<T: Copy + Owned>(
+  found: T?,
+  has_failed: Bool,
+  area: StorageArea,
+  key: Str,
+  from_text: fn(Str) -> T?,
+) -> T? {
+  if has_failed { from_text(text(area, key)) } else { found }
 }
 
 fn text(area: StorageArea, key: Str) -> Text { Storage.get(area, key) else "" }
@@ -60,22 +58,29 @@ fn Stored.is_spare_newer(self) -> Bool {
   @spare is some(spare) and (@game is none or spare.count > @count)
 }
 
-fn Stored.over(self, known: Progress) -> Progress {
-  game = @copies_over(known)
-  game.with_marks(@marks else return game)
+// This decides which copy wins. A ride's arrangement comes from the first of these that has one:
+// this tab's `unsaved` work, the newer copy, the older copy, and what the tab has `known` till now.
+// A star in any of them counts, or in the marks, and so does a clue that no later try has followed.
+fn Stored.merged(self, known: Progress, unsaved: Progress?) -> Progress {
+  game = @game else known
+  var merged = match @spare {
+    none => game.over(known)
+    some(spare) if @is_spare_newer() => spare.game.over(game).over(known)
+    some(spare) => game.over(spare.game).over(known)
+  }
+
+  if @marks is some(marks) { merged = merged.with_marks(marks) }
+  if unsaved is some(work) { merged = work.over(merged) }
+  merged
 }
 
-// Lays both copies over what a tab knew before, with the newer on top.
-fn Stored.copies_over(self, known: Progress) -> Progress {
-  game = @game else known
-  spare = @spare else return game.over(known)
-  (if @is_spare_newer() { spare.game.over(game) } else { game.over(spare.game) }).over(known)
-}
+// What's stored, without anything that only this tab has.
+fn Stored.alone(self) -> Progress { @merged(Progress(), none) }
 
 var stored = read()
 
 // The saved game as it was last read, with this tab's unsaved work.
-pub var progress = @stored.over(Progress())
+pub var progress = @stored.alone()
 
 // The rides that this tab has played since its last save that had room.
 var unsaved: Progress? = none
@@ -92,7 +97,7 @@ pub live is_lost = @game_slot.is_unreadable and @stored.spare is none and not @h
 // star or a clue. That's saved again at once, since this tab may be closed without another step.
 pub fn refresh() {
   read_again()
-  save_again_if(@stored.over(Progress()).lacks(@progress))
+  save_again_if(@stored.alone().lacks(@progress))
   check_each_copy()
 }
 
@@ -117,8 +122,7 @@ fn read_again() {
   @spare_slot.read_again()
   @marks_slot.read_again()
   @stored = read()
-  @progress = @stored.over(@progress)
-  if @unsaved is some(work) { @progress = work.over(@progress) }
+  @progress = @stored.merged(@progress, @unsaved)
 }
 
 // Saves the rides in `work`, and any that couldn't be saved before. The others stay as they are.
