@@ -185,11 +185,15 @@ pub spec fn keeps_passes(stored: Stored, written: Progress) -> Bool {
 }
 
 pub spec fn keeps_golds(stored: Stored, written: Progress) -> Bool {
-  every number: RideNumber { if has_gold_anywhere(stored, number) { written.has_gold(number) } }
+  every number: RideNumber {
+    if has_gold_anywhere(stored, number) { written.has_gold(number) }
+  }
 }
 
 pub spec fn marks_keep_golds(stored: Stored, written: Marks) -> Bool {
-  every number: RideNumber { if has_gold_anywhere(stored, number) { written.has_gold(number) } }
+  every number: RideNumber {
+    if has_gold_anywhere(stored, number) { written.has_gold(number) }
+  }
 }
 
 spec fn has_gold_anywhere(stored: Stored, number: RideNumber) -> Bool {
